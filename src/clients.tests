@@ -1,0 +1,29 @@
+// What the scenes share: the real main on a simulated network, disk and clock, and its clients.
+// A scene starts on 2027-03-01, just after 09:00 UTC.
+import codec
+import sha256
+import server/scenarios { write_bytes }
+import ./main
+
+pub const june = "2027-06-01T00:00:00.000Z"
+
+pub fn with_server(scene: fn()) {
+  scenarios.run(main.main, settings: ["--listen", "127.0.0.1:8090", "--data", "data"], scene)
+}
+
+// Sends a request on the named connection, which stays open. The reply is empty if none came.
+pub fn send(connection: Str, request: Str) -> Text {
+  write_bytes(connection, "{request}\n", 10s).bytes().utf8_lossy().trim_end()
+}
+
+pub fn museum(request: Str) -> Text { send("museum", request) }
+
+// The request that announces a scan whose pieces have these contents.
+pub fn scan(specimen: Str, number: Int, due: Str, pieces: [Str]) -> Text {
+  var request = "SCAN {specimen} {number} {due} {pieces.size}"
+  for piece in pieces {
+    request.add("\n{piece.size} {codec.hex(sha256.sha256(piece))}")
+  }
+
+  request
+}

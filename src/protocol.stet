@@ -1,0 +1,40 @@
+// Parses the lines that clients send. README.md lists the commands.
+import codec
+import time
+import ./refusal { Refusal }
+import ./terms { Checksum, Name, PieceCount, PieceSize, ScanNumber }
+
+pub type Request = scan(specimen: Name, number: ScanNumber, due: Moment, piece_count: PieceCount)
+
+pub fn parse_request(line: [u8]) -> Request {
+  match words_of(line) {
+    ["SCAN", specimen, number, due, count] =>
+      :scan(parse_name(specimen), parse_scan_number(number), parse_time(due), parse_count(count))
+    else => fail Refusal.syntax
+  }
+}
+
+// Parses one of the lines that follow SCAN.
+pub fn parse_checksum(line: [u8]) -> Checksum {
+  [size, hex] = words_of(line) else fail Refusal.syntax
+  digest = codec.from_hex(hex) else fail Refusal.syntax
+  if digest.size != 32 { fail Refusal.syntax }
+
+  var sha256: [u8; 32] = [0; 32]
+  for at, byte in digest { sha256[at] = byte }
+  Checksum { size: PieceSize.of(parse_number(size)) else fail Refusal.syntax, sha256 }
+}
+
+fn words_of(line: [u8]) -> List<Str> { (line.utf8() else fail Refusal.syntax).words().list() }
+
+fn parse_number(word: Str) -> Int { word.parse_digits(10) else fail Refusal.syntax }
+fn parse_name(word: Str) -> Name { Name.of(word) else fail Refusal.syntax }
+fn parse_time(word: Str) -> Moment { time.parse(word) else fail Refusal.syntax }
+
+fn parse_scan_number(word: Str) -> ScanNumber {
+  ScanNumber.of(parse_number(word)) else fail Refusal.syntax
+}
+
+fn parse_count(word: Str) -> PieceCount {
+  PieceCount.of(parse_number(word)) else fail Refusal.syntax
+}

@@ -1,0 +1,5 @@
+// Why a request was refused. The client gets "ERR" and the case's name.
+pub type Refusal =
+  | syntax    // It isn't a command, or an argument is malformed or out of range.
+  | stale     // The specimen has a newer scan.
+  | conflict  // That was already announced, with different details.

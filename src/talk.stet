@@ -1,0 +1,70 @@
+// Handles one connection. A write gets its reply only once it's safely on disk.
+import error
+import net
+import server/listener
+import server/rules
+import ./catalog
+import ./protocol { Request }
+import ./refusal { Refusal }
+import ./state { database }
+import ./terms { Checksum }
+
+const max_line_size = 512
+
+pub const options: listener.Options = listener.Options {
+  idle_timeout: 5m,
+  shutdown_timeout: 4s,
+  memory_per_connection: 1 << 20,  // for the checksums of the largest scan
+}
+
+pub fn handle_connection(edit connection: listener.Connection) {
+  loop {
+    connection.mark_idle()  // A shutdown doesn't wait for a connection that is between requests.
+    line = connection.read_line(max_line_size)
+    reply = respond(edit connection, protocol.parse_request(line)) catch e {
+      match e {
+        // There's no telling where the next request starts, so nothing more may run as a command.
+        Refusal(:syntax) => return connection.send("ERR syntax\n")
+        Refusal(reason) => "ERR {reason.name}"
+        error.Error(failure) => {
+          Log.line("can't save a change: {failure}")
+          return connection.send("ERR down\n")
+        }
+        listener.EndReason(reason) => fail reason
+      }
+    }
+
+    connection.send("{reply}\n")
+  }
+}
+
+fn respond(edit connection: listener.Connection, request: Request) -> Text {
+  match request {
+    :scan(specimen, number, due, piece_count) => {
+      checksums = read_checksums(edit connection, piece_count)
+      database.change(
+        rules.no_caller(),
+        (state, _) => catalog.announce(edit state, specimen, number, due, checksums),
+      )
+      "OK"
+    }
+  }
+}
+
+fn read_checksums(edit connection: listener.Connection, count: Int) -> List<Checksum> {
+  var checksums = List<Checksum>()
+  for _ in 0..count {
+    checksums.push(protocol.parse_checksum(connection.read_line(max_line_size)))
+  }
+
+  checksums
+}
+
+// The listener calls this whenever a connection ends, unless handle_connection returned normally.
+pub fn send_goodbye(socket: net.Conn, reason: listener.EndReason) {
+  match reason {
+    :full => _ = Net.write(socket, "ERR busy\n")
+    :too_long => _ = Net.write(socket, "ERR syntax\n")
+    :draining | :idle | :stopped(_) | :closed | :aborted => {}
+  }
+}

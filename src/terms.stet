@@ -1,0 +1,21 @@
+// The names and amounts that the protocol deals in. Each one's range is part of its type, so it's
+// checked once, where it's read from a request or from the disk.
+
+pub type Name = Text where is_name(it)
+
+// The museum numbers a specimen's scans, and a higher number is a newer scan.
+pub type ScanNumber = Int where it >= 1
+
+pub const max_pieces_per_scan = 10_000
+pub type PieceCount = Int where 1 <= it <= max_pieces_per_scan
+pub type PieceSize = Int where 1 <= it <= 1 << 30
+
+// What the museum promises of one piece's bytes.
+pub data Checksum { size: PieceSize, sha256: [u8; 32] }
+
+// A name becomes part of a path, so it can't be hidden, or differ from another only by case.
+fn is_name(text: Str) -> Bool {
+  1 <= text.size <= 64
+    and not text.starts_with(".")
+    and text.bytes.all(c => c is 'a'..='z' | '0'..='9' | '-' | '_' | '.')
+}
