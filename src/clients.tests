@@ -5,6 +5,7 @@ import sha256
 import server/scenarios { write_bytes }
 import ./main
 
+pub const april = "2027-04-01T00:00:00.000Z"
 pub const june = "2027-06-01T00:00:00.000Z"
 
 pub fn with_server(scene: fn()) {
@@ -26,4 +27,12 @@ pub fn scan(specimen: Str, number: Int, due: Str, pieces: [Str]) -> Text {
   }
 
   request
+}
+
+// The lines of a listing, without the one that counts them.
+pub fn listed(request: Str) -> List<Text> {
+  reply = museum(request)
+  lines = reply.lines()
+  expect lines[0] == "OK {lines.size - 1}"
+  lines[1..].map(line => "{line}")
 }

@@ -2,14 +2,20 @@
 import codec
 import time
 import ./refusal { Refusal }
-import ./terms { Checksum, Name, PieceCount, PieceSize, ScanNumber }
+import ./terms { Checksum, Name, PageSize, PieceCount, PieceSize, ScanNumber }
 
-pub type Request = scan(specimen: Name, number: ScanNumber, due: Moment, piece_count: PieceCount)
+pub type Request =
+  | query(Query)
+  | scan(specimen: Name, number: ScanNumber, due: Moment, piece_count: PieceCount)
+
+pub type Query = next(count: PageSize) | routes(specimen: Name)
 
 pub fn parse_request(line: [u8]) -> Request {
   match words_of(line) {
     ["SCAN", specimen, number, due, count] =>
       :scan(parse_name(specimen), parse_scan_number(number), parse_time(due), parse_count(count))
+    ["NEXT", count] => :query(:next(parse_page_size(count)))
+    ["ROUTES", specimen] => :query(:routes(parse_name(specimen)))
     else => fail Refusal.syntax
   }
 }
@@ -37,4 +43,8 @@ fn parse_scan_number(word: Str) -> ScanNumber {
 
 fn parse_count(word: Str) -> PieceCount {
   PieceCount.of(parse_number(word)) else fail Refusal.syntax
+}
+
+fn parse_page_size(word: Str) -> PageSize {
+  PageSize.of(parse_number(word)) else fail Refusal.syntax
 }

@@ -3,3 +3,5 @@ pub type Refusal =
   | syntax    // It isn't a command, or an argument is malformed or out of range.
   | stale     // The specimen has a newer scan.
   | conflict  // That was already announced, with different details.
+  | unknown   // There's no such specimen, scan or piece.
+  | full      // The collection would have too many pieces.

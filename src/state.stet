@@ -1,12 +1,28 @@
 // The stored data, and the rules that every change to it has to follow.
 import server/saved_state
 import server/store
-import ./terms { Name, PieceCount, ScanNumber }
+import ./pieces { Piece, Turn }
+import ./refusal { Refusal }
+import ./terms { Name, PieceCount, PieceId, ScanNumber }
+
+// With pieces of the largest size, that's nearly a pebibyte.
+pub const max_pieces = 1_000_000
 
 // A specimen's newest scan.
 pub data Specimen { scan: ScanNumber, due: Moment, piece_count: PieceCount }
 
-pub type State { pub specimens: store.Table<Name, Specimen> = store.Table() }
+pub data PieceIndexes { queue: store.Index<Turn> }
+
+pub PieceIndexes is store.Indexes<PieceId, Piece> {
+  fn add_keys(edit self, _id: PieceId, piece: Piece) { @queue.add(piece.turn()) }
+}
+
+pub type State {
+  pub specimens: store.Table<Name, Specimen> = store.Table(),
+  // Only the pieces of each specimen's newest scan.
+  pub pieces: store.Table<PieceId, Piece, store.InMemory, PieceIndexes> = store.Table(),
+}
+
 pub State is store.Tables
 
 pub const database = saved_state.Database<State>.new()
@@ -21,4 +37,17 @@ pub State is saved_state.Stored {
 
     tx.guard_rule("a specimen never goes back to an older scan", scans_only_advance)
   }
+}
+
+pub fn State.specimen(self, name: Name) -> Specimen {
+  @specimens.get(name) else fail Refusal.unknown
+}
+
+// Returns the pieces of a specimen's newest scan, in order.
+pub fn State.pieces_of(self, name: Name) -> List<Piece> {
+  specimen = @specimen(name)
+  List.filled_by(specimen.piece_count, index => {
+    @pieces.get(PieceId { specimen: name, scan: specimen.scan, index })
+      else panic("a specimen's newest scan has all of its pieces")
+  })
 }

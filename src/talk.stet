@@ -5,6 +5,7 @@ import server/listener
 import server/rules
 import ./catalog
 import ./protocol { Request }
+import ./queries
 import ./refusal { Refusal }
 import ./state { database }
 import ./terms { Checksum }
@@ -14,7 +15,7 @@ const max_line_size = 512
 pub const options: listener.Options = listener.Options {
   idle_timeout: 5m,
   shutdown_timeout: 4s,
-  memory_per_connection: 1 << 20,  // for the checksums of the largest scan
+  memory_per_connection: 1 << 20,  // for the longest listing
 }
 
 pub fn handle_connection(edit connection: listener.Connection) {
@@ -40,6 +41,7 @@ pub fn handle_connection(edit connection: listener.Connection) {
 
 fn respond(edit connection: listener.Connection, request: Request) -> Text {
   match request {
+    :query(query) => queries.run(database.state(), query)
     :scan(specimen, number, due, piece_count) => {
       checksums = read_checksums(edit connection, piece_count)
       database.change(

@@ -10,6 +10,17 @@ pub const max_pieces_per_scan = 10_000
 pub type PieceCount = Int where 1 <= it <= max_pieces_per_scan
 pub type PieceSize = Int where 1 <= it <= 1 << 30
 
+pub type PieceIndex = Int where 0 <= it < max_pieces_per_scan
+
+// It includes the scan, so a piece of one scan can never be taken for a piece of another.
+pub data PieceId { specimen: Name, scan: ScanNumber, index: PieceIndex }
+pub PieceId is Ordered
+
+pub fn PieceId.words(self) -> Text { "{@specimen} {@scan} {@index}" }
+
+// How many lines a client wants in a listing.
+pub type PageSize = Int where 1 <= it <= 10_000
+
 // What the museum promises of one piece's bytes.
 pub data Checksum { size: PieceSize, sha256: [u8; 32] }
 

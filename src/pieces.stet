@@ -1,0 +1,32 @@
+// One piece of a scan, and how it's meant to get here. Other modules can't write its fields.
+import server/store
+import ./terms { Checksum, PieceId }
+
+// Why a piece is to be uploaded.
+pub type Reason =
+  | planned    // No drive would bring it sooner.
+  | rescanned  // It's part of a scan that replaced an older one.
+
+pub type Place = wire(Reason)
+
+pub type Piece {
+  pub readonly id: PieceId,
+  pub readonly due: Moment,
+  pub readonly checksum: Checksum,
+  pub readonly place: Place,
+}
+
+pub Piece is store.Row
+
+pub fn Piece.new(id: PieceId, due: Moment, checksum: Checksum, is_rescan: Bool) -> Piece {
+  Piece { id, due, checksum, place: :wire(if is_rescan { :rescanned } else { :planned }) }
+}
+
+// A piece's position in the queue for the wire, where the lowest goes first.
+pub data Turn { due: Moment, rank: Int, id: PieceId }
+pub Turn is Ordered
+
+// The earliest due date goes first. Among equals, the wire turns to what was redirected to it.
+pub fn Piece.turn(self) -> Turn {
+  Turn { due: @due, rank: if @place is :wire(:planned) { 1 } else { 0 }, id: @id }
+}
