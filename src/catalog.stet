@@ -1,4 +1,5 @@
 // The collection's scans. Each function edits a draft of the State, which is discarded if it fails.
+import ./archive { Verified }
 import ./pieces { Piece }
 import ./refusal { Refusal }
 import ./state { Specimen, State, max_pieces }
@@ -34,5 +35,27 @@ pub fn announce(
     state.pieces.insert(id, Piece(id, due, checksum, is_rescan))
   }
 
-  state.specimens.put(name, Specimen { scan, due, piece_count: checksums.size })
+  state.specimens.put(name, Specimen {
+    scan,
+    due,
+    piece_count: checksums.size,
+    missing_count: checksums.size,
+  })
+}
+
+// What a verified piece turned out to be. `complete` is for the one that its scan was waiting for.
+pub type Receipt = received | complete | duplicate
+
+// The specimen may have been rescanned, or the piece received by another route, while it was read.
+pub fn receive(edit state: State, verified: Verified) -> Receipt {
+  id = verified.id
+  var piece = state.piece(id)
+  if not piece.is_missing() { return :duplicate }
+  piece.receive(verified)
+  state.pieces.put(id, piece)
+
+  specimen = state.specimen(id.specimen)
+  missing_count = specimen.missing_count - 1
+  state.specimens.put(id.specimen, Specimen { ..specimen, missing_count })
+  if missing_count == 0 { :complete } else { :received }
 }

@@ -9,13 +9,15 @@ pub const april = "2027-04-01T00:00:00.000Z"
 pub const june = "2027-06-01T00:00:00.000Z"
 
 pub fn with_server(scene: fn()) {
-  scenarios.run(main.main, settings: ["--listen", "127.0.0.1:8090", "--data", "data"], scene)
+  scenarios.run(main.main, settings: ["--listen", "127.0.0.1:8090"], scene)
 }
 
-// Sends a request on the named connection, which stays open. The reply is empty if none came.
-pub fn send(connection: Str, request: Str) -> Text {
-  write_bytes(connection, "{request}\n", 10s).bytes().utf8_lossy().trim_end()
+// Writes to the named connection, which stays open. The reply is empty if none came.
+pub fn send_bytes(connection: Str, bytes: [u8]) -> Text {
+  write_bytes(connection, bytes, 10s).bytes().utf8_lossy().trim_end()
 }
+
+pub fn send(connection: Str, request: Str) -> Text { send_bytes(connection, "{request}\n") }
 
 pub fn museum(request: Str) -> Text { send("museum", request) }
 
@@ -36,3 +38,12 @@ pub fn listed(request: Str) -> List<Text> {
   expect lines[0] == "OK {lines.size - 1}"
   lines[1..].map(line => "{line}")
 }
+
+// Sends a request that offers a piece, and then its bytes if the server asks for them.
+pub fn offer(connection: Str, request: Str, contents: Str) -> Text {
+  reply = send(connection, request)
+  if reply != "SEND {contents.size}" { return reply }
+  send_bytes(connection, contents)
+}
+
+pub fn upload(piece: Str, contents: Str) -> Text { offer("museum", "PUT {piece}", contents) }

@@ -1,9 +1,11 @@
-// courier --listen HOST:PORT --data DIR
+// [DATA=DIR] [ARCHIVE=DIR] courier --listen HOST:PORT
 //
 // Divides a collection of scans between the network and shipped drives, and receives it from both.
 // README.md describes the protocol.
 import cli
+import io
 import net
+import settings
 import system
 import tasks
 import server/listener
@@ -13,16 +15,15 @@ import ./talk
 
 data Options is cli.Cli {
   listen: net.Address,  // where clients connect
-  data: cli.File,       // the folder for the server's own records
 }
 
-fn run_listener(address: net.Address) {
+fn run_listener(address: net.Address, archive: Path) {
   has_listened = listener.serve(
     address.host,
     address.port,
     talk.options,
     port => Console.line("listening on {address.line_with_port(port)}"),
-    connection => talk.handle_connection(edit connection),
+    connection => talk.handle_connection(edit connection, archive),
     talk.send_goodbye,
   )
   if not has_listened { tasks.quit(1) }
@@ -33,7 +34,9 @@ fn run_listener(address: net.Address) {
 fn main() {
   system.private_file_modes()  // so that this machine's other users can't read what it saves
   options = cli.read<Options>("courier")
-  with saved_state.Store = database.open_in(options.data.path()) {
-    database.upkeep().run(() => run_listener(options.listen))
+  archive: Path = settings.path("ARCHIVE") else "archive"
+  io.make_folders(archive)
+  with saved_state.Store = database.open() {
+    database.upkeep().run(() => run_listener(options.listen, archive))
   }
 }

@@ -1,5 +1,6 @@
 // One piece of a scan, and how it's meant to get here. Other modules can't write its fields.
 import server/store
+import ./archive { Verified }
 import ./terms { Checksum, PieceId }
 
 // Why a piece is to be uploaded.
@@ -7,7 +8,7 @@ pub type Reason =
   | planned    // No drive would bring it sooner.
   | rescanned  // It's part of a scan that replaced an older one.
 
-pub type Place = wire(Reason)
+pub type Place = wire(Reason) | received
 
 pub type Piece {
   pub readonly id: PieceId,
@@ -20,6 +21,14 @@ pub Piece is store.Row
 
 pub fn Piece.new(id: PieceId, due: Moment, checksum: Checksum, is_rescan: Bool) -> Piece {
   Piece { id, due, checksum, place: :wire(if is_rescan { :rescanned } else { :planned }) }
+}
+
+pub fn Piece.is_missing(self) -> Bool { @place is not :received }
+
+pub fn Piece.receive(edit self, verified: Verified) {
+  require verified.id == @id and verified.checksum == @checksum
+
+  @place = :received
 }
 
 // A piece's position in the queue for the wire, where the lowest goes first.

@@ -2,18 +2,21 @@
 import codec
 import time
 import ./refusal { Refusal }
-import ./terms { Checksum, Name, PageSize, PieceCount, PieceSize, ScanNumber }
+import ./terms { Checksum, Name, PageSize, PieceCount, PieceId, PieceIndex, PieceSize, ScanNumber }
 
 pub type Request =
   | query(Query)
   | scan(specimen: Name, number: ScanNumber, due: Moment, piece_count: PieceCount)
+  | put(PieceId)
 
-pub type Query = next(count: PageSize) | routes(specimen: Name)
+pub type Query = next(count: PageSize) | routes(specimen: Name) | status(specimen: Name)
 
 pub fn parse_request(line: [u8]) -> Request {
   match words_of(line) {
     ["SCAN", specimen, number, due, count] =>
       :scan(parse_name(specimen), parse_scan_number(number), parse_time(due), parse_count(count))
+    ["PUT", specimen, scan, index] => :put(parse_piece_id(specimen, scan, index))
+    ["STATUS", specimen] => :query(:status(parse_name(specimen)))
     ["NEXT", count] => :query(:next(parse_page_size(count)))
     ["ROUTES", specimen] => :query(:routes(parse_name(specimen)))
     else => fail Refusal.syntax
@@ -47,4 +50,12 @@ fn parse_count(word: Str) -> PieceCount {
 
 fn parse_page_size(word: Str) -> PageSize {
   PageSize.of(parse_number(word)) else fail Refusal.syntax
+}
+
+fn parse_piece_id(specimen: Str, scan: Str, index: Str) -> PieceId {
+  PieceId {
+    specimen: parse_name(specimen),
+    scan: parse_scan_number(scan),
+    index: PieceIndex.of(parse_number(index)) else fail Refusal.syntax,
+  }
 }

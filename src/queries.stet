@@ -1,4 +1,5 @@
 // The commands that only read.
+import time
 import ./pieces { Piece }
 import ./protocol { Query }
 import ./state { State }
@@ -9,6 +10,11 @@ pub fn run(state: State, query: Query) -> Text {
     :next(count) =>
       listing(state.pieces.all_by(it => it.queue).limit(count).values().map(route_line))
     :routes(specimen) => listing(state.pieces_of(specimen).map(route_line))
+    :status(name) => {
+      specimen = state.specimen(name)
+      progress = if specimen.missing_count == 0 { "complete" } else { "incomplete" }
+      "OK {progress} {specimen.scan} {specimen.missing_count} {specimen.piece_count} {time.format(specimen.due)}"
+    }
   }
 }
 
@@ -19,6 +25,10 @@ fn listing(lines: [Text]) -> Text {
 }
 
 fn route_line(piece: Piece) -> Text {
-  :wire(reason) = piece.place
-  "{piece.id.words()} {piece.checksum.size} wire {reason.name}"
+  route: Text = match piece.place {
+    :wire(reason) => "wire {reason.name}"
+    :received => "received"
+  }
+
+  "{piece.id.words()} {piece.checksum.size} {route}"
 }

@@ -5,3 +5,4 @@ pub type Refusal =
   | conflict  // That was already announced, with different details.
   | unknown   // There's no such specimen, scan or piece.
   | full      // The collection would have too many pieces.
+  | corrupt   // The bytes don't match the piece's checksum.

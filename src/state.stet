@@ -9,12 +9,14 @@ import ./terms { Name, PieceCount, PieceId, ScanNumber }
 pub const max_pieces = 1_000_000
 
 // A specimen's newest scan.
-pub data Specimen { scan: ScanNumber, due: Moment, piece_count: PieceCount }
+pub data Specimen { scan: ScanNumber, due: Moment, piece_count: PieceCount, missing_count: Size }
 
 pub data PieceIndexes { queue: store.Index<Turn> }
 
 pub PieceIndexes is store.Indexes<PieceId, Piece> {
-  fn add_keys(edit self, _id: PieceId, piece: Piece) { @queue.add(piece.turn()) }
+  fn add_keys(edit self, _id: PieceId, piece: Piece) {
+    if piece.is_missing() { @queue.add(piece.turn()) }
+  }
 }
 
 pub type State {
@@ -36,6 +38,16 @@ pub State is saved_state.Stored {
     })
 
     tx.guard_rule("a specimen never goes back to an older scan", scans_only_advance)
+
+    missing_adds_up = after.pieces.totals_match(
+      before.pieces,
+      key: piece => piece.id.specimen,
+      amount: piece => if piece.is_missing() { 1 } else { 0 },
+      totals: after.specimens,
+      totals_before: before.specimens,
+      total: specimen => specimen.missing_count,
+    )
+    tx.guard_rule("each specimen counts exactly its missing pieces", missing_adds_up)
   }
 }
 
@@ -50,4 +62,9 @@ pub fn State.pieces_of(self, name: Name) -> List<Piece> {
     @pieces.get(PieceId { specimen: name, scan: specimen.scan, index })
       else panic("a specimen's newest scan has all of its pieces")
   })
+}
+
+pub fn State.piece(self, id: PieceId) -> Piece {
+  if id.scan < @specimen(id.specimen).scan { fail Refusal.stale }
+  @pieces.get(id) else fail Refusal.unknown
 }

@@ -1,9 +1,12 @@
 // Handles one connection. A write gets its reply only once it's safely on disk.
 import error
+import io
 import net
 import server/listener
 import server/rules
-import ./catalog
+import ./archive
+import ./catalog { Receipt }
+import ./pieces { Piece }
 import ./protocol { Request }
 import ./queries
 import ./refusal { Refusal }
@@ -18,17 +21,21 @@ pub const options: listener.Options = listener.Options {
   memory_per_connection: 1 << 20,  // for the longest listing
 }
 
-pub fn handle_connection(edit connection: listener.Connection) {
+pub fn handle_connection(edit connection: listener.Connection, archive_folder: Path) {
   loop {
     connection.mark_idle()  // A shutdown doesn't wait for a connection that is between requests.
     line = connection.read_line(max_line_size)
-    reply = respond(edit connection, protocol.parse_request(line)) catch e {
+    reply = respond(edit connection, protocol.parse_request(line), archive_folder) catch e {
       match e {
         // There's no telling where the next request starts, so nothing more may run as a command.
         Refusal(:syntax) => return connection.send("ERR syntax\n")
         Refusal(reason) => "ERR {reason.name}"
         error.Error(failure) => {
           Log.line("can't save a change: {failure}")
+          return connection.send("ERR down\n")
+        }
+        io.Error(failure) => {
+          Log.line("can't save a piece: {failure}")
           return connection.send("ERR down\n")
         }
         listener.EndReason(reason) => fail reason
@@ -39,7 +46,7 @@ pub fn handle_connection(edit connection: listener.Connection) {
   }
 }
 
-fn respond(edit connection: listener.Connection, request: Request) -> Text {
+fn respond(edit connection: listener.Connection, request: Request, archive_folder: Path) -> Text {
   match request {
     :query(query) => queries.run(database.state(), query)
     :scan(specimen, number, due, piece_count) => {
@@ -50,6 +57,8 @@ fn respond(edit connection: listener.Connection, request: Request) -> Text {
       )
       "OK"
     }
+    :put(id) =>
+      "OK {receive_piece(edit connection, database.state().piece(id), archive_folder).name}"
   }
 }
 
@@ -60,6 +69,20 @@ fn read_checksums(edit connection: listener.Connection, count: Int) -> List<Chec
   }
 
   checksums
+}
+
+// The client waits for SEND, so the network is never spent on a piece that isn't wanted.
+fn receive_piece(
+  edit connection: listener.Connection,
+  piece: Piece,
+  archive_folder: Path,
+) -> Receipt {
+  if not piece.is_missing() { return :duplicate }
+
+  connection.send("SEND {piece.checksum.size}\n")
+  verified =
+    archive.save(archive_folder, piece.id, piece.checksum, size => connection.read_exact(size))
+  database.change(rules.no_caller(), (state, _) => catalog.receive(edit state, verified))
 }
 
 // The listener calls this whenever a connection ends, unless handle_connection returned normally.

@@ -1,0 +1,109 @@
+// Scenes about receiving pieces.
+import tasks
+import server/scenarios { close, power_loss, read_file, start, wait }
+import ./clients { june, listed, museum, offer, scan, send, send_bytes, upload, with_server }
+
+with scenarios
+
+test "a specimen is complete when its last piece has been checked and saved" {
+  with_server(() => {
+    long = "vertebra ".repeat(20_000)
+    expect museum(scan("trex", 1, june, ["skull", long])) == "OK"
+    expect upload("trex 1 1", long) == "OK received"
+    expect museum("STATUS trex") == "OK incomplete 1 1 2 {june}"
+    expect listed("NEXT 9") == ["trex 1 0 5 wire planned"]
+    expect listed("ROUTES trex") == ["trex 1 0 5 wire planned", "trex 1 1 180000 received"]
+
+    expect upload("trex 1 0", "skull") == "OK complete"
+    expect museum("STATUS trex") == "OK complete 1 0 2 {june}"
+    expect read_file("archive/trex@1/0000") == "skull"
+    expect read_file("archive/trex@1/0001") == long
+  })
+}
+
+test "a piece that isn't wanted isn't asked for" {
+  with_server(() => {
+    expect museum(scan("trex", 2, june, ["skull"])) == "OK"
+    expect upload("trex 2 0", "skull") == "OK complete"
+    expect museum("PUT trex 2 0") == "OK duplicate"
+    expect museum("PUT trex 1 0") == "ERR stale"
+    for piece in ["trex 2 1", "trex 3 0", "dodo 1 0"] {
+      expect museum("PUT {piece}") == "ERR unknown"
+    }
+
+    // Announcing the scan again doesn't forget what has arrived.
+    expect museum(scan("trex", 2, june, ["skull"])) == "OK"
+    expect museum("STATUS trex") == "OK complete 2 0 1 {june}"
+  })
+}
+
+test "a piece that's corrupt or cut off is neither counted nor kept" {
+  with_server(() => {
+    expect museum(scan("trex", 1, june, ["skull"])) == "OK"
+    expect upload("trex 1 0", "skill") == "ERR corrupt"
+
+    expect send("quitter", "PUT trex 1 0") == "SEND 5"
+    expect send_bytes("quitter", "sku") == ""
+    close("quitter")
+    wait(1s)
+
+    expect listed("NEXT 9") == ["trex 1 0 5 wire planned"]
+    expect read_file("archive/trex@1/0000") is none
+    expect upload("trex 1 0", "skull") == "OK complete"
+  })
+}
+
+test "a corrupt copy that finishes last doesn't replace the good one" {
+  with_server(() => {
+    expect museum(scan("trex", 1, june, ["skull"])) == "OK"
+    expect send("slow", "PUT trex 1 0") == "SEND 5"
+    expect upload("trex 1 0", "skull") == "OK complete"
+    expect send_bytes("slow", "skill") == "ERR corrupt"
+    expect read_file("archive/trex@1/0000") == "skull"
+  })
+}
+
+test "a piece whose specimen is rescanned while it's on its way doesn't count" {
+  with_server(() => {
+    expect museum(scan("trex", 1, june, ["old"])) == "OK"
+    expect send("slow", "PUT trex 1 0") == "SEND 3"
+    expect museum(scan("trex", 2, june, ["new", "tail"])) == "OK"
+    expect upload("trex 2 0", "new") == "OK received"
+
+    expect send_bytes("slow", "old") == "ERR stale"
+    expect museum("STATUS trex") == "OK incomplete 2 1 2 {june}"
+    expect read_file("archive/trex@2/0000") == "new"
+  })
+}
+
+test "when clients send the same pieces at once, each is counted once" {
+  with_server(() => {
+    contents = ["skull", "tail"]
+    expect museum(scan("trex", 1, june, contents)) == "OK"
+    replies = simulate(only: [], () => {
+      tasks.map_index(4, i => offer("client-{i}", "PUT trex 1 {i % 2}", contents[i % 2]))
+    })
+
+    expect replies.sorted() == ["OK complete", "OK duplicate", "OK duplicate", "OK received"]
+  })
+}
+
+test "whatever fails, a confirmed piece is kept, and one that's counted is in the archive" {
+  with_server(() => {
+    expect museum(scan("trex", 1, june, ["skull"])) == "OK"
+    reply = simulate(() => upload("trex 1 0", "skull"))
+
+    if send("reader", "STATUS trex") == "OK complete 1 0 1 {june}" {
+      expect read_file("archive/trex@1/0000") == "skull"
+    } else {
+      expect reply != "OK complete"
+      expect offer("reader", "PUT trex 1 0", "skull") == "OK complete"
+    }
+
+    expect send("reader", scan("dodo", 1, june, ["beak"])) == "OK"
+    power_loss()
+    start([])
+    expect send("later", "STATUS trex") == "OK complete 1 0 1 {june}"
+    expect read_file("archive/trex@1/0000") == "skull"
+  })
+}
