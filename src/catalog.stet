@@ -2,7 +2,7 @@
 import ./archive { Verified }
 import ./pieces { Piece }
 import ./refusal { Refusal }
-import ./state { Specimen, State, max_pieces }
+import ./state { Completion, Specimen, State, max_pieces }
 import ./terms { Checksum, Name, PieceId, ScanNumber }
 
 // Records a specimen's first scan, or a newer one. Announcing the same scan again changes nothing.
@@ -47,7 +47,7 @@ pub fn announce(
 pub type Receipt = received | complete | duplicate
 
 // The specimen may have been rescanned, or the piece received by another route, while it was read.
-pub fn receive(edit state: State, verified: Verified) -> Receipt {
+pub fn receive(edit state: State, verified: Verified, now: Moment) -> Receipt {
   id = verified.id
   var piece = state.piece(id)
   if not piece.is_missing() { return :duplicate }
@@ -57,5 +57,9 @@ pub fn receive(edit state: State, verified: Verified) -> Receipt {
   specimen = state.specimen(id.specimen)
   missing_count = specimen.missing_count - 1
   state.specimens.put(id.specimen, Specimen { ..specimen, missing_count })
-  if missing_count == 0 { :complete } else { :received }
+  if missing_count > 0 { return :received }
+
+  report = Completion { specimen: id.specimen, scan: id.scan, at: now, due: specimen.due }
+  state.completions.insert(state.completions.size() + 1, report)
+  :complete
 }

@@ -47,3 +47,9 @@ pub fn offer(connection: Str, request: Str, contents: Str) -> Text {
 }
 
 pub fn upload(piece: Str, contents: Str) -> Text { offer("museum", "PUT {piece}", contents) }
+
+// The lines that a watcher gets next, without the time at the end of each report.
+pub fn heard(connection: Str, request: Str = "") -> List<Text> {
+  reply = send_bytes(connection, request)
+  reply.lines().map(line => "{line.cut_last(' ').0}")
+}

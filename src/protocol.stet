@@ -8,6 +8,7 @@ pub type Request =
   | query(Query)
   | scan(specimen: Name, number: ScanNumber, due: Moment, piece_count: PieceCount)
   | put(PieceId)
+  | watch(after: Int)
 
 pub type Query = next(count: PageSize) | routes(specimen: Name) | status(specimen: Name)
 
@@ -17,6 +18,7 @@ pub fn parse_request(line: [u8]) -> Request {
       :scan(parse_name(specimen), parse_scan_number(number), parse_time(due), parse_count(count))
     ["PUT", specimen, scan, index] => :put(parse_piece_id(specimen, scan, index))
     ["STATUS", specimen] => :query(:status(parse_name(specimen)))
+    ["WATCH", after] => :watch(parse_number(after))
     ["NEXT", count] => :query(:next(parse_page_size(count)))
     ["ROUTES", specimen] => :query(:routes(parse_name(specimen)))
     else => fail Refusal.syntax

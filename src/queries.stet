@@ -2,7 +2,7 @@
 import time
 import ./pieces { Piece }
 import ./protocol { Query }
-import ./state { State }
+import ./state { Completion, State }
 
 // Returns the reply.
 pub fn run(state: State, query: Query) -> Text {
@@ -31,4 +31,9 @@ fn route_line(piece: Piece) -> Text {
   }
 
   "{piece.id.words()} {piece.checksum.size} {route}"
+}
+
+pub fn report_line(number: Int, report: Completion) -> Text {
+  timing = if report.at <= report.due { "on-time" } else { "late" }
+  "COMPLETE {number} {report.specimen} {report.scan} {timing} {time.format(report.at)}"
 }

@@ -3,6 +3,6 @@ pub type Refusal =
   | syntax    // It isn't a command, or an argument is malformed or out of range.
   | stale     // The specimen has a newer scan.
   | conflict  // That was already announced, with different details.
-  | unknown   // There's no such specimen, scan or piece.
+  | unknown   // There's no such specimen, scan, piece or report.
   | full      // The collection would have too many pieces.
   | corrupt   // The bytes don't match the piece's checksum.

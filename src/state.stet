@@ -11,6 +11,9 @@ pub const max_pieces = 1_000_000
 // A specimen's newest scan.
 pub data Specimen { scan: ScanNumber, due: Moment, piece_count: PieceCount, missing_count: Size }
 
+// The report that a scan became complete.
+pub data Completion { specimen: Name, scan: ScanNumber, at: Moment, due: Moment }
+
 pub data PieceIndexes { queue: store.Index<Turn> }
 
 pub PieceIndexes is store.Indexes<PieceId, Piece> {
@@ -23,6 +26,8 @@ pub type State {
   pub specimens: store.Table<Name, Specimen> = store.Table(),
   // Only the pieces of each specimen's newest scan.
   pub pieces: store.Table<PieceId, Piece, store.InMemory, PieceIndexes> = store.Table(),
+  // These are numbered from 1, with no gaps.
+  pub completions: store.Table<Int, Completion> = store.Table(),
 }
 
 pub State is store.Tables
@@ -48,6 +53,15 @@ pub State is saved_state.Stored {
       total: specimen => specimen.missing_count,
     )
     tx.guard_rule("each specimen counts exactly its missing pieces", missing_adds_up)
+
+    reports_are_true = after.completions.all_changes(before.completions, (_, earlier, later) => {
+      earlier is none
+        and later is some(report)
+        and after.is_complete(report.specimen, report.scan)
+        and not before.is_complete(report.specimen, report.scan)
+    })
+
+    tx.guard_rule("a scan is reported only as it becomes complete", reports_are_true)
   }
 }
 
@@ -67,4 +81,8 @@ pub fn State.pieces_of(self, name: Name) -> List<Piece> {
 pub fn State.piece(self, id: PieceId) -> Piece {
   if id.scan < @specimen(id.specimen).scan { fail Refusal.stale }
   @pieces.get(id) else fail Refusal.unknown
+}
+
+fn State.is_complete(self, name: Name, scan: ScanNumber) -> Bool {
+  @specimens.get(name) is some(specimen) and specimen.scan == scan and specimen.missing_count == 0
 }

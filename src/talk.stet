@@ -14,6 +14,7 @@ import ./state { database }
 import ./terms { Checksum }
 
 const max_line_size = 512
+const reports_per_send = 1_000
 
 pub const options: listener.Options = listener.Options {
   idle_timeout: 5m,
@@ -57,6 +58,7 @@ fn respond(edit connection: listener.Connection, request: Request, archive_folde
       )
       "OK"
     }
+    :watch(after) => watch(edit connection, after)
     :put(id) =>
       "OK {receive_piece(edit connection, database.state().piece(id), archive_folder).name}"
   }
@@ -82,7 +84,28 @@ fn receive_piece(
   connection.send("SEND {piece.checksum.size}\n")
   verified =
     archive.save(archive_folder, piece.id, piece.checksum, size => connection.read_exact(size))
-  database.change(rules.no_caller(), (state, _) => catalog.receive(edit state, verified))
+  database.change(rules.no_caller(), (state, tx) => catalog.receive(edit state, verified, tx.now))
+}
+
+// Sends every report after the numbered one, and then each new one, until the connection ends.
+fn watch(edit connection: listener.Connection, after: Int) -> never {
+  if after > database.state().completions.size() { fail Refusal.unknown }
+
+  connection.send("OK\n")
+  connection.idle_timeout = forever  // A watcher only listens. TCP keepalive drops a dead one.
+  var last_sent = after
+  loop {
+    reports = database.state().completions.all().after(last_sent).limit(reports_per_send).to_list()
+    for (number, report) in reports {
+      connection.send("{queries.report_line(number, report)}\n")
+      last_sent = number
+    }
+
+    news = database.watch(state => state.completions.has(last_sent + 1))
+    connection.mark_idle()
+    _ = connection.read_line_or(max_line_size, news.key, () => news.is_due()) else continue
+    fail Refusal.syntax
+  }
 }
 
 // The listener calls this whenever a connection ends, unless handle_connection returned normally.
