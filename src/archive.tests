@@ -1,7 +1,9 @@
 // Scenes about receiving pieces.
 import tasks
 import server/scenarios { close, power_loss, read_file, start, wait }
-import ./clients { june, listed, museum, offer, scan, send, send_bytes, upload, with_server }
+import ./clients {
+  connect, june, listed, museum, offer, reconnect, scan, send, send_bytes, upload, with_server,
+}
 
 with scenarios
 
@@ -42,6 +44,7 @@ test "a piece that's corrupt or cut off is neither counted nor kept" {
     expect museum(scan("trex", 1, june, ["skull"])) == "OK"
     expect upload("trex 1 0", "skill") == "ERR corrupt"
 
+    connect("quitter")
     expect send("quitter", "PUT trex 1 0") == "SEND 5"
     expect send_bytes("quitter", "sku") == ""
     close("quitter")
@@ -56,6 +59,7 @@ test "a piece that's corrupt or cut off is neither counted nor kept" {
 test "a corrupt copy that finishes last doesn't replace the good one" {
   with_server(() => {
     expect museum(scan("trex", 1, june, ["skull"])) == "OK"
+    connect("slow")
     expect send("slow", "PUT trex 1 0") == "SEND 5"
     expect upload("trex 1 0", "skull") == "OK complete"
     expect send_bytes("slow", "skill") == "ERR corrupt"
@@ -66,6 +70,7 @@ test "a corrupt copy that finishes last doesn't replace the good one" {
 test "a piece whose specimen is rescanned while it's on its way doesn't count" {
   with_server(() => {
     expect museum(scan("trex", 1, june, ["old"])) == "OK"
+    connect("slow")
     expect send("slow", "PUT trex 1 0") == "SEND 3"
     expect museum(scan("trex", 2, june, ["new", "tail"])) == "OK"
     expect upload("trex 2 0", "new") == "OK received"
@@ -80,6 +85,7 @@ test "when clients send the same pieces at once, each is counted once" {
   with_server(() => {
     contents = ["skull", "tail"]
     expect museum(scan("trex", 1, june, contents)) == "OK"
+    for i in 0..4 { connect("client-{i}") }
     replies = simulate(only: [], () => {
       tasks.map_index(4, i => offer("client-{i}", "PUT trex 1 {i % 2}", contents[i % 2]))
     })
@@ -93,17 +99,20 @@ test "whatever fails, a confirmed piece is kept, and one that's counted is in th
     expect museum(scan("trex", 1, june, ["skull"])) == "OK"
     reply = simulate(() => upload("trex 1 0", "skull"))
 
-    if send("reader", "STATUS trex") == "OK complete 1 0 1 {june}" {
+    wait(5s)  // The server may still be saving a piece whose connection was cut.
+    reconnect()
+    if museum("STATUS trex") == "OK complete 1 0 1 {june}" {
       expect read_file("archive/trex@1/0000") == "skull"
     } else {
       expect reply != "OK complete"
-      expect offer("reader", "PUT trex 1 0", "skull") == "OK complete"
+      expect upload("trex 1 0", "skull") == "OK complete"
     }
 
-    expect send("reader", scan("dodo", 1, june, ["beak"])) == "OK"
+    expect museum(scan("dodo", 1, june, ["beak"])) == "OK"
     power_loss()
     start([])
-    expect send("later", "STATUS trex") == "OK complete 1 0 1 {june}"
+    reconnect()
+    expect museum("STATUS trex") == "OK complete 1 0 1 {june}"
     expect read_file("archive/trex@1/0000") == "skull"
   })
 }

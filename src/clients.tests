@@ -2,14 +2,32 @@
 // A scene starts on 2027-03-01, just after 09:00 UTC.
 import codec
 import sha256
-import server/scenarios { write_bytes }
+import server/scenarios { close, write_bytes }
 import ./main
 
 pub const april = "2027-04-01T00:00:00.000Z"
 pub const june = "2027-06-01T00:00:00.000Z"
 
+const tokens = "TOKENS=museum:museum-0123456789abcdef,desk:desk-0123456789abcdef"
+
+// The scene starts with the connections "museum" and "desk" signed in.
 pub fn with_server(scene: fn()) {
-  scenarios.run(main.main, settings: ["--listen", "127.0.0.1:8090"], scene)
+  scenarios.run(main.main, settings: [tokens, "--listen", "127.0.0.1:8090"], () => {
+    for role in ["museum", "desk"] { connect(role, role) }
+    scene()
+  })
+}
+
+// Opens "museum" and "desk" afresh, as a scene has to after a restart or a long silence.
+pub fn reconnect() {
+  for role in ["museum", "desk"] {
+    close(role)
+    connect(role, role)
+  }
+}
+
+pub fn connect(connection: Str, role: Str = "museum") {
+  expect send(connection, "HELLO {role}-0123456789abcdef") == "OK {role}"
 }
 
 // Writes to the named connection, which stays open. The reply is empty if none came.
@@ -20,6 +38,7 @@ pub fn send_bytes(connection: Str, bytes: [u8]) -> Text {
 pub fn send(connection: Str, request: Str) -> Text { send_bytes(connection, "{request}\n") }
 
 pub fn museum(request: Str) -> Text { send("museum", request) }
+pub fn desk(request: Str) -> Text { send("desk", request) }
 
 // The request that announces a scan whose pieces have these contents.
 pub fn scan(specimen: Str, number: Int, due: Str, pieces: [Str]) -> Text {

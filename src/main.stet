@@ -1,4 +1,4 @@
-// [DATA=DIR] [ARCHIVE=DIR] courier --listen HOST:PORT
+// TOKENS=museum:TOKEN,desk:TOKEN [DATA=DIR] [ARCHIVE=DIR] courier --listen HOST:PORT
 //
 // Divides a collection of scans between the network and shipped drives, and receives it from both.
 // README.md describes the protocol.
@@ -8,8 +8,10 @@ import net
 import settings
 import system
 import tasks
+import server/config
 import server/listener
 import server/saved_state
+import ./roles
 import ./state { database }
 import ./talk
 
@@ -17,13 +19,13 @@ data Options is cli.Cli {
   listen: net.Address,  // where clients connect
 }
 
-fn run_listener(address: net.Address, archive: Path) {
+fn run_listener(address: net.Address, tokens: config.Tokens, archive: Path) {
   has_listened = listener.serve(
     address.host,
     address.port,
     talk.options,
     port => Console.line("listening on {address.line_with_port(port)}"),
-    connection => talk.handle_connection(edit connection, archive),
+    connection => talk.handle_connection(edit connection, tokens, archive),
     talk.send_goodbye,
   )
   if not has_listened { tasks.quit(1) }
@@ -34,9 +36,10 @@ fn run_listener(address: net.Address, archive: Path) {
 fn main() {
   system.private_file_modes()  // so that this machine's other users can't read what it saves
   options = cli.read<Options>("courier")
+  tokens = roles.read_tokens()
   archive: Path = settings.path("ARCHIVE") else "archive"
   io.make_folders(archive)
   with saved_state.Store = database.open() {
-    database.upkeep().run(() => run_listener(options.listen, archive))
+    database.upkeep().run(() => run_listener(options.listen, tokens, archive))
   }
 }

@@ -1,6 +1,6 @@
 // Scenes about connections, starting and stopping.
-import server/scenarios { checkpoint, power_loss, send_sigterm, start, write_bytes }
-import ./clients { june, museum, scan, send, with_server }
+import server/scenarios { checkpoint, power_loss, run_command, send_sigterm, start, write_bytes }
+import ./clients { desk, june, museum, reconnect, scan, send, with_server }
 
 with scenarios
 
@@ -9,10 +9,11 @@ test "an older scan can't be announced over a newer one, even after a power fail
     expect museum(scan("trex", 2, june, ["skull"])) == "OK"
     power_loss()
     start([])
-    expect send("later", scan("trex", 1, june, ["skull"])) == "ERR stale"
-    expect send("later", scan("trex", 2, june, ["skull"])) == "OK"
-    expect send("later", scan("trex", 2, june, ["skull", "tail"])) == "ERR conflict"
-    expect send("later", scan("trex", 3, june, ["skull", "tail"])) == "OK"
+    reconnect()
+    expect museum(scan("trex", 1, june, ["skull"])) == "ERR stale"
+    expect museum(scan("trex", 2, june, ["skull"])) == "OK"
+    expect museum(scan("trex", 2, june, ["skull", "tail"])) == "ERR conflict"
+    expect museum(scan("trex", 3, june, ["skull", "tail"])) == "OK"
   })
 }
 
@@ -33,7 +34,8 @@ test "a malformed request closes the connection, and the lines after it aren't r
     reply = write_bytes("museum", "{malformed}\n{scan("trex", 9, june, ["skull"])}\n", 1s)
     expect reply.bytes() == "ERR syntax\n"
     expect reply.is_closed()
-    expect send("later", scan("trex", 1, june, ["skull"])) == "OK"
+    reconnect()
+    expect museum(scan("trex", 1, june, ["skull"])) == "OK"
   })
 }
 
@@ -44,5 +46,28 @@ test "a shutdown doesn't wait for an idle client" {
     send_sigterm()
     expect since.exit_codes() == [0]
     expect checkpoint().at - since.at < 1000
+  })
+}
+
+test "a client has to sign in before anything else" {
+  with_server(() => {
+    reply = write_bytes("stranger", "{each("NEXT 1", "HELLO guess", "HELLO")}\nNEXT 1\n", 1s)
+    expect reply.bytes() == "ERR denied\n"
+    expect reply.is_closed()
+  })
+}
+
+test "the desk can look, but can't act for the museum" {
+  with_server(() => {
+    expect museum(scan("trex", 1, june, ["skull"])) == "OK"
+    expect desk("STATUS trex") == "OK incomplete 1 1 1 {june}"
+    expect desk(each(scan("trex", 2, june, ["fake"]), "PUT trex 1 0")) == "ERR denied"
+    expect museum("STATUS trex") == "OK incomplete 1 1 1 {june}"
+  })
+}
+
+test "the server won't start with a token for a role that doesn't exist" {
+  scenarios.run(main, autostart: false, settings: ["TOKENS=curator:0123456789abcdef"], () => {
+    expect run_command("--listen 127.0.0.1:8090").exit_code == 2
   })
 }

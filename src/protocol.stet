@@ -12,6 +12,12 @@ pub type Request =
 
 pub type Query = next(count: PageSize) | routes(specimen: Name) | status(specimen: Name)
 
+// Parses a connection's first line, and returns its token.
+pub fn parse_hello(line: [u8]) -> Text {
+  ["HELLO", token] = words_of(line) else fail Refusal.denied
+  token
+}
+
 pub fn parse_request(line: [u8]) -> Request {
   match words_of(line) {
     ["SCAN", specimen, number, due, count] =>

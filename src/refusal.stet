@@ -6,3 +6,8 @@ pub type Refusal =
   | unknown   // There's no such specimen, scan, piece or report.
   | full      // The collection would have too many pieces.
   | corrupt   // The bytes don't match the piece's checksum.
+  | denied    // The token is wrong, or the command isn't for this client's role.
+  | busy      // There are too many connections, or too many wrong tokens from this address.
+
+// After these there's no telling where the next request starts, or who sent it.
+pub fn Refusal.ends_connection(self) -> Bool { self is :syntax | :denied | :busy }

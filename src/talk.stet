@@ -2,6 +2,7 @@
 import error
 import io
 import net
+import server/config
 import server/listener
 import server/rules
 import ./archive
@@ -10,41 +11,69 @@ import ./pieces { Piece }
 import ./protocol { Request }
 import ./queries
 import ./refusal { Refusal }
+import ./roles
 import ./state { database }
 import ./terms { Checksum }
 
 const max_line_size = 512
 const reports_per_send = 1_000
+const signed_in_idle_timeout = 10m
 
 pub const options: listener.Options = listener.Options {
-  idle_timeout: 5m,
+  idle_timeout: 30s,
   shutdown_timeout: 4s,
   memory_per_connection: 1 << 20,  // for the longest listing
 }
 
-pub fn handle_connection(edit connection: listener.Connection, archive_folder: Path) {
-  loop {
-    connection.mark_idle()  // A shutdown doesn't wait for a connection that is between requests.
-    line = connection.read_line(max_line_size)
-    reply = respond(edit connection, protocol.parse_request(line), archive_folder) catch e {
-      match e {
-        // There's no telling where the next request starts, so nothing more may run as a command.
-        Refusal(:syntax) => return connection.send("ERR syntax\n")
-        Refusal(reason) => "ERR {reason.name}"
-        error.Error(failure) => {
-          Log.line("can't save a change: {failure}")
-          return connection.send("ERR down\n")
-        }
-        io.Error(failure) => {
-          Log.line("can't save a piece: {failure}")
-          return connection.send("ERR down\n")
-        }
-        listener.EndReason(reason) => fail reason
+pub fn handle_connection(
+  edit connection: listener.Connection,
+  tokens: config.Tokens,
+  archive_folder: Path,
+) {
+  last_word: Str = converse(edit connection, tokens, archive_folder) catch e {
+    match e {
+      Refusal(reason) => reason.name
+      error.Error(failure) => {
+        Log.line("can't save a change: {failure}")
+        "down"
       }
+      io.Error(failure) => {
+        Log.line("can't save a piece: {failure}")
+        "down"
+      }
+      listener.EndReason(reason) => fail reason
+    }
+  }
+
+  connection.send("ERR {last_word}\n")
+}
+
+fn converse(
+  edit connection: listener.Connection,
+  tokens: config.Tokens,
+  archive_folder: Path,
+) -> never {
+  token = protocol.parse_hello(next_request(edit connection))
+  role = roles.sign_in(connection.socket, token, tokens)
+  connection.send("OK {role.name}\n")
+  connection.idle_timeout = signed_in_idle_timeout
+
+  loop {
+    request = protocol.parse_request(next_request(edit connection))
+    if not role.may_send(request) { fail Refusal.denied }
+
+    reply = respond(edit connection, request, archive_folder) catch Refusal(reason) {
+      if reason.ends_connection() { fail reason }
+      "ERR {reason.name}"
     }
 
     connection.send("{reply}\n")
   }
+}
+
+fn next_request(edit connection: listener.Connection) -> List<u8> {
+  connection.mark_idle()  // A shutdown doesn't wait for a connection that is between requests.
+  connection.read_line(max_line_size)
 }
 
 fn respond(edit connection: listener.Connection, request: Request, archive_folder: Path) -> Text {

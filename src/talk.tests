@@ -1,6 +1,6 @@
 // Scenes about watching for complete specimens.
 import server/scenarios { day, kill, move_clock, start, wait }
-import ./clients { april, heard, june, museum, offer, scan, send, upload, with_server }
+import ./clients { april, connect, heard, june, museum, reconnect, scan, send, upload, with_server }
 
 with scenarios
 
@@ -8,6 +8,7 @@ test "a watcher hears of each scan once, when its last piece arrives" {
   with_server(() => {
     expect museum(scan("trex", 1, june, ["skull", "tail"])) == "OK"
     expect upload("trex 1 0", "skull") == "OK received"
+    connect("watcher")
     expect heard("watcher", "WATCH 0\n") == ["OK"]
 
     expect upload("trex 1 1", "tail") == "OK complete"
@@ -29,11 +30,13 @@ test "a watcher can carry on from the last report that it heard, and wait as lon
     for name in ["a", "b"] { expect upload("{name} 1 0", "bone") == "OK complete" }
     kill()
     start([])
+    connect("watcher")
     expect send("watcher", "WATCH 3") == "ERR unknown"
     expect heard("watcher", "WATCH 1\n") == ["OK", "COMPLETE 2 b 1 on-time"]
 
     wait(1h, jumps: 10)
-    expect offer("later", "PUT c 1 0", "bone") == "OK complete"
+    reconnect()
+    expect upload("c 1 0", "bone") == "OK complete"
     expect heard("watcher") == ["COMPLETE 3 c 1 on-time"]
     expect send("watcher", "NEXT 1") == "ERR syntax"
   })
