@@ -18,6 +18,13 @@ pub PieceId is Ordered
 
 pub fn PieceId.words(self) -> Text { "{@specimen} {@scan} {@index}" }
 
+// A drive's size in bytes, and the seconds that its courier takes, up to a year.
+pub type Capacity = Int where 1 <= it <= 1 << 50
+pub type CourierSeconds = Int where 1 <= it <= 366 * 24 * 60 * 60
+
+// The bytes that the museum can upload in a second.
+pub type WireRate = Int where 1 <= it <= 100_000_000_000
+
 // How many lines a client wants in a listing.
 pub type PageSize = Int where 1 <= it <= 10_000
 

@@ -1,0 +1,52 @@
+// Divides pieces between the wire and some drives. It's given the pieces in order of their due
+// dates, and sends each by whichever route would bring it first. So the wire is kept busy with the
+// most urgent until a drive could have arrived, and takes over again when the drives are full.
+import ./terms { CourierSeconds, PieceSize, WireRate }
+
+pub data Offer { room: Size, courier: CourierSeconds }
+
+pub type Choice = wire | drive(Size)  // A drive is given by its position among the offers.
+
+pub type Planner {
+  pub readonly rate: WireRate,
+  pub readonly wire_bytes: Size,  // What the wire has to carry before the next piece.
+  pub readonly offers: List<Offer>,
+}
+
+pub fn Planner.new(rate: WireRate, wire_bytes: Size, take offers: List<Offer>) -> Planner {
+  Planner { rate, wire_bytes, offers }
+}
+
+// Chooses the next piece's route, and takes up room for it there.
+pub fn Planner.place(edit self, size: PieceSize) -> Choice {
+  choice = @choose(size)
+  match choice {
+    :wire => @wire_bytes += size
+    :drive(at) => @offers[at].room -= size
+  }
+
+  choice
+}
+
+// A tie goes to the wire, and then to the first drive, which keeps a specimen's pieces together.
+fn Planner.choose(self, size: PieceSize) -> Choice {
+  // Times are compared as the bytes that the wire could carry in them, so nothing is rounded.
+  var best = Choice.wire, soonest = @wire_bytes + size
+  for at, offer in @offers {
+    arrival = offer.courier * @rate
+    if offer.room >= size and arrival < soonest {
+      best = :drive(at)
+      soonest = arrival
+    }
+  }
+
+  best
+}
+
+// How long the piece that was just placed will take to arrive, in whole seconds.
+pub fn Planner.time_to_arrive(self, choice: Choice) -> Duration {
+  Duration.from_seconds(match choice {
+    :wire => @wire_bytes.ceil_div(@rate)
+    :drive(at) => @offers[at].courier
+  })
+}
