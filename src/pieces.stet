@@ -1,14 +1,14 @@
 // One piece of a scan, and how it's meant to get here. Other modules can't write its fields.
 import server/store
 import ./archive { Verified }
-import ./terms { Checksum, PieceId }
+import ./terms { Checksum, Name, PieceId }
 
 // Why a piece is to be uploaded.
 pub type Reason =
   | planned    // No drive would bring it sooner.
   | rescanned  // It's part of a scan that replaced an older one.
 
-pub type Place = wire(Reason) | received
+pub type Place = wire(Reason) | drive(Name) | received
 
 pub type Piece {
   pub readonly id: PieceId,
@@ -24,6 +24,12 @@ pub fn Piece.new(id: PieceId, due: Moment, checksum: Checksum, is_rescan: Bool) 
 }
 
 pub fn Piece.is_missing(self) -> Bool { @place is not :received }
+
+pub fn Piece.assign_to(edit self, drive: Name) {
+  require @is_missing()
+
+  @place = :drive(drive)
+}
 
 pub fn Piece.receive(edit self, verified: Verified) {
   require verified.id == @id and verified.checksum == @checksum

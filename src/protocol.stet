@@ -2,15 +2,25 @@
 import codec
 import time
 import ./refusal { Refusal }
-import ./terms { Checksum, Name, PageSize, PieceCount, PieceId, PieceIndex, PieceSize, ScanNumber }
+import ./terms {
+  Capacity, Checksum, CourierSeconds, Name, PageSize, PieceCount, PieceId, PieceIndex, PieceSize,
+  ScanNumber, WireRate,
+}
 
 pub type Request =
   | query(Query)
   | scan(specimen: Name, number: ScanNumber, due: Moment, piece_count: PieceCount)
   | put(PieceId)
+  | offer(drive: Name, capacity: Capacity, courier: CourierSeconds)
+  | plan(WireRate)
   | watch(after: Int)
 
-pub type Query = next(count: PageSize) | routes(specimen: Name) | status(specimen: Name)
+pub type Query =
+  | next(count: PageSize)
+  | routes(specimen: Name)
+  | status(specimen: Name)
+  | drives
+  | list(drive: Name, count: PageSize, after: PieceId?)
 
 // Parses a connection's first line, and returns its token.
 pub fn parse_hello(line: [u8]) -> Text {
@@ -23,6 +33,17 @@ pub fn parse_request(line: [u8]) -> Request {
     ["SCAN", specimen, number, due, count] =>
       :scan(parse_name(specimen), parse_scan_number(number), parse_time(due), parse_count(count))
     ["PUT", specimen, scan, index] => :put(parse_piece_id(specimen, scan, index))
+    ["DRIVE", drive, capacity, courier] => :offer(
+      parse_name(drive),
+      Capacity.of(parse_number(capacity)) else fail Refusal.syntax,
+      CourierSeconds.of(parse_number(courier)) else fail Refusal.syntax,
+    )
+    ["PLAN", rate] => :plan(WireRate.of(parse_number(rate)) else fail Refusal.syntax)
+    ["DRIVES"] => :query(:drives)
+    ["LIST", drive, count] => :query(:list(parse_name(drive), parse_page_size(count), none))
+    ["LIST", drive, count, specimen, scan, index] => :query(
+      :list(parse_name(drive), parse_page_size(count), parse_piece_id(specimen, scan, index))
+    )
     ["STATUS", specimen] => :query(:status(parse_name(specimen)))
     ["WATCH", after] => :watch(parse_number(after))
     ["NEXT", count] => :query(:next(parse_page_size(count)))

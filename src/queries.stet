@@ -1,8 +1,11 @@
 // The commands that only read.
 import time
+import ./drives { Drive }
 import ./pieces { Piece }
 import ./protocol { Query }
+import ./refusal { Refusal }
 import ./state { Completion, State }
+import ./terms { Name, PageSize, PieceId }
 
 // Returns the reply.
 pub fn run(state: State, query: Query) -> Text {
@@ -10,6 +13,8 @@ pub fn run(state: State, query: Query) -> Text {
     :next(count) =>
       listing(state.pieces.all_by(it => it.queue).limit(count).values().map(route_line))
     :routes(specimen) => listing(state.pieces_of(specimen).map(route_line))
+    :drives => listing(state.drives.all().map(row => drive_line(row.key(), row.value())))
+    :list(drive, count, after) => listing(packing_list(state, drive, count, after))
     :status(name) => {
       specimen = state.specimen(name)
       progress = if specimen.missing_count == 0 { "complete" } else { "incomplete" }
@@ -27,10 +32,29 @@ fn listing(lines: [Text]) -> Text {
 fn route_line(piece: Piece) -> Text {
   route: Text = match piece.place {
     :wire(reason) => "wire {reason.name}"
+    :drive(name) => "drive {name}"
     :received => "received"
   }
 
   "{piece.id.words()} {piece.checksum.size} {route}"
+}
+
+fn drive_line(name: Name, drive: Drive) -> Text {
+  "{name} {drive.stage.name} {drive.load} {drive.capacity}"
+}
+
+fn packing_list(state: State, drive: Name, count: PageSize, after: PieceId?) -> List<Text> {
+  if state.drive(drive).is_open() { fail Refusal.stage }
+
+  state.cargo.all().under(drive).after(after.map(id => (drive, id))).limit(count).map(row => {
+    (_, id) = row.key()
+    condition = match state.pieces.get(id) {
+      some(piece) => if piece.is_missing() { "missing" } else { "received" }
+      none => "stale"
+    }
+
+    "{id.words()} {row.value().size} {condition}"
+  })
 }
 
 pub fn report_line(number: Int, report: Completion) -> Text {

@@ -1,15 +1,20 @@
 // The stored data, and the rules that every change to it has to follow.
 import server/saved_state
 import server/store
+import ./drives { Drive }
 import ./pieces { Piece, Turn }
 import ./refusal { Refusal }
-import ./terms { Name, PieceCount, PieceId, ScanNumber }
+import ./terms { Name, PieceCount, PieceId, PieceSize, ScanNumber }
 
 // With pieces of the largest size, that's nearly a pebibyte.
 pub const max_pieces = 1_000_000
+pub const max_drives = 10_000
 
 // A specimen's newest scan.
 pub data Specimen { scan: ScanNumber, due: Moment, piece_count: PieceCount, missing_count: Size }
+
+// One line of a drive's packing list. It stays there whatever becomes of the piece.
+pub data Cargo { drive: Name, size: PieceSize }
 
 // The report that a scan became complete.
 pub data Completion { specimen: Name, scan: ScanNumber, at: Moment, due: Moment }
@@ -18,7 +23,7 @@ pub data PieceIndexes { queue: store.Index<Turn> }
 
 pub PieceIndexes is store.Indexes<PieceId, Piece> {
   fn add_keys(edit self, _id: PieceId, piece: Piece) {
-    if piece.is_missing() { @queue.add(piece.turn()) }
+    if piece.place is :wire(_) { @queue.add(piece.turn()) }
   }
 }
 
@@ -26,6 +31,8 @@ pub type State {
   pub specimens: store.Table<Name, Specimen> = store.Table(),
   // Only the pieces of each specimen's newest scan.
   pub pieces: store.Table<PieceId, Piece, store.InMemory, PieceIndexes> = store.Table(),
+  pub drives: store.Table<Name, Drive> = store.Table(),
+  pub cargo: store.Table<(Name, PieceId), Cargo> = store.Table(),
   // These are numbered from 1, with no gaps.
   pub completions: store.Table<Int, Completion> = store.Table(),
 }
@@ -53,6 +60,17 @@ pub State is saved_state.Stored {
       total: specimen => specimen.missing_count,
     )
     tx.guard_rule("each specimen counts exactly its missing pieces", missing_adds_up)
+
+    // A Drive's own type keeps its load within its capacity.
+    loads_add_up = after.cargo.totals_match(
+      before.cargo,
+      key: cargo => cargo.drive,
+      amount: cargo => cargo.size,
+      totals: after.drives,
+      totals_before: before.drives,
+      total: drive => drive.load,
+    )
+    tx.guard_rule("each drive's load is the total of its packing list", loads_add_up)
 
     reports_are_true = after.completions.all_changes(before.completions, (_, earlier, later) => {
       earlier is none
@@ -82,6 +100,8 @@ pub fn State.piece(self, id: PieceId) -> Piece {
   if id.scan < @specimen(id.specimen).scan { fail Refusal.stale }
   @pieces.get(id) else fail Refusal.unknown
 }
+
+pub fn State.drive(self, name: Name) -> Drive { @drives.get(name) else fail Refusal.unknown }
 
 fn State.is_complete(self, name: Name, scan: ScanNumber) -> Bool {
   @specimens.get(name) is some(specimen) and specimen.scan == scan and specimen.missing_count == 0

@@ -5,15 +5,17 @@ import net
 import server/config
 import server/listener
 import server/rules
+import server/slots
 import ./archive
 import ./catalog { Receipt }
+import ./packing { Progress }
 import ./pieces { Piece }
 import ./protocol { Request }
 import ./queries
 import ./refusal { Refusal }
 import ./roles
 import ./state { database }
-import ./terms { Checksum }
+import ./terms { Checksum, WireRate }
 
 const max_line_size = 512
 const reports_per_send = 1_000
@@ -87,6 +89,18 @@ fn respond(edit connection: listener.Connection, request: Request, archive_folde
       )
       "OK"
     }
+    :offer(drive, capacity, courier) => {
+      database.change(
+        rules.no_caller(),
+        (state, _) => packing.offer(edit state, drive, capacity, courier),
+      )
+      "OK"
+    }
+    :plan(rate) => {
+      connection.flush()
+      plan = make_plan(rate) else fail listener.EndReason.aborted
+      "OK {plan.by_drive} {plan.by_wire} {plan.late}"
+    }
     :watch(after) => watch(edit connection, after)
     :put(id) =>
       "OK {receive_piece(edit connection, database.state().piece(id), archive_folder).name}"
@@ -114,6 +128,22 @@ fn receive_piece(
   verified =
     archive.save(archive_folder, piece.id, piece.checksum, size => connection.read_exact(size))
   database.change(rules.no_caller(), (state, tx) => catalog.receive(edit state, verified, tx.now))
+}
+
+// Plans take turns, or one could close the lists of drives that another was still filling. The
+// result is none if the wait for a turn was canceled.
+fn make_plan(rate: WireRate) -> Progress? {
+  slots.run_when_free("plan", () => 1, forever, () => {
+    var progress = Progress {}
+    while not progress.is_done {
+      progress = database.change(
+        rules.no_caller(),
+        (state, tx) => packing.plan_batch(edit state, progress, rate, tx.now),
+      )
+    }
+
+    progress
+  })
 }
 
 // Sends every report after the numbered one, and then each new one, until the connection ends.

@@ -1,0 +1,79 @@
+// Takes the drives that the museum offers, and fills them from the wire's queue. A plan is made in
+// batches, each of them a change of its own, so that other clients needn't wait for all of it.
+import ./drives { Drive }
+import ./pieces { Piece, Turn }
+import ./planner { Offer, Planner }
+import ./refusal { Refusal }
+import ./state { Cargo, State, max_drives }
+import ./terms { Capacity, CourierSeconds, Name, PageSize, WireRate }
+
+// Offering the same drive again changes nothing.
+pub fn offer(edit state: State, name: Name, capacity: Capacity, courier: CourierSeconds) {
+  if state.drives.get(name) is some(known) {
+    if known.capacity != capacity or known.courier != courier { fail Refusal.conflict }
+    return
+  }
+
+  if state.drives.size() >= max_drives { fail Refusal.full }
+  state.drives.insert(name, Drive(capacity, courier))
+}
+
+// How far a plan has got. It isn't saved: a plan that's cut short leaves its drives open, and the
+// next one goes on filling them.
+pub data Progress {
+  last: Turn? = none,
+  is_done: Bool = false,
+  wire_bytes: Size = 0,
+  by_drive: Int = 0,
+  by_wire: Int = 0,
+  late: Int = 0,
+}
+
+pub fn plan_batch(
+  edit state: State,
+  so_far: Progress,
+  rate: WireRate,
+  now: Moment,
+  batch_size: PageSize = 5_000,
+) -> Progress {
+  open = state.drives.all().to_list().filter(((_, drive)) => drive.is_open())
+  offers = open.map(((_, drive)) => Offer { room: drive.room(), courier: drive.courier })
+  batch = state.pieces.all_by(it => it.queue).after(so_far.last).limit(batch_size).values()
+
+  var planner = Planner(rate, so_far.wire_bytes, offers), progress = copy so_far
+  for piece in batch {
+    choice = planner.place(piece.checksum.size)
+    if now + planner.time_to_arrive(choice) > piece.due { progress.late += 1 }
+    match choice {
+      :wire => progress.by_wire += 1
+      :drive(at) => {
+        pack(edit state, piece, open[at].0)
+        progress.by_drive += 1
+      }
+    }
+  }
+
+  is_done = batch.size < batch_size
+  if is_done { finish_packing(edit state) }
+  Progress { ..progress, last: batch.last()?.turn(), is_done, wire_bytes: planner.wire_bytes }
+}
+
+fn pack(edit state: State, take piece: Piece, name: Name) {
+  size = piece.checksum.size
+  var drive = state.drive(name)
+  drive.add(size)
+  state.drives.put(name, drive)
+  state.cargo.insert((name, piece.id), Cargo { drive: name, size })
+
+  piece.assign_to(name)
+  state.pieces.put(piece.id, piece)
+}
+
+fn finish_packing(edit state: State) {
+  for name in state.drives.all().keys() {
+    var drive = state.drive(name)
+    if drive.stage is not :packing { continue }
+    drive.finish_packing()
+    state.drives.put(name, drive)
+  }
+}
