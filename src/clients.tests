@@ -65,6 +65,10 @@ pub fn offer(connection: Str, request: Str, contents: Str) -> Text {
   send_bytes(connection, contents)
 }
 
+pub fn unload(drive: Str, piece: Str, contents: Str) -> Text {
+  offer("desk", "READ {drive} {piece}", contents)
+}
+
 pub fn upload(piece: Str, contents: Str) -> Text { offer("museum", "PUT {piece}", contents) }
 
 // The lines that a watcher gets next, without the time at the end of each report.

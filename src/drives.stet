@@ -1,11 +1,14 @@
 // One drive, on one trip. Other modules can't write its fields.
 import server/store
+import ./refusal { Refusal }
 import ./terms { Capacity, CourierSeconds, PieceSize }
 
 pub type Stage =
-  | spare    // It has been offered, and no plan has used it.
-  | packing  // A plan is filling it.
-  | packed   // Its list is final, and the museum can copy the pieces.
+  | spare      // It has been offered, and no plan has used it.
+  | packing    // A plan is filling it.
+  | packed     // Its list is final, and the museum can copy the pieces.
+  | shipped    // The courier has it.
+  | delivered  // The loading desk has it.
 
 pub type Drive {
   pub readonly capacity: Capacity,
@@ -34,4 +37,17 @@ pub fn Drive.finish_packing(edit self) {
   require @stage is :packing
 
   @stage = :packed
+}
+
+// Saying so again changes nothing.
+pub fn Drive.ship(edit self) {
+  if @stage is :shipped { return }
+  if @stage is not :packed { fail Refusal.stage }
+  @stage = :shipped
+}
+
+// The desk is believed even if the museum never said that the drive had left.
+pub fn Drive.deliver(edit self) {
+  if @is_open() { fail Refusal.stage }
+  @stage = :delivered
 }

@@ -5,8 +5,9 @@ import ./terms { Checksum, Name, PieceId }
 
 // Why a piece is to be uploaded.
 pub type Reason =
-  | planned    // No drive would bring it sooner.
-  | rescanned  // It's part of a scan that replaced an older one.
+  | planned     // No drive would bring it sooner.
+  | rescanned   // It's part of a scan that replaced an older one.
+  | unreadable  // Its copy on a drive couldn't be read, or didn't match its checksum.
 
 pub type Place = wire(Reason) | drive(Name) | received
 
@@ -29,6 +30,11 @@ pub fn Piece.assign_to(edit self, drive: Name) {
   require @is_missing()
 
   @place = :drive(drive)
+}
+
+// A bad copy matters only if that's the drive that the piece was counting on.
+pub fn Piece.give_up_on(edit self, drive: Name) {
+  if @place == :drive(drive) { @place = :wire(:unreadable) }
 }
 
 pub fn Piece.receive(edit self, verified: Verified) {

@@ -13,7 +13,12 @@ pub type Request =
   | put(PieceId)
   | offer(drive: Name, capacity: Capacity, courier: CourierSeconds)
   | plan(WireRate)
+  | report(drive: Name, Report)
+  | read(drive: Name, PieceId)
   | watch(after: Int)
+
+// News of a drive.
+pub type Report = shipped | arrived | unreadable(PieceId)
 
 pub type Query =
   | next(count: PageSize)
@@ -39,6 +44,12 @@ pub fn parse_request(line: [u8]) -> Request {
       CourierSeconds.of(parse_number(courier)) else fail Refusal.syntax,
     )
     ["PLAN", rate] => :plan(WireRate.of(parse_number(rate)) else fail Refusal.syntax)
+    ["SHIP", drive] => :report(parse_name(drive), :shipped)
+    ["ARRIVE", drive] => :report(parse_name(drive), :arrived)
+    ["READ", drive, specimen, scan, index] =>
+      :read(parse_name(drive), parse_piece_id(specimen, scan, index))
+    ["UNREADABLE", drive, specimen, scan, index] =>
+      :report(parse_name(drive), :unreadable(parse_piece_id(specimen, scan, index)))
     ["DRIVES"] => :query(:drives)
     ["LIST", drive, count] => :query(:list(parse_name(drive), parse_page_size(count), none))
     ["LIST", drive, count, specimen, scan, index] => :query(

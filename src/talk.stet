@@ -10,12 +10,13 @@ import ./archive
 import ./catalog { Receipt }
 import ./packing { Progress }
 import ./pieces { Piece }
-import ./protocol { Request }
+import ./protocol { Report, Request }
 import ./queries
 import ./refusal { Refusal }
 import ./roles
+import ./shipments
 import ./state { database }
-import ./terms { Checksum, WireRate }
+import ./terms { Checksum, Name, WireRate }
 
 const max_line_size = 512
 const reports_per_send = 1_000
@@ -101,6 +102,19 @@ fn respond(edit connection: listener.Connection, request: Request, archive_folde
       plan = make_plan(rate) else fail listener.EndReason.aborted
       "OK {plan.by_drive} {plan.by_wire} {plan.late}"
     }
+    :report(drive, report) => {
+      record(drive, report)
+      "OK"
+    }
+    :read(drive, id) => {
+      piece = shipments.piece_at_desk(database.state(), drive, id)
+      receipt = receive_piece(edit connection, piece, archive_folder) catch Refusal(:corrupt) {
+        record(drive, :unreadable(id))
+        fail Refusal.corrupt
+      }
+
+      "OK {receipt.name}"
+    }
     :watch(after) => watch(edit connection, after)
     :put(id) =>
       "OK {receive_piece(edit connection, database.state().piece(id), archive_folder).name}"
@@ -128,6 +142,10 @@ fn receive_piece(
   verified =
     archive.save(archive_folder, piece.id, piece.checksum, size => connection.read_exact(size))
   database.change(rules.no_caller(), (state, tx) => catalog.receive(edit state, verified, tx.now))
+}
+
+fn record(drive: Name, report: Report) {
+  database.change(rules.no_caller(), (state, _) => shipments.record(edit state, drive, report))
 }
 
 // Plans take turns, or one could close the lists of drives that another was still filling. The

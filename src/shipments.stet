@@ -1,0 +1,28 @@
+// Follows a packed drive to the loading desk. Nothing here receives a piece: only its bytes can.
+import ./pieces { Piece }
+import ./protocol { Report }
+import ./refusal { Refusal }
+import ./state { State }
+import ./terms { Name, PieceId }
+
+pub fn record(edit state: State, name: Name, report: Report) {
+  var drive = state.drive(name)
+  match report {
+    :shipped => drive.ship()
+    :arrived => drive.deliver()
+    :unreadable(id) => {
+      var piece = piece_at_desk(state, name, id)
+      piece.give_up_on(name)
+      state.pieces.put(id, piece)
+    }
+  }
+
+  state.drives.put(name, drive)
+}
+
+// Returns the piece, if it was packed on this drive and the desk has the drive.
+pub fn piece_at_desk(state: State, drive: Name, id: PieceId) -> Piece {
+  if state.drive(drive).stage is not :delivered { fail Refusal.stage }
+  if not state.cargo.has((drive, id)) { fail Refusal.unknown }
+  state.piece(id)
+}
