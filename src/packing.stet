@@ -4,6 +4,7 @@ import ./drives { Drive }
 import ./pieces { Piece, Turn }
 import ./planner { Offer, Planner }
 import ./refusal { Refusal }
+import ./routes
 import ./state { Cargo, State, max_drives }
 import ./terms { Capacity, CourierSeconds, Name, PageSize, WireRate }
 
@@ -38,30 +39,33 @@ pub fn plan_batch(
 ) -> Progress {
   open = state.drives.all().to_list().filter(((_, drive)) => drive.is_open())
   offers = open.map(((_, drive)) => Offer { room: drive.room(), courier: drive.courier })
-  batch = state.pieces.all_by(it => it.queue).after(so_far.last).limit(batch_size).values()
+  batch = routes.wire_queue(state, now, so_far.last, batch_size)
 
   var planner = Planner(rate, so_far.wire_bytes, offers), progress = copy so_far
   for piece in batch {
+    // A plan that was cut short packed this one. Its drive is expected again once this plan ends.
+    if piece.place is :drive(name) and state.drive(name).is_open() { continue }
+
     choice = planner.place(piece.checksum.size)
     if now + planner.time_to_arrive(choice) > piece.due { progress.late += 1 }
     match choice {
       :wire => progress.by_wire += 1
       :drive(at) => {
-        pack(edit state, piece, open[at].0)
+        pack(edit state, piece, open[at].0, now)
         progress.by_drive += 1
       }
     }
   }
 
   is_done = batch.size < batch_size
-  if is_done { finish_packing(edit state) }
+  if is_done { finish_packing(edit state, now) }
   Progress { ..progress, last: batch.last()?.turn(), is_done, wire_bytes: planner.wire_bytes }
 }
 
-fn pack(edit state: State, take piece: Piece, name: Name) {
+fn pack(edit state: State, take piece: Piece, name: Name, now: Moment) {
   size = piece.checksum.size
   var drive = state.drive(name)
-  drive.add(size)
+  drive.add(size, now)
   state.drives.put(name, drive)
   state.cargo.insert((name, piece.id), Cargo { drive: name, size })
 
@@ -69,11 +73,11 @@ fn pack(edit state: State, take piece: Piece, name: Name) {
   state.pieces.put(piece.id, piece)
 }
 
-fn finish_packing(edit state: State) {
+fn finish_packing(edit state: State, now: Moment) {
   for name in state.drives.all().keys() {
     var drive = state.drive(name)
     if drive.stage is not :packing { continue }
-    drive.finish_packing()
+    drive.finish_packing(now)
     state.drives.put(name, drive)
   }
 }

@@ -8,7 +8,10 @@ pub type Reason =
   | planned     // No drive would bring it sooner.
   | rescanned   // It's part of a scan that replaced an older one.
   | unreadable  // Its copy on a drive couldn't be read, or didn't match its checksum.
+  | overdue     // Its drive has passed its deadline.
+  | unread      // Its drive was closed without it.
 
+// A drive stays a piece's place while it's overdue, in case it turns up. See routes.stet.
 pub type Place = wire(Reason) | drive(Name) | received
 
 pub type Piece {

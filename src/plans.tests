@@ -23,7 +23,9 @@ test "the wire takes what's most urgent, a drive takes what's next, and the wire
     expect listed("NEXT 9") == ["trex 1 0 5 wire planned", "ammonite 1 1 4 wire planned"]
     expect listed("ROUTES trex")
       == ["trex 1 0 5 wire planned", "trex 1 1 5 drive van", "trex 1 2 4 drive van"]
-    expect listed("DRIVES") == ["barge spare 0 999", "van packed 14 14"]
+    expect listed("DRIVES") is [barge, van]
+      and barge == "barge spare 0 999"
+      and van.starts_with("van packed 14 14 expected 2027-03-01T09:00:0")
     expect listed("LIST van 2") == ["ammonite 1 0 5 missing", "trex 1 1 5 missing"]
     expect listed("LIST van 2 trex 1 1") == ["trex 1 2 4 missing"]
   })

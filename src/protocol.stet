@@ -18,7 +18,7 @@ pub type Request =
   | watch(after: Int)
 
 // News of a drive.
-pub type Report = shipped | arrived | unreadable(PieceId)
+pub type Report = shipped | arrived | unreadable(PieceId) | closed
 
 pub type Query =
   | next(count: PageSize)
@@ -46,6 +46,7 @@ pub fn parse_request(line: [u8]) -> Request {
     ["PLAN", rate] => :plan(WireRate.of(parse_number(rate)) else fail Refusal.syntax)
     ["SHIP", drive] => :report(parse_name(drive), :shipped)
     ["ARRIVE", drive] => :report(parse_name(drive), :arrived)
+    ["CLOSE", drive] => :report(parse_name(drive), :closed)
     ["READ", drive, specimen, scan, index] =>
       :read(parse_name(drive), parse_piece_id(specimen, scan, index))
     ["UNREADABLE", drive, specimen, scan, index] =>

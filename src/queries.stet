@@ -1,19 +1,19 @@
 // The commands that only read.
 import time
 import ./drives { Drive }
-import ./pieces { Piece }
+import ./pieces { Piece, Place }
 import ./protocol { Query }
 import ./refusal { Refusal }
+import ./routes
 import ./state { Completion, State }
 import ./terms { Name, PageSize, PieceId }
 
 // Returns the reply.
-pub fn run(state: State, query: Query) -> Text {
+pub fn run(state: State, query: Query, now: Moment) -> Text {
   match query {
-    :next(count) =>
-      listing(state.pieces.all_by(it => it.queue).limit(count).values().map(route_line))
-    :routes(specimen) => listing(state.pieces_of(specimen).map(route_line))
-    :drives => listing(state.drives.all().map(row => drive_line(row.key(), row.value())))
+    :next(count) => route_listing(state, routes.wire_queue(state, now, none, count), now)
+    :routes(specimen) => route_listing(state, state.pieces_of(specimen), now)
+    :drives => listing(state.drives.all().map(row => drive_line(row.key(), row.value(), now)))
     :list(drive, count, after) => listing(packing_list(state, drive, count, after))
     :status(name) => {
       specimen = state.specimen(name)
@@ -29,8 +29,12 @@ fn listing(lines: [Text]) -> Text {
   reply
 }
 
-fn route_line(piece: Piece) -> Text {
-  route: Text = match piece.place {
+fn route_listing(state: State, pieces: [Piece], now: Moment) -> Text {
+  listing(pieces.map(piece => route_line(piece, routes.route(state, piece, now))))
+}
+
+fn route_line(piece: Piece, place: Place) -> Text {
+  route: Text = match place {
     :wire(reason) => "wire {reason.name}"
     :drive(name) => "drive {name}"
     :received => "received"
@@ -39,8 +43,10 @@ fn route_line(piece: Piece) -> Text {
   "{piece.id.words()} {piece.checksum.size} {route}"
 }
 
-fn drive_line(name: Name, drive: Drive) -> Text {
-  "{name} {drive.stage.name} {drive.load} {drive.capacity}"
+fn drive_line(name: Name, drive: Drive, now: Moment) -> Text {
+  line = "{name} {drive.stage.name} {drive.load} {drive.capacity}"
+  deadline = drive.deadline else return line
+  "{line} {if drive.is_expected(now) { "expected" } else { "overdue" }} {time.format(deadline)}"
 }
 
 fn packing_list(state: State, drive: Name, count: PageSize, after: PieceId?) -> List<Text> {

@@ -5,18 +5,27 @@ import ./refusal { Refusal }
 import ./state { State }
 import ./terms { Name, PieceId }
 
-pub fn record(edit state: State, name: Name, report: Report) {
+pub fn record(edit state: State, name: Name, report: Report, now: Moment) {
   var drive = state.drive(name)
   match report {
-    :shipped => drive.ship()
-    :arrived => drive.deliver()
+    :shipped => drive.ship(now)
+    :arrived => drive.deliver(now)
+    :closed => drive.close(now)
     :unreadable(id) => {
       var piece = piece_at_desk(state, name, id)
       piece.give_up_on(name)
       state.pieces.put(id, piece)
+      drive.note_reading(now)
     }
   }
 
+  state.drives.put(name, drive)
+}
+
+// Keeps a drive from going overdue while the desk is getting pieces from it.
+pub fn note_reading(edit state: State, name: Name, now: Moment) {
+  var drive = state.drive(name)
+  drive.note_reading(now)
   state.drives.put(name, drive)
 }
 

@@ -1,7 +1,9 @@
-// Scenes about drives that arrive whole, damaged or out of date.
+// Scenes about drives that arrive whole, late, damaged or out of date.
 import tasks
-import server/scenarios { read_file }
-import ./clients { desk, june, listed, museum, scan, send_bytes, unload, upload, with_server }
+import server/scenarios { move_clock, read_file }
+import ./clients {
+  april, desk, june, listed, museum, scan, send_bytes, unload, upload, with_server,
+}
 
 with scenarios
 
@@ -108,5 +110,86 @@ test "a rescan that races with the desk always wins" {
 
     expect from_drive is "OK complete" | "ERR stale" and rescan == "OK"
     expect listed("ROUTES trex") == ["trex 2 0 5 wire rescanned", "trex 2 1 4 wire rescanned"]
+  })
+}
+
+test "the wire takes over from an overdue drive, and hands back what's left when it turns up" {
+  with_server(() => {
+    ship_trex()
+    move_clock(59m)
+    expect museum("SHIP van") == "OK"
+    expect listed("NEXT 9") == [ammonite]
+
+    move_clock(2m)
+    expect listed("NEXT 9") == ["trex 1 0 5 wire overdue", "trex 1 1 4 wire overdue", ammonite]
+    expect listed("DRIVES")[0].starts_with("van shipped 9 9 overdue 2027-03-01T10:00:0")
+    expect upload("trex 1 0", "skull") == "OK received"
+
+    expect desk("ARRIVE van") == "OK"
+    expect listed("NEXT 9") == [ammonite]
+    expect listed("LIST van 9") == ["trex 1 0 5 received", "trex 1 1 4 missing"]
+    expect unload("van", "trex 1 1", "tail") == "OK complete"
+  })
+}
+
+test "an overdue drive doesn't hold up what's due sooner" {
+  with_server(() => {
+    ship_trex()
+    expect museum(scan("urgent", 1, april, ["egg"])) == "OK"
+    move_clock(2h)
+    expect listed("NEXT 2") == ["urgent 1 0 3 wire planned", "trex 1 0 5 wire overdue"]
+  })
+}
+
+test "a drive that's never shipped goes overdue too" {
+  with_server(() => {
+    expect museum(scan("trex", 1, june, ["x".repeat(99)])) == "OK"
+    expect museum("DRIVE van 99 60") == "OK"
+    expect museum("PLAN 1") == "OK 1 0 0"
+    move_clock(2m)
+    expect listed("NEXT 9") == ["trex 1 0 99 wire overdue"]
+    expect museum("SHIP van") == "OK"
+    expect listed("NEXT 9") == []
+  })
+}
+
+test "a delivered drive goes overdue a day after the desk last read from it" {
+  with_server(() => {
+    ship_trex()
+    expect desk("ARRIVE van") == "OK"
+    move_clock(23h)
+    expect unload("van", "trex 1 0", "skull") == "OK received"
+    move_clock(23h)
+    expect listed("NEXT 9") == [ammonite]
+    move_clock(2h)
+    expect listed("NEXT 9") == ["trex 1 1 4 wire overdue", ammonite]
+  })
+}
+
+test "closing a drive gives the wire whatever wasn't read from it" {
+  with_server(() => {
+    ship_trex()
+    expect desk("ARRIVE van") == "OK"
+    expect unload("van", "trex 1 0", "skull") == "OK received"
+    expect desk("CLOSE van") == "OK"
+    expect listed("NEXT 9") == ["trex 1 1 4 wire unread", ammonite]
+    expect listed("DRIVES") == ["van closed 9 9"]
+  })
+}
+
+test "a lost drive's pieces can go on another, and either copy will do if it's found" {
+  with_server(() => {
+    ship_trex()
+    expect museum("CLOSE van") == "OK"
+    expect museum("DRIVE jet 9 2") == "OK"
+    expect museum("PLAN 1") == "OK 2 1 0"
+    expect museum("SHIP jet") == "OK"
+    expect desk("ARRIVE jet") == "OK"
+
+    expect desk("ARRIVE van") == "OK"
+    expect unload("van", "trex 1 0", "skull") == "OK received"
+    expect unload("van", "trex 1 1", "tall") == "ERR corrupt"
+    expect listed("ROUTES trex") == ["trex 1 0 5 received", "trex 1 1 4 drive jet"]
+    expect unload("jet", "trex 1 1", "tail") == "OK complete"
   })
 }

@@ -19,11 +19,17 @@ pub data Cargo { drive: Name, size: PieceSize }
 // The report that a scan became complete.
 pub data Completion { specimen: Name, scan: ScanNumber, at: Moment, due: Moment }
 
-pub data PieceIndexes { queue: store.Index<Turn> }
+// The missing pieces wait in lanes: one for each drive, under its name, and one for the wire.
+pub const wire_lane = ""
+pub data PieceIndexes { lanes: store.Index<(Text, Turn)> }
 
 pub PieceIndexes is store.Indexes<PieceId, Piece> {
   fn add_keys(edit self, _id: PieceId, piece: Piece) {
-    if piece.place is :wire(_) { @queue.add(piece.turn()) }
+    match piece.place {
+      :wire(_) => @lanes.add((wire_lane, piece.turn()))
+      :drive(name) => @lanes.add((name, piece.turn()))
+      :received => {}
+    }
   }
 }
 
@@ -71,6 +77,17 @@ pub State is saved_state.Stored {
       total: drive => drive.load,
     )
     tx.guard_rule("each drive's load is the total of its packing list", loads_add_up)
+
+    pieces_are_listed = after.pieces.all_changes(before.pieces, (id, _, later) => {
+      some(:drive(name)) = later?.place else return true
+      after.drives.has(name) and after.cargo.has((name, id))
+    })
+
+    lists_are_kept = after.cargo.all_old_rows(before.cargo, _ => false)
+    tx.guard_rule(
+      "a piece that's on a drive is on its packing list",
+      pieces_are_listed and lists_are_kept,
+    )
 
     reports_are_true = after.completions.all_changes(before.completions, (_, earlier, later) => {
       earlier is none

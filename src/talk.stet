@@ -81,7 +81,7 @@ fn next_request(edit connection: listener.Connection) -> List<u8> {
 
 fn respond(edit connection: listener.Connection, request: Request, archive_folder: Path) -> Text {
   match request {
-    :query(query) => queries.run(database.state(), query)
+    :query(query) => queries.run(database.state(), query, Clock.now())
     :scan(specimen, number, due, piece_count) => {
       checksums = read_checksums(edit connection, piece_count)
       database.change(
@@ -108,7 +108,12 @@ fn respond(edit connection: listener.Connection, request: Request, archive_folde
     }
     :read(drive, id) => {
       piece = shipments.piece_at_desk(database.state(), drive, id)
-      receipt = receive_piece(edit connection, piece, archive_folder) catch Refusal(:corrupt) {
+      receipt = receive_piece(
+        edit connection,
+        piece,
+        drive,
+        archive_folder,
+      ) catch Refusal(:corrupt) {
         record(drive, :unreadable(id))
         fail Refusal.corrupt
       }
@@ -117,7 +122,7 @@ fn respond(edit connection: listener.Connection, request: Request, archive_folde
     }
     :watch(after) => watch(edit connection, after)
     :put(id) =>
-      "OK {receive_piece(edit connection, database.state().piece(id), archive_folder).name}"
+      "OK {receive_piece(edit connection, database.state().piece(id), none, archive_folder).name}"
   }
 }
 
@@ -134,6 +139,7 @@ fn read_checksums(edit connection: listener.Connection, count: Int) -> List<Chec
 fn receive_piece(
   edit connection: listener.Connection,
   piece: Piece,
+  from_drive: Name?,
   archive_folder: Path,
 ) -> Receipt {
   if not piece.is_missing() { return :duplicate }
@@ -141,11 +147,17 @@ fn receive_piece(
   connection.send("SEND {piece.checksum.size}\n")
   verified =
     archive.save(archive_folder, piece.id, piece.checksum, size => connection.read_exact(size))
-  database.change(rules.no_caller(), (state, tx) => catalog.receive(edit state, verified, tx.now))
+  database.change(rules.no_caller(), (state, tx) => {
+    if from_drive is some(drive) { shipments.note_reading(edit state, drive, tx.now) }
+    catalog.receive(edit state, verified, tx.now)
+  })
 }
 
 fn record(drive: Name, report: Report) {
-  database.change(rules.no_caller(), (state, _) => shipments.record(edit state, drive, report))
+  database.change(
+    rules.no_caller(),
+    (state, tx) => shipments.record(edit state, drive, report, tx.now),
+  )
 }
 
 // Plans take turns, or one could close the lists of drives that another was still filling. The

@@ -1,0 +1,42 @@
+// The route that each piece has at a given moment. The wire takes over a drive's pieces for as long
+// as that drive isn't expected. That's worked out when it's asked for, so it needs no timer, and a
+// drive that turns up late gets its pieces back without any of them being rewritten.
+import ./pieces { Piece, Place, Turn }
+import ./state { State, wire_lane }
+
+pub fn route(state: State, piece: Piece, now: Moment) -> Place {
+  :drive(name) = piece.place else return piece.place
+  drive = state.drives.get(name) else panic("drives are never removed")
+  if drive.is_expected(now) { return :drive(name) }
+  :wire(if drive.stage is :closed { :unread } else { :overdue })
+}
+
+// The first of a lane's pieces that haven't been taken yet.
+data Head { lane: Text, turn: Turn, piece: Piece }
+
+// Returns the first pieces whose route is the wire, in the order that they should be uploaded.
+pub fn wire_queue(state: State, now: Moment, after: Turn?, count: Size) -> List<Piece> {
+  var lanes: List<Text> = [wire_lane]
+  for row in state.drives.all() {
+    if not row.value().is_expected(now) { lanes.push(row.key()) }
+  }
+
+  var heads = Heap.of(lanes.filter_map(lane => head_of(state, lane, after)), goes_before)
+  var queue = List<Piece>()
+  while queue.size < count {
+    first = heads.pop(goes_before) else break
+    if head_of(state, first.lane, first.turn) is some(next) { heads.push(next, goes_before) }
+    queue.push(first.piece)
+  }
+
+  queue
+}
+
+fn head_of(state: State, lane: Text, after: Turn?) -> Head? {
+  var waiting =
+    state.pieces.all_by(it => it.lanes).under(lane).after(after.map(turn => (lane, turn)))
+  piece = (try waiting.next()).value()
+  Head { lane, turn: piece.turn(), piece }
+}
+
+fn goes_before(a: Head, b: Head) -> Bool { a.turn < b.turn }
