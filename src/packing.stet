@@ -35,7 +35,7 @@ pub fn plan_batch(
   so_far: Progress,
   rate: WireRate,
   now: Moment,
-  batch_size: PageSize = 5_000,
+  batch_size: PageSize = 2_000,
 ) -> Progress {
   open = state.drives.all().to_list().filter(((_, drive)) => drive.is_open())
   offers = open.map(((_, drive)) => Offer { room: drive.room(), courier: drive.courier })
