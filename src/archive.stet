@@ -18,6 +18,11 @@ pub fn save<E>(
   checksum: Checksum,
   read: fn(Size) -> List<u8> fails E,
 ) -> Verified {
+  // There's no evidence unless the file was saved, and the hash came out as the museum said.
+  claim if succeeds { io.save_with returned _ }
+  claim if succeeds { last matches(_, checksum) returned true }
+  claim if succeeds { result.id == id and result.checksum == checksum }
+
   folder: Path = "{archive}/{id.specimen}@{id.scan}"
   io.make_folders(folder)
 
@@ -30,8 +35,10 @@ pub fn save<E>(
       add(chunk)
     }
 
-    if hash.digest() != checksum.sha256 { fail Refusal.corrupt }
+    if not matches(hash, checksum) { fail Refusal.corrupt }
   })
 
   Verified { id, checksum }
 }
+
+fn matches(hash: Sha256, checksum: Checksum) -> Bool { hash.digest() == checksum.sha256 }

@@ -15,6 +15,11 @@ pub fn announce(
 ) {
   require 1 <= checksums.size <= terms.max_pieces_per_scan
 
+  // **An older scan never replaces a newer one.**
+  claim if (old state).specimens.row(name) is some(known) and scan < known.scan {
+    fails :stale and identical(state, old state)
+  }
+
   is_rescan = state.specimens.has(name)
   if state.specimens.get(name) is some(known) {
     if scan < known.scan { fail Refusal.stale }
@@ -48,6 +53,14 @@ pub type Receipt = received | complete | duplicate
 
 // The specimen may have been rescanned, or the piece received by another route, while it was read.
 pub fn receive(edit state: State, verified: Verified, now: Moment) -> Receipt {
+  // A piece of an older scan changes nothing, and no piece ever changes another.
+  claim if (old state).specimens.row(verified.id.specimen) is some(known)
+      and verified.id.scan < known.scan {
+    fails :stale and identical(state, old state)
+  }
+
+  claim state.pieces.differs_only_at(old state.pieces, verified.id)
+
   id = verified.id
   var piece = state.piece(id)
   if not piece.is_missing() { return :duplicate }

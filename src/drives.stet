@@ -22,6 +22,8 @@ pub type Drive {
   // Every stage that holds pieces has one, so a forgotten drive can't keep them off the wire.
   pub readonly deadline: Moment? = none,
 } where load <= capacity
+  // The server never counts on a drive that has been closed.
+  claim if @stage is :closed { @deadline is none }
 
 pub Drive is store.Row
 

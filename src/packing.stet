@@ -37,12 +37,17 @@ pub fn plan_batch(
   now: Moment,
   batch_size: PageSize = 2_000,
 ) -> Progress {
+  // **No drive is given more than it holds,** since a Drive's load can't pass its capacity.
+  claim if succeeds { loads_follow_lists(old state, state) }
+
   open = state.drives.all().to_list().filter(((_, drive)) => drive.is_open())
   offers = open.map(((_, drive)) => Offer { room: drive.room(), courier: drive.courier })
   batch = routes.wire_queue(state, now, so_far.last, batch_size)
 
   var planner = Planner(rate, so_far.wire_bytes, offers), progress = copy so_far
   for piece in batch {
+    invariant loads_follow_lists(old state, state)
+
     // A plan that was cut short packed this one. Its drive is expected again once this plan ends.
     if piece.place is :drive(name) and state.drive(name).is_open() { continue }
 
@@ -75,9 +80,21 @@ fn pack(edit state: State, take piece: Piece, name: Name, now: Moment) {
 
 fn finish_packing(edit state: State, now: Moment) {
   for name in state.drives.all().keys() {
+    invariant every other: Name { load_of(state, other) == load_of(old state, other) }
+
     var drive = state.drive(name)
     if drive.stage is not :packing { continue }
     drive.finish_packing(now)
     state.drives.put(name, drive)
   }
 }
+
+// Whether every drive's load has grown by just what was added to its packing list.
+spec fn loads_follow_lists(before: State, after: State) -> Bool {
+  every name: Name {
+    after.cargo.sum_change(before.cargo, cargo => if cargo.drive == name { cargo.size } else { 0 })
+      == some(load_of(after, name) - load_of(before, name))
+  }
+}
+
+spec fn load_of(state: State, name: Name) -> Int { state.drives.row(name)?.load else 0 }

@@ -20,10 +20,15 @@ pub type Piece {
   pub readonly checksum: Checksum,
   pub readonly place: Place,
 }
+  // **Only verified bytes make a piece received,** and then it stays received.
+  claim every method except [receive] { (@place is :received) == (old @place is :received) }
+  claim every method { @id == old @id and @checksum == old @checksum }
 
 pub Piece is store.Row
 
 pub fn Piece.new(id: PieceId, due: Moment, checksum: Checksum, is_rescan: Bool) -> Piece {
+  claim result.place is :wire(_) and result.id == id and result.checksum == checksum
+
   Piece { id, due, checksum, place: :wire(if is_rescan { :rescanned } else { :planned }) }
 }
 

@@ -17,8 +17,27 @@ pub fn Planner.new(rate: WireRate, wire_bytes: Size, take offers: List<Offer>) -
   Planner { rate, wire_bytes, offers }
 }
 
+// When a piece would arrive by a route, as the bytes that the wire could carry by then.
+spec fn Planner.arrival(self, choice: Choice, size: Int) -> Int {
+  match choice {
+    :wire => @wire_bytes + size
+    :drive(at) => (@offers.get(at)?.courier else 0) * @rate
+  }
+}
+
 // Chooses the next piece's route, and takes up room for it there.
 pub fn Planner.place(edit self, size: PieceSize) -> Choice {
+  claim result == (old self).choose(size)
+
+  // Only the chosen route is charged for the piece.
+  claim match result {
+    :wire => @wire_bytes == old @wire_bytes + size and @offers == old @offers
+    :drive(at) => at < @offers.size
+      and size <= old @offers[at].room
+      and @offers[at].room == old @offers[at].room - size
+      and @wire_bytes == old @wire_bytes
+  }
+
   choice = @choose(size)
   match choice {
     :wire => @wire_bytes += size
@@ -30,9 +49,30 @@ pub fn Planner.place(edit self, size: PieceSize) -> Choice {
 
 // A tie goes to the wire, and then to the first drive, which keeps a specimen's pieces together.
 fn Planner.choose(self, size: PieceSize) -> Choice {
+  claim if result is :drive(at) { at < @offers.size and size <= @offers[at].room }
+
+  // Neither the wire nor any drive with room for it would bring the piece sooner.
+  claim @arrival(result, size) <= @arrival(:wire, size)
+  claim every offer in @offers {
+    if offer.room >= size { @arrival(result, size) <= offer.courier * @rate }
+  }
+
+  // No piece is made late by a courier when the wire would have met its due date.
+  claim every seconds_left: Int {
+    if result is :drive(at) and @wire_bytes + size <= seconds_left * @rate {
+      @offers[at].courier <= seconds_left
+    }
+  }
+
   // Times are compared as the bytes that the wire could carry in them, so nothing is rounded.
   var best = Choice.wire, soonest = @wire_bytes + size
   for at, offer in @offers {
+    invariant if best is :drive(chosen) { chosen < at and size <= @offers[chosen].room }
+    invariant soonest == @arrival(best, size) and soonest <= @wire_bytes + size
+    invariant every seen in @offers[..at] {
+      if seen.room >= size { soonest <= seen.courier * @rate }
+    }
+
     arrival = offer.courier * @rate
     if offer.room >= size and arrival < soonest {
       best = :drive(at)

@@ -5,6 +5,18 @@ import ./pieces { Piece, Place, Turn }
 import ./state { State, wire_lane }
 
 pub fn route(state: State, piece: Piece, now: Moment) -> Place {
+  // **Every missing piece has a route.** It's the wire, unless its own drive is still on time.
+  claim (result is :received) == (piece.place is :received)
+  claim if piece.place is :wire(_) { result is :wire(_) }
+  claim if piece.place is :drive(name) {
+    state.drives.row(name) is some(drive)
+      and if drive.stage is not :closed and drive.deadline is some(deadline) and now <= deadline {
+        result == :drive(name)
+      } else {
+        result is :wire(_)
+      }
+  }
+
   :drive(name) = piece.place else return piece.place
   drive = state.drives.get(name) else panic("drives are never removed")
   if drive.is_expected(now) { return :drive(name) }

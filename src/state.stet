@@ -55,7 +55,9 @@ pub State is saved_state.Stored {
       later is some(specimen) and specimen.scan >= was.scan
     })
 
-    tx.guard_rule("a specimen never goes back to an older scan", scans_only_advance)
+    kept_scans_only_advance =
+      tx.keeps_rule("a specimen never goes back to an older scan", scans_only_advance)
+    proved require kept_scans_only_advance
 
     missing_adds_up = after.pieces.totals_match(
       before.pieces,
@@ -76,7 +78,9 @@ pub State is saved_state.Stored {
       totals_before: before.drives,
       total: drive => drive.load,
     )
-    tx.guard_rule("each drive's load is the total of its packing list", loads_add_up)
+    kept_loads_add_up =
+      tx.keeps_rule("each drive's load is the total of its packing list", loads_add_up)
+    proved require kept_loads_add_up
 
     pieces_are_listed = after.pieces.all_changes(before.pieces, (id, _, later) => {
       some(:drive(name)) = later?.place else return true
@@ -96,7 +100,9 @@ pub State is saved_state.Stored {
         and not before.is_complete(report.specimen, report.scan)
     })
 
-    tx.guard_rule("a scan is reported only as it becomes complete", reports_are_true)
+    kept_reports_are_true =
+      tx.keeps_rule("a scan is reported only as it becomes complete", reports_are_true)
+    proved require kept_reports_are_true
   }
 }
 
@@ -114,7 +120,9 @@ pub fn State.pieces_of(self, name: Name) -> List<Piece> {
 }
 
 pub fn State.piece(self, id: PieceId) -> Piece {
-  if id.scan < @specimen(id.specimen).scan { fail Refusal.stale }
+  newest = @specimen(id.specimen).scan
+  if id.scan < newest { fail Refusal.stale }
+  if id.scan > newest { fail Refusal.unknown }
   @pieces.get(id) else fail Refusal.unknown
 }
 
