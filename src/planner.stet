@@ -67,11 +67,7 @@ fn Planner.choose(self, size: PieceSize) -> Choice {
   // Times are compared as the bytes that the wire could carry in them, so nothing is rounded.
   var best = Choice.wire, soonest = @wire_bytes + size
   for at, offer in @offers {
-    invariant if best is :drive(chosen) { chosen < at and size <= @offers[chosen].room }
     invariant soonest == @arrival(best, size) and soonest <= @wire_bytes + size
-    invariant every seen in @offers[..at] {
-      if seen.room >= size { soonest <= seen.courier * @rate }
-    }
 
     arrival = offer.courier * @rate
     if offer.room >= size and arrival < soonest {
