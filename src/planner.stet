@@ -38,6 +38,12 @@ pub fn Planner.place(edit self, size: PieceSize) -> Choice {
       and @wire_bytes == old @wire_bytes
   }
 
+  claim @rate == old @rate and @offers.size == old @offers.size
+  claim every at, offer in @offers {
+    offer.courier == old @offers[at].courier
+      and (result == :drive(at) or offer.room == old @offers[at].room)
+  }
+
   choice = @choose(size)
   match choice {
     :wire => @wire_bytes += size
