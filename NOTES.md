@@ -7,6 +7,9 @@
   isn't needed for a year could make everything else late.
 - **What's the best plan when some specimens have to be late?** Here the earliest due date always
   goes first, which keeps the longest delay short. It doesn't give up on one specimen to save others.
+- **Should the wire race a drive that's on schedule?** Here it doesn't, even if it's idle, or the
+  drive left so late that it will miss a due date. The museum can upload those pieces anyway, or
+  CLOSE the drive to have them queued.
 - **May an older scan be thrown away?** Here it never is. Its files stay in the archive, apart from
   the newer scan's, until someone removes them.
 
@@ -18,3 +21,20 @@
    checksum and saved. Shipping or delivering a drive isn't enough.
 5. A scan is reported complete once, when its last piece is received, and never before.
 6. Whatever the server has confirmed is still there after a crash or a power failure.
+
+## Other rules
+- A packed drive is overdue once its courier's time has passed since the plan. SHIP starts that time
+  again, once. Plans allow nothing for copying or reading, so include those in the courier's time.
+- A delivered drive is overdue a day after its ARRIVE, or after the desk last sent a piece from it or
+  reported one unreadable.
+- ARRIVE is accepted without a SHIP, and reopens a drive that was closed. The drive then gets back
+  its missing pieces, apart from those that were unreadable or were put on another drive.
+- A packed drive's list never changes, and room that a rescan or an upload frees isn't used again.
+- A plan that's cut short leaves drives `packing`, and they can't be listed or shipped until another
+  PLAN finishes them.
+- A good copy of a missing piece is accepted from the wire, or from any drive that it was packed on.
+- A rescan starts from nothing, even if some of its pieces are the same as before.
+- Repeating a SCAN or a DRIVE changes nothing, and one with different details is refused. So a due
+  date can only be moved by a rescan, and each trip needs a new name for its drive.
+- NEXT reserves nothing, so several uploaders have to divide its list among themselves.
+- A client has 30 seconds to sign in, and may then be silent for 10 minutes, or forever in a WATCH.

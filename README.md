@@ -1,4 +1,111 @@
 # By Wire or by Courier
 
-A TCP server that divides a collection of fossil scans between a slow network and shipped drives.
-SPEC.md says what it's for.
+A TCP server that receives a collection of fossil scans too large for the museum's connection. It
+decides what to upload and what to put on each shipped drive, checks every piece that arrives by
+either route, and turns the network to whatever the drives fail to bring. It reports each specimen
+as it becomes complete.
+
+## Running it
+
+    stet build
+    TOKENS=museum:demo-museum-token,desk:demo-loading-desk-token tmp/main --listen 127.0.0.1:9000
+
+`TOKENS` has a token for each of the two roles. Outside a demo, make them from 16 random bytes, and
+use a tunnel, since the protocol isn't encrypted. The server keeps its records in the folder `DATA`
+(./data by default), and the pieces in `ARCHIVE` (./archive), as `SPECIMEN@SCAN/0000` and so on.
+
+In another bash, in the same folder, this plays the museum on descriptor 3 and the desk on 4:
+
+```bash
+exec 3<>/dev/tcp/127.0.0.1/9000 4<>/dev/tcp/127.0.0.1/9000
+say() { printf "$2" >&$1; timeout 0.3 cat <&$1; }
+piece() { echo "${#1} $(printf $1 | sha256sum | cut -c-64)"; }
+
+say 3 'HELLO demo-museum-token\n'         # OK museum
+say 3 "SCAN trex 1 2099-01-01T00:00:00Z 3\n$(piece skull)\n$(piece spine)\n$(piece tail)\n"  # OK
+say 3 'DRIVE van 100 5\n'                 # OK           100 bytes, 5 seconds away
+say 3 'PLAN 1\n'                          # OK 2 1 0     two by drive, one by wire, none late
+say 3 'PUT trex 1 0\nskull'               # SEND 5, OK received
+say 3 'SHIP van\n'                        # OK
+
+say 4 'HELLO demo-loading-desk-token\n'   # OK desk
+say 4 'ARRIVE van\n'                      # OK
+say 4 'READ van trex 1 1\nspine'          # SEND 5, OK received
+say 4 'READ van trex 1 2\ntall'           # SEND 4, ERR corrupt
+
+say 3 'NEXT 10\n'                         # OK 1, trex 1 2 4 wire unreadable
+say 3 'PUT trex 1 2\ntail'                # SEND 4, OK complete
+say 3 'WATCH 0\n'                         # OK, COMPLETE 1 trex 1 on-time …
+cat archive/trex@1/*                      # skullspinetail
+```
+
+## How it plans
+The museum cuts each scan into pieces, and they all start out on the wire. PLAN goes through the
+wire's pieces by due date, and gives each the route that would bring it first: the wire, behind what
+it already has, or a spare drive with room. So offer all the drives that you have, and then plan.
+
+A drive goes from `spare` through `packing`, `packed`, `shipped` and `delivered` to `closed`. Its
+missing pieces go to the wire if it's closed, and for as long as it's overdue. A later PLAN may put
+them on another drive. The wire takes the earliest due date first, and among equals, the pieces that
+were redirected or rescanned.
+
+## The protocol
+A request is a line of words. The reply is `OK …` or `ERR word`, and a listing is `OK n` followed by
+n lines. PIECE stands for three words: the specimen, the scan's number and the piece's index, from
+0. Sizes are in bytes, and times are in RFC 3339.
+
+| Request | From | What it does |
+|-|-|-|
+| `HELLO token` | either | Signs in. It has to come first. |
+| `SCAN specimen number due count` | museum | Announces a scan. `count` lines of `size sha256-in-hex` follow, one for each piece. A higher number is a rescan. |
+| `DRIVE name capacity seconds` | museum | Offers a drive for one trip, with its courier's time. |
+| `PLAN bytes-per-second` | museum | Fills the spare drives. Replies `OK by-drive by-wire late`, counting the pieces that were on the wire. |
+| `PUT PIECE` | museum | Uploads a piece. |
+| `SHIP drive` | museum | Says that the courier has it. |
+| `ARRIVE drive` | desk | Says that it was delivered. |
+| `READ drive PIECE` | desk | Sends a piece that was read from it. A corrupt one goes to the wire. |
+| `UNREADABLE drive PIECE` | desk | Gives a piece up to the wire. |
+| `CLOSE drive` | either | Says that it's finished, lost or withdrawn. |
+| `NEXT n` | either | Lists the next n pieces to upload, as `PIECE size wire reason`. The reason is `planned`, `rescanned`, `unreadable`, `overdue` or `unread` (its drive was closed). |
+| `ROUTES specimen` | either | Lists all of its pieces, as `PIECE size` and then `wire reason`, `drive name` or `received`. |
+| `STATUS specimen` | either | Replies `OK complete\|incomplete scan missing pieces due`. |
+| `LIST drive n [PIECE]` | either | Lists n lines of its packing list, after PIECE, as `PIECE size missing\|received\|stale`. |
+| `DRIVES` | either | Lists `name stage load capacity`, with `expected\|overdue deadline` unless it's spare or closed. |
+| `WATCH after` | either | Sends `COMPLETE number specimen scan on-time\|late time` for each report after that number, and then as they happen. It takes over the connection. |
+
+PUT and READ answer `SEND size` if the piece is wanted. The client should wait for that, and then
+send exactly that many bytes. The final reply is `OK received`, `OK complete` for a scan's last
+piece, `OK duplicate`, `ERR stale` for an older scan, or `ERR corrupt`.
+
+src/refusal.stet explains each error but `down`, which means that the server couldn't save. The
+connection is closed after `syntax`, `denied`, `busy` and `down`. After `down` or a lost reply, it's
+safe to send the request again.
+
+The limits are 1 GiB for a piece, 10,000 pieces for a scan, a million pieces in the newest scans,
+10,000 drives of up to 1 PiB and 366 days each, 100 GB a second, and 10,000 lines for a listing. A
+name is up to 64 of `a-z 0-9 - _ .`, and can't start with a dot.
+
+## What's proved
+- **Routes.** A missing piece's route is the wire, unless its drive is neither closed nor past its
+  deadline. That NEXT finds all the pieces on the wire, and in the right order, is only tested.
+- **Capacity.** A drive's load is the total of its packing list. That the load is within its
+  capacity is checked whenever a drive is changed or loaded, and the planner is proved to choose only
+  a drive with room.
+- **Older scans.** No change takes a specimen back to an older scan. Announcing one, or receiving a
+  piece of one, is refused and changes no record. That the newer scan's files are left alone is only
+  tested.
+- **Verification.** Nothing but the evidence of a check can mark a piece received, and there's no
+  evidence unless the hash matched and the file was saved. That the evidence is for the same piece is
+  checked on every call. That the bytes which are hashed are the ones sent and saved is only tested.
+- **Reports.** A report is only added in the change that takes its scan's count of missing pieces to
+  0, and is never altered. That every complete scan gets exactly one is only tested.
+- **Planning.** Given the pieces before it, no route would bring a piece sooner than the one that the
+  planner chooses. Feeding it the right pieces and drives is only tested.
+
+Two more rules are checked after every change, and nothing is saved if one is broken: each specimen
+counts exactly its missing pieces, and a piece that's waiting for a drive is on its packing list.
+
+The rest is only tested. Random histories are compared with a plain model, and small plans with
+every other possible plan. Simulations try races, crashes and power failures. test/largest.stet runs
+the built server with a million pieces and 10,000 drives, where a plan took 9 seconds, and the server
+about 150 MB.
