@@ -1,6 +1,7 @@
 // The stored data, and the rules that every change to it has to follow.
 import server/saved_state
 import server/store
+import ./changes
 import ./drives { Drive }
 import ./pieces { Piece, Turn }
 import ./refusal { Refusal }
@@ -50,59 +51,33 @@ pub const database = saved_state.Database<State>.new()
 pub State is saved_state.Stored {
   // This runs after every change, and nothing is saved if a rule is broken.
   fn rules(before: State, after: State, edit tx: saved_state.Tx) {
-    scans_only_advance = after.specimens.all_changes(before.specimens, (_, earlier, later) => {
-      was = earlier else return true
-      later is some(specimen) and specimen.scan >= was.scan
-    })
-
-    kept_scans_only_advance =
-      tx.keeps_rule("a specimen never goes back to an older scan", scans_only_advance)
-    proved require kept_scans_only_advance
-
-    missing_adds_up = after.pieces.totals_match(
-      before.pieces,
-      key: piece => piece.id.specimen,
-      amount: piece => if piece.is_missing() { 1 } else { 0 },
-      totals: after.specimens,
-      totals_before: before.specimens,
-      total: specimen => specimen.missing_count,
+    kept_scans = tx.keeps_rule(
+      "a specimen never goes back to an older scan",
+      changes.scans_only_advance(before, after),
     )
-    tx.guard_rule("each specimen counts exactly its missing pieces", missing_adds_up)
+    proved require kept_scans
 
-    // A Drive's own type keeps its load within its capacity.
-    loads_add_up = after.cargo.totals_match(
-      before.cargo,
-      key: cargo => cargo.drive,
-      amount: cargo => cargo.size,
-      totals: after.drives,
-      totals_before: before.drives,
-      total: drive => drive.load,
+    tx.guard_rule(
+      "each specimen counts exactly its missing pieces",
+      changes.missing_adds_up(before, after),
     )
-    kept_loads_add_up =
-      tx.keeps_rule("each drive's load is the total of its packing list", loads_add_up)
-    proved require kept_loads_add_up
 
-    pieces_are_listed = after.pieces.all_changes(before.pieces, (id, _, later) => {
-      some(:drive(name)) = later?.place else return true
-      after.drives.has(name) and after.cargo.has((name, id))
-    })
+    kept_loads = tx.keeps_rule(
+      "each drive's load is the total of its packing list",
+      changes.loads_add_up(before, after),
+    )
+    proved require kept_loads
 
-    lists_are_kept = after.cargo.all_old_rows(before.cargo, _ => false)
     tx.guard_rule(
       "a piece that's on a drive is on its packing list",
-      pieces_are_listed and lists_are_kept,
+      changes.pieces_are_listed(before, after),
     )
 
-    reports_are_true = after.completions.all_changes(before.completions, (_, earlier, later) => {
-      earlier is none
-        and later is some(report)
-        and after.is_complete(report.specimen, report.scan)
-        and not before.is_complete(report.specimen, report.scan)
-    })
-
-    kept_reports_are_true =
-      tx.keeps_rule("a scan is reported only as it becomes complete", reports_are_true)
-    proved require kept_reports_are_true
+    kept_reports = tx.keeps_rule(
+      "a scan is reported only as it becomes complete",
+      changes.reports_are_true(before, after),
+    )
+    proved require kept_reports
   }
 }
 
@@ -128,6 +103,6 @@ pub fn State.piece(self, id: PieceId) -> Piece {
 
 pub fn State.drive(self, name: Name) -> Drive { @drives.get(name) else fail Refusal.unknown }
 
-fn State.is_complete(self, name: Name, scan: ScanNumber) -> Bool {
+pub fn State.is_complete(self, name: Name, scan: ScanNumber) -> Bool {
   @specimens.get(name) is some(specimen) and specimen.scan == scan and specimen.missing_count == 0
 }
