@@ -1,5 +1,6 @@
 // What each rule in `State.rules` asks of a change. They run at every write, so they start from the
 // rows that it edited.
+import ./counting { counts_follow_pieces }
 import ./state { State }
 
 pub fn scans_only_advance(before: State, after: State) -> Bool {
@@ -10,6 +11,8 @@ pub fn scans_only_advance(before: State, after: State) -> Bool {
 }
 
 pub fn missing_adds_up(before: State, after: State) -> Bool {
+  claim if counts_follow_pieces(before, after) { result }
+
   after.pieces.totals_match(
     before.pieces,
     key: piece => piece.id.specimen,

@@ -1,12 +1,14 @@
 // Takes the drives that the museum offers, and fills them from the wire's queue. A plan is made in
 // batches, each of them a change of its own, so that other clients needn't wait for all of it.
+import ./counting { newly_missing }
 import ./drives { Drive }
 import ./pieces { Piece, Turn }
 import ./planner { Offer, Planner }
 import ./refusal { Refusal }
 import ./routes
 import ./state { Cargo, State, max_drives }
-import ./terms { Capacity, CourierSeconds, Name, PageSize, WireRate }
+import ./terms { Capacity, CourierSeconds, Name, PageSize, PieceId, WireRate }
+import ./validity { is_valid }
 
 // Offering the same drive again changes nothing.
 pub fn offer(edit state: State, name: Name, capacity: Capacity, courier: CourierSeconds) {
@@ -39,6 +41,10 @@ pub fn plan_batch(
 ) -> Progress {
   // **No drive is given more than it holds,** since a Drive's load can't pass its capacity.
   claim if succeeds { loads_follow_lists(old state, state) }
+  claim if succeeds and is_valid(old state) { only_moves_pieces(old state, state) }
+  claim if succeeds and is_valid(old state) { is_valid(state) } by {
+    counting.other_counts_hold(old state, state, none)
+  }
 
   open = state.drives.all().to_list().filter(((_, drive)) => drive.is_open())
   offers = open.map(((_, drive)) => Offer { room: drive.room(), courier: drive.courier })
@@ -47,6 +53,7 @@ pub fn plan_batch(
   var planner = Planner(rate, so_far.wire_bytes, offers), progress = copy so_far
   for piece in batch {
     invariant loads_follow_lists(old state, state)
+    invariant if is_valid(old state) { only_moves_pieces(old state, state) }
 
     // A plan that was cut short packed this one. Its drive is expected again once this plan ends.
     if piece.place is :drive(name) and state.drive(name).is_open() { continue }
@@ -95,6 +102,19 @@ spec fn loads_follow_lists(before: State, after: State) -> Bool {
     after.cargo.sum_change(before.cargo, cargo => if cargo.drive == name { cargo.size } else { 0 })
       == some(load_of(after, name) - load_of(before, name))
   }
+}
+
+spec fn only_moves_pieces(before: State, after: State) -> Bool {
+  (every id: PieceId {
+    match (before.pieces.row(id), after.pieces.row(id)) {
+      (some(was), some(piece)) => piece.id == was.id
+        and piece.due == was.due
+        and piece.checksum == was.checksum
+        and piece.is_missing() == was.is_missing()
+      (none, none) => true
+      else => false
+    }
+  }) and (every name: Name { newly_missing(before, after, name) == some(0) })
 }
 
 spec fn load_of(state: State, name: Name) -> Int { state.drives.row(name)?.load else 0 }

@@ -3,6 +3,7 @@
 // drive that turns up late gets its pieces back without any of them being rewritten.
 import ./pieces { Piece, Place, Turn }
 import ./state { State, wire_lane }
+import ./validity { has_newest_pieces }
 
 pub fn route(state: State, piece: Piece, now: Moment) -> Place {
   // **Every missing piece has a route.** It's the wire, unless its own drive is still on time.
@@ -28,6 +29,10 @@ data Head { lane: Text, turn: Turn, piece: Piece }
 
 // Returns the first pieces whose route is the wire, in the order that they should be uploaded.
 pub fn wire_queue(state: State, now: Moment, after: Turn?, count: Size) -> List<Piece> {
+  claim if has_newest_pieces(state) {
+    every piece in result { is_stored(state, piece) }
+  }
+
   var lanes: List<Text> = [wire_lane]
   for row in state.drives.all() {
     if not row.value().is_expected(now) { lanes.push(row.key()) }
@@ -36,6 +41,14 @@ pub fn wire_queue(state: State, now: Moment, after: Turn?, count: Size) -> List<
   var heads = Heap.of(lanes.filter_map(lane => head_of(state, lane, after)), goes_before)
   var queue = List<Piece>()
   while queue.size < count {
+    invariant if has_newest_pieces(state) {
+      every piece in queue { is_stored(state, piece) }
+    }
+
+    invariant if has_newest_pieces(state) {
+      every head in heads.items() { is_stored(state, head.piece) }
+    }
+
     first = heads.pop(goes_before) else break
     if head_of(state, first.lane, first.turn) is some(next) { heads.push(next, goes_before) }
     queue.push(first.piece)
@@ -45,10 +58,14 @@ pub fn wire_queue(state: State, now: Moment, after: Turn?, count: Size) -> List<
 }
 
 fn head_of(state: State, lane: Text, after: Turn?) -> Head? {
-  var waiting =
-    state.pieces.all_by(it => it.lanes).under(lane).after(after.map(turn => (lane, turn)))
-  piece = (try waiting.next()).value()
+  claim if has_newest_pieces(state) and result is some(head) { is_stored(state, head.piece) }
+
+  waiting = state.pieces.all_by(it => it.lanes).under(lane).after(after.map(turn => (lane, turn)))
+  var found = waiting.limit(1).values()
+  piece = try found.pop()
   Head { lane, turn: piece.turn(), piece }
 }
+
+spec fn is_stored(state: State, piece: Piece) -> Bool { state.pieces.row(piece.id) == some(piece) }
 
 fn goes_before(a: Head, b: Head) -> Bool { a.turn < b.turn }

@@ -1,11 +1,17 @@
 // Follows a packed drive to the loading desk. Nothing here receives a piece: only its bytes can.
+import ./counting
 import ./pieces { Piece }
 import ./protocol { Report }
 import ./refusal { Refusal }
 import ./state { State }
 import ./terms { Name, PieceId }
+import ./validity { is_valid }
 
 pub fn record(edit state: State, name: Name, report: Report, now: Moment) {
+  claim if succeeds and is_valid(old state) { is_valid(state) } by {
+    counting.other_counts_hold(old state, state, none)
+  }
+
   var drive = state.drive(name)
   match report {
     :shipped => drive.ship(now)
@@ -24,6 +30,10 @@ pub fn record(edit state: State, name: Name, report: Report, now: Moment) {
 
 // Keeps a drive from going overdue while the desk is getting pieces from it.
 pub fn note_reading(edit state: State, name: Name, now: Moment) {
+  claim if succeeds and is_valid(old state) { is_valid(state) } by {
+    counting.other_counts_hold(old state, state, none)
+  }
+
   var drive = state.drive(name)
   drive.note_reading(now)
   state.drives.put(name, drive)

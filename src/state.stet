@@ -6,6 +6,7 @@ import ./drives { Drive }
 import ./pieces { Piece, Turn }
 import ./refusal { Refusal }
 import ./terms { Name, PieceCount, PieceId, PieceSize, ScanNumber }
+import ./validity { is_valid }
 
 // With pieces of the largest size, that's nearly a pebibyte.
 pub const max_pieces = 1_000_000
@@ -57,10 +58,8 @@ pub State is saved_state.Stored {
     )
     proved require kept_scans
 
-    tx.guard_rule(
-      "each specimen counts exactly its missing pieces",
-      changes.missing_adds_up(before, after),
-    )
+    missing_adds_up = changes.missing_adds_up(before, after)
+    tx.guard_rule("each specimen counts exactly its missing pieces", missing_adds_up)
 
     kept_loads = tx.keeps_rule(
       "each drive's load is the total of its packing list",
@@ -68,16 +67,22 @@ pub State is saved_state.Stored {
     )
     proved require kept_loads
 
-    tx.guard_rule(
-      "a piece that's on a drive is on its packing list",
-      changes.pieces_are_listed(before, after),
-    )
+    pieces_are_listed = changes.pieces_are_listed(before, after)
+    tx.guard_rule("a piece that's on a drive is on its packing list", pieces_are_listed)
 
     kept_reports = tx.keeps_rule(
       "a scan is reported only as it becomes complete",
       changes.reports_are_true(before, after),
     )
     proved require kept_reports
+
+    // Every change keeps the State valid, and so keeps the rules above that depend on that. Only
+    // tests skip the proofs, as package.stet sees to.
+    if not tx.skips_proof {
+      proved require if is_valid(before) { is_valid(after) }
+      proved require if is_valid(before) { missing_adds_up }
+      proved require if is_valid(before) { pieces_are_listed }
+    }
   }
 }
 
