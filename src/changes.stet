@@ -2,12 +2,65 @@
 // rows that it edited.
 import ./counting { counts_follow_pieces }
 import ./state { State }
+import ./terms { PieceId }
 
 pub fn scans_only_advance(before: State, after: State) -> Bool {
   after.specimens.all_changes(before.specimens, (_, earlier, later) => {
     was = earlier else return true
     later is some(specimen) and specimen.scan >= was.scan
   })
+}
+
+pub fn scans_are_fixed(before: State, after: State) -> Bool {
+  specimens_are_fixed = after.specimens.all_changes(before.specimens, (_, earlier, later) => {
+    (some(was), some(specimen)) = (earlier, later) else return true
+    specimen.scan != was.scan
+      or (specimen.due == was.due and specimen.piece_count == was.piece_count)
+  })
+
+  pieces_are_fixed = after.pieces.all_changes(before.pieces, (_, earlier, later) => {
+    was = earlier else return true
+    piece = later else return true
+    piece.id == was.id and piece.due == was.due and piece.checksum == was.checksum
+  })
+
+  specimens_are_fixed and pieces_are_fixed
+}
+
+pub fn receipts_are_final(before: State, after: State) -> Bool {
+  after.pieces.all_changes(before.pieces, (_, earlier, later) => {
+    piece = later else return true
+    was = earlier else return piece.place is not :received
+    was.place is not :received or piece.place is :received
+  })
+}
+
+pub fn keeps_newest_pieces(before: State, after: State) -> Bool {
+  edits_fit = after.pieces.all_changes(before.pieces, (id, earlier, later) => {
+    if earlier is not none and later is not none { return true }
+    is_newest = after.specimens.get(id.specimen) is some(specimen)
+      and id.scan == specimen.scan
+      and id.index < specimen.piece_count
+    is_newest == (later is not none)
+  })
+
+  rescans_are_whole = after.specimens.all_changes(before.specimens, (name, earlier, later) => {
+    specimen = later else return true
+    if earlier is some(was) {
+      if was.scan == specimen.scan { return true }
+      if any index in 0..was.piece_count {
+        after.pieces.has(PieceId { specimen: name, scan: was.scan, index })
+      } {
+        return false
+      }
+    }
+
+    every index in 0..specimen.piece_count {
+      after.pieces.has(PieceId { specimen: name, scan: specimen.scan, index })
+    }
+  })
+
+  edits_fit and rescans_are_whole
 }
 
 pub fn missing_adds_up(before: State, after: State) -> Bool {

@@ -61,6 +61,15 @@ pub State is saved_state.Stored {
     missing_adds_up = changes.missing_adds_up(before, after)
     tx.guard_rule("each specimen counts exactly its missing pieces", missing_adds_up)
 
+    keeps_newest_pieces = changes.keeps_newest_pieces(before, after)
+    tx.guard_rule("a specimen has just the pieces of its newest scan", keeps_newest_pieces)
+
+    scans_are_fixed = changes.scans_are_fixed(before, after)
+    tx.guard_rule("a scan stays as it was announced", scans_are_fixed)
+
+    receipts_are_final = changes.receipts_are_final(before, after)
+    tx.guard_rule("a piece starts out missing, and never goes back to that", receipts_are_final)
+
     kept_loads = tx.keeps_rule(
       "each drive's load is the total of its packing list",
       changes.loads_add_up(before, after),
@@ -81,6 +90,9 @@ pub State is saved_state.Stored {
     if not tx.skips_proof {
       proved require if is_valid(before) { is_valid(after) }
       proved require if is_valid(before) { missing_adds_up }
+      proved require if is_valid(before) { keeps_newest_pieces }
+      proved require if is_valid(before) { scans_are_fixed }
+      proved require if is_valid(before) { receipts_are_final }
       proved require if is_valid(before) { pieces_are_listed }
     }
   }

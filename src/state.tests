@@ -1,18 +1,36 @@
 // These tests break each rule in `State.rules` on purpose, which the commands never do.
+import sha256
+import system { FakeDisk }
+import ./archive
 import ./catalog
 import ./packing
 import ./terms { Checksum }
 
+with Fs, Disk, FileInfo, FileControl = FakeDisk.new()
+
 const now = Moment.epoch()
 
 fn skull() -> PieceId { PieceId { specimen: "trex", scan: 2, index: 0 } }
+fn tail() -> PieceId { PieceId { specimen: "trex", scan: 2, index: 1 } }
 
-// Returns the rule that this edit breaks, starting with one missing piece and an empty drive.
-fn rule_broken_by(make_edit: fn(edit State) fails Refusal) -> Text? {
-  var before = State {}
-  catalog.announce(edit before, "trex", 2, now, [Checksum { size: 5, sha256: [0; 32] }])
-  packing.offer(edit before, "van", 9, 1)
+// Every piece has the same contents.
+fn bones() -> Checksum { Checksum { size: 5, sha256: sha256.sha256("bones") } }
 
+fn verify(id: PieceId) -> archive.Verified {
+  archive.save("archive", id, bones(), _ => copy "bones".bytes)
+}
+
+// The skull is missing, the tail has been received, and there's an empty drive.
+fn sample() -> State {
+  var state = State {}
+  catalog.announce(edit state, "trex", 2, now, [bones(), bones()])
+  _ = catalog.receive(edit state, verify(tail()), now)
+  packing.offer(edit state, "van", 9, 1)
+  state
+}
+
+fn rule_broken_by<E>(make_edit: fn(edit State) fails E) -> Text? {
+  before = sample()
   var after = copy before, tx = saved_state.fake_tx("", now)
   make_edit(edit after)
   saved_state.run_rules(before, after, edit tx)
@@ -32,6 +50,58 @@ test "a specimen can't go back to an older scan" {
 test "a missing piece can't be forgotten" {
   expect rule_broken_by(state => state.pieces.remove(skull()))
     == "each specimen counts exactly its missing pieces"
+}
+
+test "a piece of an older scan can't be kept, nor one of the newest be left out" {
+  rule = "a specimen has just the pieces of its newest scan"
+  expect rule_broken_by(state => state.pieces.remove(tail())) == rule
+  expect rule_broken_by(state => {
+    older = state.piece(tail())
+    catalog.announce(edit state, "trex", 3, now, [bones()])
+    state.pieces.put(tail(), older)
+  }) == rule
+
+  dodo = Specimen { scan: 1, due: now, piece_count: 1, missing_count: 0 }
+  expect rule_broken_by(state => state.specimens.put("dodo", dodo)) == rule
+}
+
+test "a piece can't be added to an older scan, or past the end of the newest" {
+  id = each(PieceId { ..skull(), scan: 1 }, PieceId { ..skull(), index: 2 })
+  expect rule_broken_by(state => {
+    state.pieces.put(id, Piece(id, now, bones(), false))
+    _ = state.specimens.update("trex", trex => { trex.missing_count += 1 })
+  }) == "a specimen has just the pieces of its newest scan"
+}
+
+test "a scan's checksums, size and due date can't be replaced" {
+  rule = "a scan stays as it was announced"
+  for other in [
+    Piece(skull(), now, Checksum { ..bones(), sha256: [0; 32] }, false),
+    Piece(skull(), now, Checksum { ..bones(), size: 1 }, false),
+    Piece(skull(), now + 1h, bones(), false),
+    Piece(tail(), now, bones(), false),
+  ] {
+    expect rule_broken_by(state => state.pieces.put(skull(), other)) == rule
+  }
+
+  trex = sample().specimen("trex")
+  for other in [Specimen { ..trex, due: now + 1h }, Specimen { ..trex, piece_count: 1 }] {
+    expect rule_broken_by(state => state.specimens.put("trex", other)) == rule
+  }
+}
+
+test "a received piece can't go missing again, even if it's counted" {
+  expect rule_broken_by(state => {
+    state.pieces.put(tail(), Piece(tail(), now, bones(), false))
+    _ = state.specimens.update("trex", trex => { trex.missing_count += 1 })
+  }) == "a piece starts out missing, and never goes back to that"
+}
+
+test "a piece can't be received in the change that announces it" {
+  expect rule_broken_by(state => {
+    catalog.announce(edit state, "trex", 3, now, [bones(), bones()])
+    _ = catalog.receive(edit state, verify(PieceId { ..tail(), scan: 3 }), now)
+  }) == "a piece starts out missing, and never goes back to that"
 }
 
 test "nothing can be packed without taking up room" {
