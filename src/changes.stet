@@ -88,6 +88,29 @@ pub fn loads_add_up(before: State, after: State) -> Bool {
   )
 }
 
+pub fn sizes_are_real(before: State, after: State) -> Bool {
+  after.cargo.all_changes(before.cargo, ((drive, id), _, later) => {
+    cargo = later else return true
+    cargo.drive == drive and after.pieces.get(id)?.checksum.size == cargo.size
+  })
+}
+
+pub fn drives_are_fixed(before: State, after: State) -> Bool {
+  after.drives.all_changes(before.drives, (_, earlier, later) => {
+    was = earlier else return true
+    later is some(drive) and drive.capacity == was.capacity and drive.courier == was.courier
+  })
+}
+
+// Every line adds to the load, and none is ever edited, so the same load means the same list.
+pub fn lists_are_final(before: State, after: State) -> Bool {
+  after.drives.all_changes(before.drives, (_, earlier, later) => {
+    (some(was), some(drive)) = (earlier, later) else return true
+    was.stage is :spare | :packing
+      or (drive.load == was.load and drive.stage is not :spare | :packing)
+  })
+}
+
 pub fn pieces_are_listed(before: State, after: State) -> Bool {
   are_listed = after.pieces.all_changes(before.pieces, (id, _, later) => {
     some(:drive(name)) = later?.place else return true

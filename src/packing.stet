@@ -8,7 +8,7 @@ import ./refusal { Refusal }
 import ./routes
 import ./state { Cargo, State, max_drives }
 import ./terms { Capacity, CourierSeconds, Name, PageSize, PieceId, WireRate }
-import ./validity { is_valid }
+import ./validity { has_true_lists, is_valid, lists_waiting_pieces, load_of }
 
 // Offering the same drive again changes nothing.
 pub fn offer(edit state: State, name: Name, capacity: Capacity, courier: CourierSeconds) {
@@ -39,8 +39,8 @@ pub fn plan_batch(
   now: Moment,
   batch_size: PageSize = 2_000,
 ) -> Progress {
-  // **No drive is given more than it holds,** since a Drive's load can't pass its capacity.
   claim if succeeds { loads_follow_lists(old state, state) }
+  claim if succeeds { only_fills_open_drives(old state, state) }
   claim if succeeds and is_valid(old state) { only_moves_pieces(old state, state) }
   claim if succeeds and is_valid(old state) { is_valid(state) } by {
     counting.other_counts_hold(old state, state, none)
@@ -53,7 +53,9 @@ pub fn plan_batch(
   var planner = Planner(rate, so_far.wire_bytes, offers), progress = copy so_far
   for piece in batch {
     invariant loads_follow_lists(old state, state)
+    invariant only_fills_open_drives(old state, state)
     invariant if is_valid(old state) { only_moves_pieces(old state, state) }
+    invariant if is_valid(old state) { has_true_lists(state) and lists_waiting_pieces(state) }
 
     // A plan that was cut short packed this one. Its drive is expected again once this plan ends.
     if piece.place is :drive(name) and state.drive(name).is_open() { continue }
@@ -88,6 +90,7 @@ fn pack(edit state: State, take piece: Piece, name: Name, now: Moment) {
 fn finish_packing(edit state: State, now: Moment) {
   for name in state.drives.all().keys() {
     invariant every other: Name { load_of(state, other) == load_of(old state, other) }
+    invariant only_fills_open_drives(old state, state)
 
     var drive = state.drive(name)
     if drive.stage is not :packing { continue }
@@ -117,4 +120,13 @@ spec fn only_moves_pieces(before: State, after: State) -> Bool {
   }) and (every name: Name { newly_missing(before, after, name) == some(0) })
 }
 
-spec fn load_of(state: State, name: Name) -> Int { state.drives.row(name)?.load else 0 }
+spec fn only_fills_open_drives(before: State, after: State) -> Bool {
+  every name: Name {
+    if before.drives.row(name) is some(was) {
+      after.drives.row(name) is some(drive)
+        and drive.capacity == was.capacity
+        and drive.courier == was.courier
+        and (was.is_open() or drive == was)
+    }
+  }
+}

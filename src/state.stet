@@ -76,6 +76,17 @@ pub State is saved_state.Stored {
     )
     proved require kept_loads
 
+    sizes_are_real = changes.sizes_are_real(before, after)
+    tx.guard_rule("a packing list has its own drive's name and the real sizes", sizes_are_real)
+
+    kept_drives =
+      tx.keeps_rule("a drive stays as it was offered", changes.drives_are_fixed(before, after))
+    proved require kept_drives
+
+    kept_lists =
+      tx.keeps_rule("a packed drive's list never changes", changes.lists_are_final(before, after))
+    proved require kept_lists
+
     pieces_are_listed = changes.pieces_are_listed(before, after)
     tx.guard_rule("a piece that's on a drive is on its packing list", pieces_are_listed)
 
@@ -93,6 +104,7 @@ pub State is saved_state.Stored {
       proved require if is_valid(before) { keeps_newest_pieces }
       proved require if is_valid(before) { scans_are_fixed }
       proved require if is_valid(before) { receipts_are_final }
+      proved require if is_valid(before) { sizes_are_real }
       proved require if is_valid(before) { pieces_are_listed }
     }
   }

@@ -25,12 +25,15 @@ fn sample() -> State {
   var state = State {}
   catalog.announce(edit state, "trex", 2, now, [bones(), bones()])
   _ = catalog.receive(edit state, verify(tail()), now)
-  packing.offer(edit state, "van", 9, 1)
+  packing.offer(edit state, "van", 10, 1)
   state
 }
 
 fn rule_broken_by<E>(make_edit: fn(edit State) fails E) -> Text? {
-  before = sample()
+  rule_broken_from(sample(), make_edit)
+}
+
+fn rule_broken_from<E>(before: State, make_edit: fn(edit State) fails E) -> Text? {
   var after = copy before, tx = saved_state.fake_tx("", now)
   make_edit(edit after)
   saved_state.run_rules(before, after, edit tx)
@@ -109,6 +112,46 @@ test "nothing can be packed without taking up room" {
     drive: "van",
     size: 5,
   })) == "each drive's load is the total of its packing list"
+}
+
+// Lists the skull on the van's packing list, and adds its size to the load of the drive it names.
+fn list_skull(edit state: State, cargo: Cargo) {
+  state.cargo.insert(("van", skull()), cargo)
+  _ = state.drives.update(cargo.drive, drive => drive.add(cargo.size, now))
+}
+
+test "a piece can't be packed as smaller than it is, or charged to another drive" {
+  rule = "a packing list has its own drive's name and the real sizes"
+  expect rule_broken_by(state => list_skull(edit state, Cargo { drive: "van", size: 5 })) is none
+  expect rule_broken_by(state => list_skull(edit state, Cargo { drive: "van", size: 4 })) == rule
+  expect rule_broken_by(state => {
+    packing.offer(edit state, "barge", 9, 1)
+    list_skull(edit state, Cargo { drive: "barge", size: 5 })
+  }) == rule
+}
+
+test "a drive can't be removed, or get another capacity or courier" {
+  rule = "a drive stays as it was offered"
+  expect rule_broken_by(state => state.drives.remove("van")) == rule
+  for other in [Drive(11, 1), Drive(10, 2)] {
+    expect rule_broken_by(state => state.drives.put("van", other)) == rule
+  }
+}
+
+test "a packed drive can't be given more, or be opened again" {
+  var before = sample()
+  _ = packing.plan_batch(edit before, packing.Progress {}, 1, now)
+  var refilled = Drive(10, 1)
+  refilled.add(5, now)
+  rule = "a packed drive's list never changes"
+  expect rule_broken_from(before, state => state.drives.put("van", refilled)) == rule
+
+  refilled.add(5, now)
+  refilled.finish_packing(now)
+  expect rule_broken_from(before, state => {
+    state.drives.put("van", refilled)
+    state.cargo.insert(("van", tail()), Cargo { drive: "van", size: 5 })
+  }) == rule
 }
 
 test "a piece can't wait for a drive that it wasn't packed on" {

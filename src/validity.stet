@@ -6,7 +6,11 @@ import ./state { State }
 import ./terms { Name, PieceId }
 
 pub spec fn is_valid(state: State) -> Bool {
-  has_newest_pieces(state) and counts_missing_pieces(state)
+  has_newest_pieces(state)
+    and counts_missing_pieces(state)
+    and has_true_lists(state)
+    and has_true_loads(state)
+    and lists_waiting_pieces(state)
 }
 
 pub proof fn new_state_is_valid() { claim is_valid(State {}) }
@@ -32,6 +36,44 @@ pub spec fn counts_missing_pieces(state: State) -> Bool {
         == missing_among(state.pieces, name, specimen.scan, specimen.piece_count)
     }
   }
+}
+
+// Each line has its piece's real size. Once a rescan has replaced the piece, the line stays as it
+// was.
+pub spec fn has_true_lists(state: State) -> Bool {
+  every key: (Name, PieceId) {
+    if state.cargo.row(key) is some(cargo) {
+      cargo.drive == key.0
+        and state.specimens.row(key.1.specimen) is some(specimen)
+        and (key.1.scan < specimen.scan or state.pieces.row(key.1)?.checksum.size == cargo.size)
+    }
+  }
+}
+
+pub spec fn has_true_loads(state: State) -> Bool {
+  every name: Name { load_of(state, name) == listed_bytes(state, name) }
+}
+
+pub spec fn load_of(state: State, name: Name) -> Int { state.drives.row(name)?.load else 0 }
+
+pub spec fn listed_bytes(state: State, name: Name) -> Int {
+  state.cargo.sum(cargo => if cargo.drive == name { cargo.size } else { 0 })
+}
+
+// A piece only waits for a drive that exists, and that the museum is told to copy it to.
+pub spec fn lists_waiting_pieces(state: State) -> Bool {
+  every id: PieceId {
+    if state.pieces.row(id) is some(piece) and piece.place is :drive(name) {
+      state.drives.row(name) is not none and state.cargo.row((name, id)) is not none
+    }
+  }
+}
+
+// **No drive is given more than it holds.**
+pub proof fn lists_fit_their_drives(state: State, name: Name) {
+  require is_valid(state)
+
+  claim listed_bytes(state, name) <= (state.drives.row(name)?.capacity else 0)
 }
 
 // **A scan is complete exactly when every one of its pieces has been received.**
