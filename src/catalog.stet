@@ -22,6 +22,23 @@ pub fn announce(
     fails :stale and identical(state, old state)
   }
 
+  // A newer scan is only refused for lack of room. Its pieces go on the wire, just as they were
+  // given.
+  claim if ((old state).specimens.row(name)?.scan else 0) < scan {
+    succeeds or (fails :full and (old state).pieces.size() + checksums.size > 1_000_000)
+  }
+
+  claim if succeeds and ((old state).specimens.row(name)?.scan else 0) < scan {
+    every id: PieceId {
+      if is_among(id, name, scan, checksums.size) {
+        state.pieces.row(id) is some(piece)
+          and piece.checksum == checksums[id.index]
+          and piece.due == due
+          and piece.place is :wire(_)
+      }
+    }
+  }
+
   claim if succeeds and is_valid(old state) { is_valid(state) }
   claim if succeeds and is_valid(old state) { counts_follow_pieces(old state, state) }
 
@@ -56,9 +73,11 @@ pub fn announce(
 
 fn remove_pieces(edit state: State, name: Name, known: Specimen) {
   claim has_removed(old state, state, name, known.scan, known.piece_count)
+  claim state.pieces.size() <= (old state).pieces.size()
 
   for index in 0..known.piece_count {
     invariant has_removed(old state, state, name, known.scan, index)
+    invariant state.pieces.size() <= (old state).pieces.size()
 
     state.pieces.remove(PieceId { specimen: name, scan: known.scan, index })
   }
@@ -132,6 +151,16 @@ pub fn receive(edit state: State, verified: Verified, now: Moment) -> Receipt {
 
   claim state.pieces.differs_only_at(old state.pieces, verified.id)
   claim if succeeds and is_valid(old state) { is_valid(state) }
+
+  // A good copy of a piece of the newest scan is never refused, and the receipt is true.
+  claim if is_valid(old state) and (old state).pieces.row(verified.id) is some(was) {
+    succeeds
+      and state.pieces.row(verified.id)?.place == :received
+      and (result is :duplicate) == (was.place is :received)
+      and (result is :complete)
+        == (was.place is not :received
+          and state.specimens.row(verified.id.specimen)?.missing_count == 0)
+  }
 
   id = verified.id
   var piece = state.piece(id)

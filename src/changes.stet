@@ -129,3 +129,23 @@ pub fn reports_are_true(before: State, after: State) -> Bool {
       and not before.is_complete(report.specimen, report.scan)
   })
 }
+
+// A watcher waits for the next number, so a gap would hide every later report.
+pub fn reports_are_numbered(before: State, after: State) -> Bool {
+  after.completions.all_changes(before.completions, (number, _, _) => {
+    before.completions.size() < number <= after.completions.size()
+  })
+}
+
+pub fn reports_are_made_once(before: State, after: State) -> Bool {
+  after.specimens.all_changes(before.specimens, (name, _, later) => {
+    specimen = later else return true
+    if specimen.missing_count > 0 or before.is_complete(name, specimen.scan) { return true }
+
+    added = after.completions.total_change(before.completions, report => {
+      if report.specimen == name and report.scan == specimen.scan { 1 } else { 0 }
+    })
+
+    added == 1
+  })
+}

@@ -96,6 +96,18 @@ pub State is saved_state.Stored {
     )
     proved require kept_reports
 
+    kept_numbers = tx.keeps_rule(
+      "reports are numbered without gaps",
+      changes.reports_are_numbered(before, after),
+    )
+    proved require kept_numbers
+
+    kept_one_report = tx.keeps_rule(
+      "a scan that becomes complete gets one report",
+      changes.reports_are_made_once(before, after),
+    )
+    proved require kept_one_report
+
     // Every change keeps the State valid, and so keeps the rules above that depend on that. Only
     // tests skip the proofs, as package.stet sees to.
     if not tx.skips_proof {

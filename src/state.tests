@@ -164,3 +164,34 @@ test "an incomplete scan can't be reported" {
   expect rule_broken_by(state => state.completions.insert(1, report))
     == "a scan is reported only as it becomes complete"
 }
+
+test "a complete scan's report can't be left out, repeated or misnumbered" {
+  report = Completion { specimen: "trex", scan: 2, at: now, due: now }
+  cases: List<(List<Int>, Text?)> = [
+    ([1], none),
+    ([], "a scan that becomes complete gets one report"),
+    ([1, 2], "a scan that becomes complete gets one report"),
+    ([0], "reports are numbered without gaps"),
+    ([2], "reports are numbered without gaps"),
+  ]
+
+  for (numbers, rule) in cases {
+    expect rule_broken_by(state => {
+      _ = catalog.receive(edit state, verify(skull()), now)
+      state.completions.remove(1)
+      for number in numbers { state.completions.insert(number, report) }
+    }) == rule
+  }
+}
+
+test "a report can't be made again later, altered or removed" {
+  var before = sample()
+  _ = catalog.receive(edit before, verify(skull()), now)
+  report = Completion { specimen: "trex", scan: 2, at: now + 1h, due: now }
+  rule = "a scan is reported only as it becomes complete"
+  for number in 1..=2 {
+    expect rule_broken_from(before, state => state.completions.put(number, report)) == rule
+  }
+
+  expect rule_broken_from(before, state => state.completions.remove(1)) == rule
+}

@@ -11,6 +11,9 @@ pub spec fn is_valid(state: State) -> Bool {
     and has_true_lists(state)
     and has_true_loads(state)
     and lists_waiting_pieces(state)
+    and has_true_reports(state)
+    and has_distinct_reports(state)
+    and reports_complete_scans(state)
 }
 
 pub proof fn new_state_is_valid() { claim is_valid(State {}) }
@@ -69,6 +72,45 @@ pub spec fn lists_waiting_pieces(state: State) -> Bool {
   }
 }
 
+// The reports are numbered from 1. Each is of a scan that's complete, or has been replaced since.
+pub spec fn has_true_reports(state: State) -> Bool {
+  every number: Int {
+    if 1 <= number <= state.completions.size() {
+      state.completions.row(number) is some(report)
+        and state.specimens.row(report.specimen) is some(specimen)
+        and report.scan <= specimen.scan
+        and if report.scan == specimen.scan {
+          specimen.missing_count == 0 and report.due == specimen.due
+        }
+    } else {
+      state.completions.row(number) is none
+    }
+  }
+}
+
+pub spec fn has_distinct_reports(state: State) -> Bool {
+  every first: Int {
+    every second: Int {
+      if state.completions.row(first) is some(report)
+          and is_report_of(state, second, report.specimen, report.scan) {
+        first == second
+      }
+    }
+  }
+}
+
+pub spec fn reports_complete_scans(state: State) -> Bool {
+  every name: Name {
+    if state.specimens.row(name) is some(specimen) and specimen.missing_count == 0 {
+      any number: Int { is_report_of(state, number, name, specimen.scan) }
+    }
+  }
+}
+
+pub spec fn is_report_of(state: State, number: Int, name: Name, scan: Int) -> Bool {
+  state.completions.row(number) is some(report) and report.specimen == name and report.scan == scan
+}
+
 // **No drive is given more than it holds.**
 pub proof fn lists_fit_their_drives(state: State, name: Name) {
   require is_valid(state)
@@ -91,4 +133,19 @@ pub proof fn complete_means_received(state: State, name: Name) {
   if state.specimens.row(name) is some(specimen) {
     counting.none_missing(state, name, specimen.scan, specimen.piece_count)
   }
+}
+
+// **A scan has been reported exactly when every one of its pieces has been received.**
+pub proof fn reported_means_received(state: State, name: Name) {
+  require is_valid(state)
+
+  claim if state.specimens.row(name) is some(specimen) {
+    (any number: Int { is_report_of(state, number, name, specimen.scan) }) == every id: PieceId {
+      if is_among(id, name, specimen.scan, specimen.piece_count) {
+        state.pieces.row(id) is some(piece) and piece.place is :received
+      }
+    }
+  }
+
+  complete_means_received(state, name)
 }
