@@ -59,3 +59,14 @@ pub Turn is Ordered
 pub fn Piece.turn(self) -> Turn {
   Turn { due: @due, rank: if @place is :wire(:planned) { 1 } else { 0 }, id: @id }
 }
+
+// No piece goes ahead of one that's due sooner, nor a planned one ahead of a redirected one that's
+// due with it.
+pub proof fn turns_go_by_urgency(first: Piece, second: Piece) {
+  require first.turn() <= second.turn()
+
+  claim first.due <= second.due
+  claim if first.due == second.due and first.place is :wire(:planned) {
+    second.place is :wire(:planned)
+  }
+}
