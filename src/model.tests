@@ -1,238 +1,344 @@
-// Compares the server's logic with a plain model, over random histories. The model keeps a flat
-// list of pieces, and shares no code with the server.
+// A plain model of the server, written from README.md and NOTES.md. It keeps a flat list of pieces,
+// and shares no code with the server. histories.tests compares the two.
 import random
-import sha256
-import system { FakeDisk }
-import server/saved_state
-import ./archive
-import ./catalog
-import ./packing { Progress }
-import ./protocol { Report }
-import ./queries
-import ./shipments
-import ./state { State }
-import ./terms { Checksum, PieceId }
+import time
+import ./terms { Name, PieceId }
 
-with Fs, Disk, FileInfo, FileControl = FakeDisk.new()
+// Times are in seconds from the start of a history, and the wire carries a byte a second.
+pub fn moment(second: Int) -> Moment { Moment.from_seconds(1_900_000_000 + second) }
 
-// Times are in hours, and the wire carries a byte a second.
-data ModelPiece {
+const hour = 3600
+
+pub data Scan { specimen: Name, number: Int, due: Int, sizes: List<Int> }
+
+pub type Step =
+  | scan(Scan)
+  | offer(drive: Name, capacity: Int, courier: Int)
+  | plan
+  | ship(Name)
+  | arrive(Name)
+  | close(Name)
+  | unreadable(Name, PieceId)
+  | read(Name, PieceId, is_intact: Bool)
+  | put(PieceId, is_intact: Bool)
+
+data Piece {
   id: PieceId,
   size: Int,
   due: Int,
   why: Text,
-  drive: Text? = none,
+  drive: Name? = none,
   is_here: Bool = false,
 }
 
-data ModelDrive {
-  room: Int,
+data Drive {
+  name: Name,
+  capacity: Int,
   courier: Int,
   stage: Text = "spare",
   deadline: Int = 0,
-  list: List<PieceId> = [],
+  list: List<(PieceId, Int)> = [],
 }
 
-type Model {
-  hour: Int = 0,
-  pieces: List<ModelPiece> = [],
-  drives: List<ModelDrive> = [],  // The one at position n is called "d{n}".
-  completions: Int = 0,
+fn Drive.load(self) -> Int { @list.sum(((_, size)) => size) }
+
+pub type Model {
+  pub now: Int = 0,
+  pub readonly reports: List<Text> = [],
+  scans: List<Scan> = [],  // Every one that was accepted, oldest first.
+  pieces: List<Piece> = [],
+  drives: List<Drive> = [],
 }
 
-fn Model.route(self, piece: ModelPiece) -> Text {
-  if piece.is_here { return "received" }
-  name = piece.drive else return "wire {piece.why}"
-  drive = @drives[name[1..].to_int() else panic("a drive's name")]
-  if drive.stage == "closed" { return "wire unread" }
-  if @hour > drive.deadline { "wire overdue" } else { "drive {name}" }
+pub fn Model.new() -> Model { Model {} }
+
+pub fn words(id: PieceId) -> Text { "{id.specimen} {id.scan} {id.index}" }
+
+// Takes the step, and returns the server's last reply to it.
+pub fn Model.reply(edit self, step: Step) -> Text {
+  match step {
+    :scan(scan) => @announce(scan)
+    :offer(name, capacity, courier) => @offer(Drive { name, capacity, courier })
+    :plan => @plan()
+    :ship(name) | :arrive(name) | :close(name) => @move_drive(name, step)
+    :unreadable(name, id) => @refusal_at_desk(name, id) else @give_up(name, id)
+    :read(name, id, is_intact) => @refusal_at_desk(name, id) else @unload(name, id, is_intact)
+    :put(id, is_intact) => @refusal(id) else @receive(id, is_intact)
+  }
 }
 
-fn Model.line(self, piece: ModelPiece) -> Text {
-  "{piece.id.specimen} {piece.id.scan} {piece.id.index} {piece.size} {@route(piece)}"
+fn Model.newest(self, specimen: Str) -> Scan? {
+  @scans.last_where(scan => scan.specimen == specimen)
 }
 
-fn Model.queue(self) -> List<ModelPiece> {
-  @pieces
-    .filter(piece => @route(piece).starts_with("wire"))
-    .sorted_by(piece => (piece.due, @route(piece) == "wire planned", piece.id))
+fn Model.announce(edit self, scan: Scan) -> Text {
+  var why = "planned"
+  if @newest(scan.specimen) is some(known) {
+    if scan.number < known.number { return "ERR stale" }
+    if scan.number == known.number {
+      return if scan == known { "OK" } else { "ERR conflict" }
+    }
+
+    why = "rescanned"
+  }
+
+  @scans.push(scan)
+  @pieces.retain(piece => piece.id.specimen != scan.specimen)
+  for index, size in scan.sizes {
+    id = PieceId { specimen: scan.specimen, scan: scan.number, index }
+    @pieces.push(Piece { id, size, due: scan.due, why })
+  }
+
+  "OK"
 }
 
-fn Model.plan(edit self) {
-  var wire_seconds = 0
+fn Model.offer(edit self, drive: Drive) -> Text {
+  if @drives.first_where(known => known.name == drive.name) is some(known) {
+    is_repeat = known.capacity == drive.capacity and known.courier == drive.courier
+    return if is_repeat { "OK" } else { "ERR conflict" }
+  }
+
+  @drives.push(drive)
+  @drives.sort_by(known => known.name[..])
+  "OK"
+}
+
+fn Model.plan(edit self) -> Text {
+  var wire_seconds = 0, by_drive = 0, by_wire = 0, late = 0
   for piece in @queue() {
     usable = List.filled_by(@drives.size, n => n).filter(n => {
       drive = @drives[n]
       drive.stage == "spare"
-        and drive.room >= piece.size
-        and drive.courier * 3600 < wire_seconds + piece.size
+        and drive.load() + piece.size <= drive.capacity
+        and drive.courier < wire_seconds + piece.size
     })
 
     if usable.min_by(n => @drives[n].courier) is some(n) {
-      @drives[n].room -= piece.size
-      @drives[n].list.push(piece.id)
+      @drives[n].list.push((piece.id, piece.size))
       for edit same in @pieces {
-        if same.id == piece.id { same.drive = "d{n}" }
+        if same.id == piece.id { same.drive = @drives[n].name }
       }
+
+      by_drive += 1
+      if @now + @drives[n].courier > piece.due { late += 1 }
     } else {
       wire_seconds += piece.size
+      by_wire += 1
+      if @now + wire_seconds > piece.due { late += 1 }
     }
   }
 
   for edit drive in @drives {
     if drive.stage == "spare" and not drive.list.is_empty() {
       drive.stage = "packed"
-      drive.deadline = @hour + drive.courier
+      drive.deadline = @now + drive.courier
     }
   }
+
+  "OK {by_drive} {by_wire} {late}"
 }
 
-// Returns whether the news should be accepted.
-fn Model.hear(edit self, n: Int, report: Report) -> Bool {
-  edit drive = @drives[n]
-  match report {
-    :closed => drive.stage = "closed"
-    :shipped if drive.stage == "shipped" => {}
-    :shipped if drive.stage == "packed" => {
+fn Model.move_drive(edit self, name: Name, step: Step) -> Text {
+  edit drive = @drives.first_where(drive => drive.name == name) else return "ERR unknown"
+  match step {
+    :close(_) => drive.stage = "closed"
+    :ship(_) if drive.stage == "shipped" => {}
+    :ship(_) if drive.stage == "packed" => {
       drive.stage = "shipped"
-      drive.deadline = @hour + drive.courier
+      drive.deadline = @now + drive.courier
     }
-    :arrived if drive.stage != "spare" => {
+    :arrive(_) if drive.stage != "spare" => {
       drive.stage = "delivered"
-      drive.deadline = @hour + 24
+      drive.deadline = @now + 24 * hour
     }
-    :unreadable(id) if drive.stage == "delivered" and drive.list.has(id) => {
-      edit piece = @pieces.first_where(piece => piece.id == id) else return false
-      drive.deadline = @hour + 24
-      if piece.drive == "d{n}" {
-        piece.drive = none
-        piece.why = "unreadable"
-      }
-    }
-    else => return false
+    else => return "ERR stage"
   }
 
-  true
+  "OK"
 }
 
-fn Model.receive(edit self, id: PieceId) -> Text {
-  edit piece = @pieces.first_where(piece => piece.id == id) else return "stale"
-  if piece.is_here { return "duplicate" }
+fn Model.refusal(self, id: PieceId) -> Text? {
+  if @pieces.any(piece => piece.id == id) { return none }
+  if id.scan < (@newest(id.specimen)?.number else 0) { "ERR stale" } else { "ERR unknown" }
+}
+
+fn Model.refusal_at_desk(self, name: Name, id: PieceId) -> Text? {
+  drive = @drives.first_where(drive => drive.name == name) else return "ERR unknown"
+  if drive.stage != "delivered" { return "ERR stage" }
+  if drive.list.any(line => line.0 == id) { @refusal(id) } else { "ERR unknown" }
+}
+
+fn Model.allow_another_day(edit self, name: Name) {
+  for edit drive in @drives {
+    if drive.name == name { drive.deadline = @now + 24 * hour }
+  }
+}
+
+fn Model.give_up(edit self, name: Name, id: PieceId) -> Text {
+  @allow_another_day(name)
+  for edit piece in @pieces {
+    if piece.id == id and piece.drive == name {
+      piece.drive = none
+      piece.why = "unreadable"
+    }
+  }
+
+  "OK"
+}
+
+fn Model.unload(edit self, name: Name, id: PieceId, is_intact: Bool) -> Text {
+  reply = @receive(id, is_intact)
+  if reply == "ERR corrupt" { _ = @give_up(name, id) }
+  if reply != "OK duplicate" { @allow_another_day(name) }
+  reply
+}
+
+fn Model.receive(edit self, id: PieceId, is_intact: Bool) -> Text {
+  edit piece = @pieces.first_where(piece => piece.id == id) else panic("it wasn't refused")
+  if piece.is_here { return "OK duplicate" }
+  if not is_intact { return "ERR corrupt" }
   piece.is_here = true
+  timing = if @now > piece.due { "late" } else { "on-time" }
   if @pieces.any(other => other.id.specimen == id.specimen and not other.is_here) {
-    return "received"
+    return "OK received"
   }
 
-  @completions += 1
-  "complete"
+  @reports.push("COMPLETE {@reports.size + 1} {id.specimen} {id.scan} {timing} {stamp(@now)}")
+  "OK complete"
 }
 
-// The model and the real State, with every piece that has ever been announced.
-type World {
-  model: Model = Model {},
-  state: State = State {},
-  history: List<(PieceId, Checksum)> = [],
+fn stamp(second: Int) -> Text { time.format(moment(second)) }
+fn listing(lines: [Text]) -> Text { "OK {lines.size}" + lines.map(line => "\n{line}").join("") }
+
+fn Model.route(self, piece: Piece) -> Text {
+  if piece.is_here { return "received" }
+  drive = @drives.first_where(drive => piece.drive == drive.name) else return "wire {piece.why}"
+  if drive.stage == "closed" { return "wire unread" }
+  if @now > drive.deadline { "wire overdue" } else { "drive {drive.name}" }
 }
 
-fn at_hour(hour: Int) -> Moment { Moment.epoch() + 1h * hour }
-fn zeros(size: Size) -> List<u8> { List.filled(size, u8(0)) }
+fn Model.routes(self, pieces: [Piece]) -> Text {
+  listing(pieces.map(piece => "{words(piece.id)} {piece.size} {@route(piece)}"))
+}
 
-fn World.announce(edit self, edit rng: random.Rng) {
-  (specimen, due) = (["a", "b", "c", "d"][rng.below(4)], 10 * rng.below(3))
-  scan = 1 + (@model.pieces.first_where(piece => piece.id.specimen == specimen)?.id.scan else 0)
+fn Model.queue(self) -> List<Piece> {
+  @pieces
+    .filter(piece => @route(piece).starts_with("wire"))
+    .sorted_by(piece => (piece.due, @route(piece) == "wire planned", piece.id))
+}
+
+fn Model.drive_line(self, drive: Drive) -> Text {
+  line = "{drive.name} {drive.stage} {drive.load()} {drive.capacity}"
+  if drive.stage is "spare" | "closed" { return line }
+  "{line} {if @now > drive.deadline { "overdue" } else { "expected" }} {stamp(drive.deadline)}"
+}
+
+fn Model.packing_list(self, lines: [(PieceId, Int)]) -> Text {
+  listing(lines.map(((id, size)) => {
+    piece = @pieces.first_where(piece => piece.id == id) else return "{words(id)} {size} stale"
+    "{words(id)} {size} {if piece.is_here { "received" } else { "missing" }}"
+  }))
+}
+
+// The queries that show all that a client can see, each with its reply.
+pub fn Model.views(self) -> List<(Text, Text)> {
+  var views: List<(Text, Text)> = [
+    ("NEXT 100", @routes(@queue())),
+    ("NEXT 2", @routes(@queue().first_items(2))),
+    ("DRIVES", listing(@drives.map(drive => @drive_line(drive)))),
+  ]
+
+  for name in specimens {
+    scan = @newest(name) else continue
+    pieces = @pieces.filter(piece => piece.id.specimen == name)
+    missing = pieces.count(piece => not piece.is_here)
+    progress = if missing == 0 { "complete" } else { "incomplete" }
+    status = "OK {progress} {scan.number} {missing} {pieces.size} {stamp(scan.due)}"
+    views.push(("STATUS {name}", status))
+    views.push(("ROUTES {name}", @routes(pieces)))
+  }
+
+  for drive in @drives {
+    lines = drive.list.sorted()
+    whole: Text = if drive.stage == "spare" { "ERR stage" } else { @packing_list(lines) }
+    views.push(("LIST {drive.name} 100", whole))
+    (first, _) = lines.first() else continue
+    views.push(("LIST {drive.name} 1 {words(first)}", @packing_list(lines[1..].first_items(1))))
+  }
+
+  views
+}
+
+const specimens: List<Name> = ["a", "ab", "b", "c"]
+
+// Makes up a step. Most are ones that get somewhere, and the rest should be refused or change
+// nothing.
+pub fn Model.draw_step(self, edit rng: random.Rng) -> Step {
+  any_drive: Name = "d{rng.below(12)}"
+  any_piece = PieceId {
+    specimen: specimens[rng.below(4)],
+    scan: 1 + rng.below(4),
+    index: rng.below(3),
+  }
+
+  var drive = copy any_drive, id = copy any_piece
+  loaded = @drives.filter(known => not known.list.is_empty())
+  if rng.below(8) > 0 and rng.choice(loaded) is some(chosen) {
+    drive = chosen.name
+    if rng.below(8) > 0 { id = chosen.list[rng.below(chosen.list.size)].0 }
+  }
+
+  match rng.below(if loaded.is_empty() { 12 } else { 24 }) {
+    0..=2 => :scan(@draw_scan(edit rng))
+    3..=5 => :offer(any_drive, 1800 * (1 + rng.below(6)), hour * (1 + rng.below(2)))
+    6..=7 => :plan
+    8..=9 => :put(rng.choice(@pieces)?.id else any_piece, is_intact: rng.below(4) > 0)
+    10 => :put(id, is_intact: true)
+    11..=12 => :ship(drive)
+    13..=15 => :arrive(drive)
+    16 => :close(drive)
+    17..=18 => :unreadable(drive, id)
+    else => :read(drive, id, is_intact: rng.below(4) > 0)
+  }
+}
+
+// Returns a newer scan, or else an older or repeated one, whose details may have been altered.
+fn Model.draw_scan(self, edit rng: random.Rng) -> Scan {
+  specimen = specimens[rng.below(4)]
+  number = (@newest(specimen)?.number else 0) + 1 + rng.below(2)
+  due = hour * [0, 2, 10][rng.below(3)]
   sizes = List.filled_by(1 + rng.below(4), _ => 1800 * (1 + rng.below(2)))
-  checksums = sizes.map(size => Checksum { size, sha256: sha256.sha256(zeros(size)) })
-  catalog.announce(edit @state, specimen, scan, at_hour(due), checksums)
-
-  @model.pieces.retain(piece => piece.id.specimen != specimen)
-  for index, size in sizes {
-    id = PieceId { specimen, scan, index }
-    @model.pieces.push(ModelPiece {
-      id,
-      size,
-      due,
-      why: if scan == 1 { "planned" } else { "rescanned" },
-    })
-
-    @history.push((id, checksums[index]))
+  earlier = rng.choice(@scans) else return Scan { specimen, number, due, sizes }
+  match rng.below(10) {
+    0 => earlier
+    1 => Scan { ..earlier, due }
+    2 => Scan { ..earlier, sizes }
+    3 => Scan { ..earlier, number: max(earlier.number - 1, 1) }
+    else => Scan { specimen, number, due, sizes }
   }
 }
 
-fn World.plan(edit self, edit rng: random.Rng) {
-  for _ in 0..rng.below(3) {
-    if @model.drives.size == 10 { break }  // "d10" would sort before "d2".
-    (room, courier) = (1800 * (1 + rng.below(6)), 1 + rng.below(3))
-    packing.offer(edit @state, "d{@model.drives.size}", room, courier * 3600)
-    @model.drives.push(ModelDrive { room, courier })
-  }
-
-  @model.plan()
-  var progress = Progress {}
-  while not progress.is_done {
-    progress = packing.plan_batch(edit @state, progress, 1, at_hour(@model.hour), 1 + rng.below(4))
-  }
+// Now and then, lets some whole hours go by.
+pub fn Model.pass_time(edit self, edit rng: random.Rng) {
+  if rng.below(8) == 0 { @now += hour * [1, 1, 2, 24][rng.below(4)] }
 }
 
-fn World.report(edit self, edit rng: random.Rng) {
-  if @model.drives.is_empty() { return }
-  n = rng.below(@model.drives.size)
-  var reports: List<Report> = [:shipped, :shipped, :arrived, :arrived, :closed]
-  for id in @model.drives[n].list { reports.push(:unreadable(id)) }
-  report = reports[rng.below(reports.size)]
-
-  var was_accepted = true
-  shipments.record(edit @state, "d{n}", report, at_hour(@model.hour)) catch _ {
-    was_accepted = false
-  }
-
-  expect was_accepted == @model.hear(n, report)
-}
-
-fn World.receive(edit self, edit rng: random.Rng) {
-  (id, checksum) = copy rng.choice(@history.last_items(12)) else return
-  verified = archive.save("archive", id, checksum, zeros)
-  receipt: Text = catalog.receive(edit @state, verified, at_hour(@model.hour)).name catch e {
-    e.name
-  }
-
-  expect receipt == @model.receive(id)
-}
-
-fn rows_of(listing: Str) -> List<Text> { listing.lines()[1..].map(line => "{line}") }
-
-fn World.check(self) {
-  now = at_hour(@model.hour)
-  queue = queries.run(@state, :next(100), now)
-  expect rows_of(queue) == @model.queue().map(piece => @model.line(piece))
-  expect @state.completions.size() == @model.completions
-  for name in @state.specimens.all().keys() {
-    expected = @model.pieces.filter(piece => piece.id.specimen == name)
-    reply = queries.run(@state, :routes(name), now)
-    expect rows_of(reply) == expected.map(piece => @model.line(piece))
-  }
-
-  for n, drive in @model.drives {
-    expect @state.cargo.all().under("d{n}").keys().map(key => key.1) == drive.list.sorted()
-  }
-}
-
-test "every piece has the route that the model gives it, and no fair change breaks a rule" (
-  seed: u64,
-) {
-  var rng = random.new(seed), world = World {}
-  for _ in 0..50 {
-    before = copy world.state
-    match rng.below(10) {
-      0..=1 => world.announce(edit rng)
-      2 => world.plan(edit rng)
-      3..=6 => world.report(edit rng)
-      7..=8 => world.receive(edit rng)
-      else => world.model.hour += [1, 1, 2, 24][rng.below(4)]
+test "a few histories are enough to reach every outcome of a SCAN, a READ and a PUT" {
+  var scans = Set<Text>(), reads = Set<Text>(), puts = Set<Text>()
+  for seed in 0..20 {
+    var rng = random.new(u64(seed)), model = Model()
+    for _ in 0..60 {
+      model.pass_time(edit rng)
+      step = model.draw_step(edit rng)
+      reply = model.reply(step)
+      if step is :scan(_) { scans.add(reply) }
+      if step is :read(..) { reads.add(reply) }
+      if step is :put(..) { puts.add(reply) }
     }
-
-    var tx = saved_state.fake_tx("", at_hour(world.model.hour))
-    saved_state.run_rules(before, world.state, edit tx)
-    expect tx.broken_rule is none
-    world.check()
   }
+
+  expect scans.keys().sorted() == ["ERR conflict", "ERR stale", "OK"]
+  expect puts.keys().sorted()
+    == ["ERR corrupt", "ERR stale", "ERR unknown", "OK complete", "OK duplicate", "OK received"]
+  expect reads.has_all(puts) and reads.has("ERR stage")
 }

@@ -1,0 +1,84 @@
+// Compares the server's logic with the model, over random histories. With no network in the way,
+// these reach deadlines to the second, and split each plan into tiny batches.
+import random
+import sha256
+import system { FakeDisk }
+import server/saved_state
+import ./archive
+import ./catalog
+import ./model { Model, Step, moment }
+import ./packing { Progress }
+import ./pieces { Piece }
+import ./protocol
+import ./queries
+import ./refusal { Refusal }
+import ./shipments
+import ./state { State }
+import ./terms { Checksum }
+
+with Fs, Disk, FileInfo, FileControl = FakeDisk.new()
+
+fn contents(size: Size, is_intact: Bool) -> List<u8> {
+  List.filled(size, if is_intact { u8(0) } else { u8(1) })
+}
+
+fn receive(edit state: State, piece: Piece, is_intact: Bool, now: Moment) -> Text {
+  if not piece.is_missing() and not is_intact { return "OK duplicate" }
+  verified = archive.save("archive", piece.id, piece.checksum, size => contents(size, is_intact))
+  "OK {catalog.receive(edit state, verified, now).name}"
+}
+
+fn apply(edit state: State, step: Step, now: Moment, edit rng: random.Rng) -> Text {
+  match step {
+    :scan(scan) => {
+      checksums =
+        scan.sizes.map(size => Checksum { size, sha256: sha256.sha256(contents(size, true)) })
+      catalog.announce(edit state, scan.specimen, scan.number, moment(scan.due), checksums)
+    }
+    :offer(name, capacity, courier) => packing.offer(edit state, name, capacity, courier)
+    :plan => {
+      var plan = Progress {}
+      while not plan.is_done {
+        plan = packing.plan_batch(edit state, plan, 1, now, 1 + rng.below(4))
+      }
+
+      return "OK {plan.by_drive} {plan.by_wire} {plan.late}"
+    }
+    :ship(name) => shipments.record(edit state, name, :shipped, now)
+    :arrive(name) => shipments.record(edit state, name, :arrived, now)
+    :close(name) => shipments.record(edit state, name, :closed, now)
+    :unreadable(name, id) => shipments.record(edit state, name, :unreadable(id), now)
+    :read(name, id, is_intact) => {
+      piece = shipments.piece_at_desk(state, name, id)
+      if piece.is_missing() { shipments.note_reading(edit state, name, now) }
+      if piece.is_missing() and not is_intact {
+        shipments.record(edit state, name, :unreadable(id), now)
+      }
+
+      return receive(edit state, piece, is_intact, now)
+    }
+    :put(id, is_intact) => return receive(edit state, state.piece(id), is_intact, now)
+  }
+
+  "OK"
+}
+
+test "every reply is the model's, and no fair change breaks a rule" (seed: u64) {
+  var rng = random.new(seed), expected = Model(), state = State {}
+  for _ in 0..60 {
+    expected.pass_time(edit rng)
+    (step, now) = (expected.draw_step(edit rng), moment(expected.now))
+    before = copy state
+    reply = apply(edit state, step, now, edit rng) catch Refusal(reason) { "ERR {reason.name}" }
+    expect reply == expected.reply(step)
+
+    var tx = saved_state.fake_tx("", now)
+    saved_state.run_rules(before, state, edit tx)
+    expect tx.broken_rule is none
+
+    for (request, view) in expected.views() {
+      :query(query) = protocol.parse_request(request) else panic("a view is a query")
+      expect (queries.run(state, query, now) catch reason { "ERR {reason.name}" }) == view
+    }
+  }
+}
