@@ -1,5 +1,5 @@
 // A plain model of the server, written from README.md and NOTES.md. It keeps a flat list of pieces,
-// and shares no code with the server. histories.tests compares the two.
+// and shares no code with the server. histories.tests and recovery.tests compare the two.
 import random
 import time
 import ./terms { Name, PieceId }
@@ -48,6 +48,7 @@ pub type Model {
   scans: List<Scan> = [],  // Every one that was accepted, oldest first.
   pieces: List<Piece> = [],
   drives: List<Drive> = [],
+  received: List<PieceId> = [],  // These stay after a rescan, as their files do.
 }
 
 pub fn Model.new() -> Model { Model {} }
@@ -198,6 +199,7 @@ fn Model.receive(edit self, id: PieceId, is_intact: Bool) -> Text {
   if piece.is_here { return "OK duplicate" }
   if not is_intact { return "ERR corrupt" }
   piece.is_here = true
+  @received.push(id)
   timing = if @now > piece.due { "late" } else { "on-time" }
   if @pieces.any(other => other.id.specimen == id.specimen and not other.is_here) {
     return "OK received"
@@ -267,6 +269,19 @@ pub fn Model.views(self) -> List<(Text, Text)> {
   }
 
   views
+}
+
+// Every piece that was ever announced, with the size of its file if it should have one.
+pub fn Model.archive(self) -> List<(PieceId, Int?)> {
+  var files = List<(PieceId, Int?)>()
+  for scan in @scans {
+    for index, size in scan.sizes {
+      id = PieceId { specimen: scan.specimen, scan: scan.number, index }
+      files.push((id, if @received.has(id) { size } else { none }))
+    }
+  }
+
+  files
 }
 
 const specimens: List<Name> = ["a", "ab", "b", "c"]

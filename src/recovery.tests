@@ -1,0 +1,81 @@
+// Runs the model's histories through the real main, with crashes and power failures between steps.
+import codec
+import random
+import sha256
+import time
+import server/scenarios { kill, move_clock, power_loss, read_file, start }
+import ./clients { connect, desk, museum, reconnect, send, send_bytes, with_server }
+import ./model { Model, Step, moment, words }
+import ./terms { PieceId }
+
+with scenarios
+
+// No two pieces have the same contents, so a file can't pass for another.
+fn contents(id: PieceId, size: Int) -> Text { words(id).pad_end(size, '.') }
+
+fn send_piece(role: Str, request: Str, id: PieceId, is_intact: Bool) -> Text {
+  reply = send(role, "{request} {words(id)}")
+  size = reply.strip_prefix("SEND ")?.to_int() else return reply
+  send_bytes(role, if is_intact { contents(id, size) } else { "?".repeat(size) })
+}
+
+fn send_step(step: Step) -> Text {
+  match step {
+    :scan(scan) => {
+      var request =
+        "SCAN {scan.specimen} {scan.number} {time.format(moment(scan.due))} {scan.sizes.size}"
+      for index, size in scan.sizes {
+        id = PieceId { specimen: scan.specimen, scan: scan.number, index }
+        request.add("\n{size} {codec.hex(sha256.sha256(contents(id, size)))}")
+      }
+
+      museum(request)
+    }
+    :offer(name, capacity, courier) => museum("DRIVE {name} {capacity} {courier}")
+    :plan => museum("PLAN 1")
+    :ship(name) => museum("SHIP {name}")
+    :arrive(name) => desk("ARRIVE {name}")
+    :close(name) => desk("CLOSE {name}")
+    :unreadable(name, id) => desk("UNREADABLE {name} {words(id)}")
+    :read(name, id, is_intact) => send_piece("desk", "READ {name}", id, is_intact)
+    :put(id, is_intact) => send_piece("museum", "PUT", id, is_intact)
+  }
+}
+
+// A request takes a moment to arrive, and the model only knows whole seconds. No other word of a
+// history has a dot.
+fn without_fractions(reply: Str) -> List<Text> { reply.lines().map(line => "{line.cut('.').0}") }
+
+test "the server gives the model's replies, and keeps all that it confirmed" (seed: u64) {
+  set_time_limit(120s)
+  with_server(() => {
+    var rng = random.new(seed), expected = Model()
+    for _ in 0..50 {
+      // That's time enough for a step and its queries, and no two steps are whole half hours apart.
+      expected.now += 70
+      expected.pass_time(edit rng)
+      move_clock(moment(expected.now) - Clock.now())
+      step = expected.draw_step(edit rng)
+      expect send_step(step) == expected.reply(step)
+
+      if rng.below(6) == 0 {
+        if rng.below(3) == 0 { kill() } else { power_loss() }
+        start([])
+        reconnect()
+      }
+
+      for (request, view) in expected.views() {
+        expect without_fractions(museum(request)) == without_fractions(view)
+      }
+    }
+
+    connect("watcher")
+    expect without_fractions(send("watcher", "WATCH 0"))
+      == without_fractions("OK\n{expected.reports.join("\n")}")
+
+    for (id, size) in expected.archive() {
+      file = read_file("archive/{id.specimen}@{id.scan}/000{id.index}")
+      expect file == size.map(bytes => contents(id, bytes))
+    }
+  })
+}
