@@ -1,6 +1,6 @@
 // Scenes about receiving pieces.
 import tasks
-import server/scenarios { close, power_loss, read_file, start, wait }
+import server/scenarios { close, power_loss, read_file, set_disk_fault, start, wait }
 import ./clients {
   connect, june, listed, museum, offer, reconnect, scan, send, send_bytes, upload, with_server,
 }
@@ -53,6 +53,36 @@ test "a piece that's corrupt or cut off is neither counted nor kept" {
     expect listed("NEXT 9") == ["trex 1 0 5 wire planned"]
     expect read_file("archive/trex@1/0000") is none
     expect upload("trex 1 0", "skull") == "OK complete"
+  })
+}
+
+test "one wrong byte is caught, on either side of a chunk's end" {
+  with_server(() => {
+    size = each(65_536, 65_537, 131_073)
+    good = "x".repeat(size)
+    expect museum(scan("trex", 1, june, [good])) == "OK"
+    for at in [0, 65_535, min(65_536, size - 1), size - 1] {
+      expect upload("trex 1 0", "{good[..at]}y{good[at + 1..]}") == "ERR corrupt"
+    }
+
+    expect read_file("archive/trex@1/0000") is none
+    expect upload("trex 1 0", good) == "OK complete"
+    expect read_file("archive/trex@1/0000") == good
+  })
+}
+
+test "a piece that can't be saved isn't counted" {
+  with_server(() => {
+    expect museum(scan("trex", 1, june, ["skull"])) == "OK"
+    set_disk_fault(each(:full, :error))
+    expect upload("trex 1 0", "skull").lines().last() == "ERR down"
+
+    set_disk_fault(:ok)
+    reconnect()
+    expect listed("NEXT 9") == ["trex 1 0 5 wire planned"]
+    expect upload("trex 1 0", "skull") == "OK complete"
+    power_loss()
+    expect read_file("archive/trex@1/0000") == "skull"
   })
 }
 

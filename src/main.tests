@@ -27,6 +27,8 @@ test "a malformed request closes the connection, and the lines after it aren't r
       "SCAN trex 1 {june} 1\n5 abcd",
       scan("trex", 0, june, ["skull"]),
       scan("trex", 1, "someday", ["skull"]),
+      scan("trex", 1, "0000-01-01T00:00:00+23:59", ["skull"]),
+      scan("trex", 1, "9999-12-31T23:59:59-23:59", ["skull"]),
       scan("trex", 1, june, [""]),
       scan("..", 1, june, ["skull"]),
       scan("a/b", 1, june, ["skull"]),

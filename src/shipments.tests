@@ -1,8 +1,9 @@
 // Scenes about drives that arrive whole, late, damaged or out of date.
 import tasks
-import server/scenarios { move_clock, read_file }
+import server/scenarios { move_clock, power_loss, read_file, start, wait }
 import ./clients {
-  april, desk, june, listed, museum, scan, send_bytes, unload, upload, with_server,
+  april, desk, heard, june, listed, museum, reconnect, scan, send_bytes, unload, upload,
+  with_server,
 }
 
 with scenarios
@@ -110,6 +111,39 @@ test "a rescan that races with the desk always wins" {
 
     expect from_drive is "OK complete" | "ERR stale" and rescan == "OK"
     expect listed("ROUTES trex") == ["trex 2 0 5 wire rescanned", "trex 2 1 4 wire rescanned"]
+  })
+}
+
+test "when the wire and the desk race with a scan's last piece, it's reported once" {
+  with_server(() => {
+    ship_trex()
+    expect desk("ARRIVE van") == "OK"
+    expect unload("van", "trex 1 0", "skull") == "OK received"
+    expect desk("READ van trex 1 1") == "SEND 4" and museum("PUT trex 1 1") == "SEND 4"
+    replies =
+      simulate(only: [], () => tasks.map(["desk", "museum"], role => send_bytes(role, "tail")))
+    expect replies.sorted() == ["OK complete", "OK duplicate"]
+    expect heard("desk", "WATCH 0\n") == ["OK", "COMPLETE 1 trex 1 on-time"]
+  })
+}
+
+test "whatever fails while the desk reads a scan's last piece, it's kept and reported once" {
+  with_server(() => {
+    ship_trex()
+    expect desk("ARRIVE van") == "OK"
+    expect unload("van", "trex 1 0", "skull") == "OK received"
+    reply = simulate(() => unload("van", "trex 1 1", "tail"))
+
+    wait(5s)  // The server may still be saving a piece whose connection was cut.
+    power_loss()
+    start([])
+    reconnect()
+    was_kept = listed("ROUTES trex")[1] == "trex 1 1 4 received"
+    expect was_kept or reply != "OK complete"
+    expect unload("van", "trex 1 1", "tail")
+      == if was_kept { "OK duplicate" } else { "OK complete" }
+    expect read_file("archive/trex@1/0001") == "tail"
+    expect heard("desk", "WATCH 0\n") == ["OK", "COMPLETE 1 trex 1 on-time"]
   })
 }
 
