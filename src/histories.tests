@@ -51,9 +51,7 @@ fn apply(edit state: State, step: Step, now: Moment, edit rng: random.Rng) -> Te
     :read(name, id, is_intact) => {
       piece = shipments.piece_at_desk(state, name, id)
       if piece.is_missing() { shipments.note_reading(edit state, name, now) }
-      if piece.is_missing() and not is_intact {
-        shipments.record(edit state, name, :unreadable(id), now)
-      }
+      if piece.is_missing() and not is_intact { shipments.note_bad_copy(edit state, name, id, now) }
 
       return receive(edit state, piece, is_intact, now)
     }

@@ -18,14 +18,25 @@ pub fn record(edit state: State, name: Name, report: Report, now: Moment) {
     :arrived => drive.deliver(now)
     :closed => drive.close(now)
     :unreadable(id) => {
-      var piece = piece_at_desk(state, name, id)
-      piece.give_up_on(name)
-      state.pieces.put(id, piece)
-      drive.note_reading(now)
+      _ = piece_at_desk(state, name, id)
+      note_bad_copy(edit state, name, id, now)
+      return
     }
   }
 
   state.drives.put(name, drive)
+}
+
+// Stops counting on the drive for this piece, even if it was closed while the desk was reading.
+pub fn note_bad_copy(edit state: State, name: Name, id: PieceId, now: Moment) {
+  claim if succeeds and is_valid(old state) { is_valid(state) } by {
+    counting.other_counts_hold(old state, state, none)
+  }
+
+  var piece = state.piece(id)
+  piece.give_up_on(name)
+  state.pieces.put(id, piece)
+  note_reading(edit state, name, now)
 }
 
 // Keeps a drive from going overdue while the desk is getting pieces from it.

@@ -147,6 +147,22 @@ test "whatever fails while the desk reads a scan's last piece, it's kept and rep
   })
 }
 
+test "a drive that's closed in the middle of a READ stays closed, and the piece is still judged" {
+  with_server(() => {
+    ship_trex()
+    expect desk("ARRIVE van") == "OK"
+    expect desk("READ van trex 1 0") == "SEND 5"
+    expect museum("CLOSE van") == "OK"
+    (contents, reply, route) =
+      each(("skull", "OK received", "received"), ("skill", "ERR corrupt", "wire unreadable"))
+    expect send_bytes("desk", contents) == reply
+    expect listed("DRIVES") == ["van closed 9 9"]
+
+    expect desk("ARRIVE van") == "OK"
+    expect listed("ROUTES trex") == ["trex 1 0 5 {route}", "trex 1 1 4 drive van"]
+  })
+}
+
 test "the wire takes over from an overdue drive, and hands back what's left when it turns up" {
   with_server(() => {
     ship_trex()

@@ -10,7 +10,7 @@ import ./archive
 import ./catalog { Receipt }
 import ./packing { Progress }
 import ./pieces { Piece }
-import ./protocol { Report, Request }
+import ./protocol { Request }
 import ./queries
 import ./refusal { Refusal }
 import ./roles
@@ -103,7 +103,10 @@ fn respond(edit connection: listener.Connection, request: Request, archive_folde
       "OK {plan.by_drive} {plan.by_wire} {plan.late}"
     }
     :report(drive, report) => {
-      record(drive, report)
+      database.change(
+        rules.no_caller(),
+        (state, tx) => shipments.record(edit state, drive, report, tx.now),
+      )
       "OK"
     }
     :read(drive, id) => {
@@ -114,7 +117,10 @@ fn respond(edit connection: listener.Connection, request: Request, archive_folde
         drive,
         archive_folder,
       ) catch Refusal(:corrupt) {
-        record(drive, :unreadable(id))
+        database.change(
+          rules.no_caller(),
+          (state, tx) => shipments.note_bad_copy(edit state, drive, id, tx.now),
+        )
         fail Refusal.corrupt
       }
 
@@ -151,13 +157,6 @@ fn receive_piece(
     if from_drive is some(drive) { shipments.note_reading(edit state, drive, tx.now) }
     catalog.receive(edit state, verified, tx.now)
   })
-}
-
-fn record(drive: Name, report: Report) {
-  database.change(
-    rules.no_caller(),
-    (state, tx) => shipments.record(edit state, drive, report, tx.now),
-  )
 }
 
 // Plans take turns, or one could close the lists of drives that another was still filling. The
