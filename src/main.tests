@@ -59,6 +59,23 @@ test "a client has to sign in before anything else" {
   })
 }
 
+test "a stranger learns nothing of the tokens or the collection from a near miss" {
+  with_server(() => {
+    expect museum(scan("trex", 1, june, ["skull"])) == "OK"
+    guess = each(
+      "HELLO museum-0123456789abcde",
+      "HELLO museum-0123456789abcdeg",
+      "HELLO museum-0123456789abcdef0",
+      "HELLO museum",
+      "STATUS trex",
+      "STATUS dodo",
+      "WATCH 0",
+    )
+    reply = write_bytes("stranger", "{guess}\nSTATUS trex\n", 1s)
+    expect reply.bytes() == "ERR denied\n" and reply.is_closed()
+  })
+}
+
 test "the desk can look, but can't act for the museum" {
   with_server(() => {
     expect museum(scan("trex", 1, june, ["skull"])) == "OK"

@@ -56,6 +56,11 @@ fn converse(
   tokens: config.Tokens,
   archive_folder: Path,
 ) -> never {
+  // Nothing is carried out for a client that hasn't signed in, or whose role may not ask for it.
+  claim before respond(_, request, _) {
+    last roles.sign_in returned role and role.may_send(request)
+  }
+
   token = protocol.parse_hello(next_request(edit connection))
   role = roles.sign_in(connection.socket, token, tokens)
   connection.send("OK {role.name}\n")
