@@ -74,6 +74,18 @@ test "when two clients plan at once, the drive is filled once" {
   })
 }
 
+test "a plan of several batches isn't cut into by another plan" {
+  set_time_limit(120s)
+  with_server(() => {
+    expect museum(scan("trex", 1, june, List.filled(2_001, "bone"))) == "OK"
+    expect museum("DRIVE van 9999 1") == "OK"
+    for i in 0..2 { connect("client-{i}") }
+    replies = tasks.map_index(2, i => send("client-{i}", "PLAN 1"))
+    expect replies.sorted() == ["OK 0 0 0", "OK 2001 0 0"]
+    expect listed("DRIVES")[0].starts_with("van packed 8004 9999")
+  })
+}
+
 test "whatever fails during a plan, asking again finishes it" {
   with_server(() => {
     announce_collection()

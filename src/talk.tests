@@ -1,6 +1,8 @@
 // Scenes about watching for complete specimens.
 import server/scenarios { day, kill, move_clock, start, wait }
-import ./clients { april, connect, heard, june, museum, reconnect, scan, send, upload, with_server }
+import ./clients {
+  april, connect, heard, june, museum, reconnect, scan, send, send_bytes, upload, with_server,
+}
 
 with scenarios
 
@@ -39,5 +41,19 @@ test "a watcher can carry on from the last report that it heard, and wait as lon
     expect upload("c 1 0", "bone") == "OK complete"
     expect heard("watcher") == ["COMPLETE 3 c 1 on-time"]
     expect send("watcher", "NEXT 1") == "ERR syntax"
+  })
+}
+
+test "a watcher that's far behind gets each report once, in order" {
+  set_time_limit(120s)
+  with_server(() => {
+    count = reports_per_send + 2
+    for n in 1..=count {
+      expect send_bytes("museum", "{scan("s", n, june, ["bone"])}\nPUT s {n} 0\nbone")
+        == "OK\nSEND 4\nOK complete"
+    }
+
+    expect heard("desk", "WATCH 0\n")[1..]
+      == List.filled_by(count, n => "COMPLETE {n + 1} s {n + 1} on-time")
   })
 }
