@@ -44,8 +44,6 @@ pub fn save<E>(
 fn matches(hash: Sha256, checksum: Checksum) -> Bool {
   claim every bytes: List<u8> {
     if hash.has_input(bytes) { result == (sha256.sha256_of(bytes) == checksum.sha256) }
-  } by {
-    hash.digest_matches_spec(bytes)
   }
 
   hash.digest() == checksum.sha256

@@ -76,13 +76,11 @@ fn remove_pieces(edit state: State, name: Name, known: Specimen) {
   claim state.pieces.size() <= (old state).pieces.size()
 
   for index in 0..known.piece_count {
-    invariant has_removed(old state, state, name, known.scan, index)
-    invariant state.pieces.size() <= (old state).pieces.size()
-
     state.pieces.remove(PieceId { specimen: name, scan: known.scan, index })
   }
 }
 
+// Whether just the scan's first `count` pieces are gone, and what that does to the counts.
 spec fn has_removed(before: State, after: State, name: Name, scan: ScanNumber, count: Int) -> Bool {
   (every id: PieceId {
     after.pieces.row(id)
@@ -107,13 +105,12 @@ fn add_pieces(
   claim has_added(old state, state, name, scan, due, checksums)
 
   for index, checksum in checksums {
-    invariant has_added(old state, state, name, scan, due, checksums[..index])
-
     id = PieceId { specimen: name, scan, index }
     state.pieces.insert(id, Piece(id, due, checksum, is_rescan))
   }
 }
 
+// Whether just these pieces are new, all on the wire, and what that does to the counts.
 spec fn has_added(
   before: State,
   after: State,

@@ -35,6 +35,7 @@ pub fn receipts_are_final(before: State, after: State) -> Bool {
   })
 }
 
+// This can be broken by adding or removing a piece, or by giving a specimen a new scan.
 pub fn keeps_newest_pieces(before: State, after: State) -> Bool {
   edits_fit = after.pieces.all_changes(before.pieces, (id, earlier, later) => {
     if earlier is not none and later is not none { return true }

@@ -63,20 +63,6 @@ pub proof fn all_missing(state: State, name: Name, scan: ScanNumber, count: Int)
   if count > 0 { all_missing(state, name, scan, count - 1) }
 }
 
-pub proof fn same_missing(before: State, after: State, name: Name, scan: ScanNumber, count: Int) {
-  require 0 <= count <= max_pieces_per_scan
-  require every id: PieceId {
-    if is_among(id, name, scan, count) {
-      is_missing(after.pieces, id) == is_missing(before.pieces, id)
-    }
-  }
-
-  claim missing_among(after.pieces, name, scan, count)
-    == missing_among(before.pieces, name, scan, count)
-
-  if count > 0 { same_missing(before, after, name, scan, count - 1) }
-}
-
 pub proof fn one_less_missing(before: State, after: State, id: PieceId, count: Int) {
   require id.index < count <= max_pieces_per_scan
   require after.pieces.differs_only_at(before.pieces, id)
@@ -84,11 +70,7 @@ pub proof fn one_less_missing(before: State, after: State, id: PieceId, count: I
   claim missing_among(after.pieces, id.specimen, id.scan, count)
     == missing_among(before.pieces, id.specimen, id.scan, count) - 1
 
-  if count - 1 == id.index {
-    same_missing(before, after, id.specimen, id.scan, count - 1)
-  } else {
-    one_less_missing(before, after, id, count - 1)
-  }
+  if id.index < count - 1 { one_less_missing(before, after, id, count - 1) }
 }
 
 // A change can only upset the count of a specimen whose row it edits, or whose piece it receives.
@@ -101,10 +83,6 @@ pub proof fn other_counts_hold(before: State, after: State, edited: Name?) {
     if edited != name and before.specimens.row(name) is some(specimen) {
       missing_among(after.pieces, name, specimen.scan, specimen.piece_count)
         == missing_among(before.pieces, name, specimen.scan, specimen.piece_count)
-    }
-  } by {
-    if before.specimens.row(name) is some(specimen) {
-      same_missing(before, after, name, specimen.scan, specimen.piece_count)
     }
   }
 }

@@ -52,6 +52,7 @@ pub fn merge(state: State, lanes: [Text], after: Turn?, count: Size) -> List<Pie
       every head in heads.items() { is_stored(state, head.piece) }
     }
 
+    // The first piece is right whether or not `next_in` is.
     invariant every id: PieceId {
       if after is none and state.pieces.row(id) is some(piece) and is_wanted(piece, lanes, after) {
         if queue.size > 0 {
@@ -72,6 +73,7 @@ pub fn merge(state: State, lanes: [Text], after: Turn?, count: Size) -> List<Pie
       every piece in queue { is_wanted(piece, lanes, after) }
     }
 
+    // Nothing that's still waiting is ahead of what has been taken.
     invariant if is_sound {
       every piece in queue {
         every head in heads.items() { piece.turn() <= head.turn }
@@ -79,6 +81,8 @@ pub fn merge(state: State, lanes: [Text], after: Turn?, count: Size) -> List<Pie
     }
 
     invariant if is_sound { is_in_order(queue) }
+
+    // No piece is skipped: it has been taken, or its lane's head hasn't passed it.
     invariant if is_sound {
       every id: PieceId {
         if state.pieces.row(id) is some(piece) and is_wanted(piece, lanes, after) {

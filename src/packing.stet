@@ -89,7 +89,6 @@ fn pack(edit state: State, take piece: Piece, name: Name, now: Moment) {
 
 fn finish_packing(edit state: State, now: Moment) {
   for name in state.drives.all().keys() {
-    invariant every other: Name { load_of(state, other) == load_of(old state, other) }
     invariant only_fills_open_drives(old state, state)
 
     var drive = state.drive(name)
@@ -107,6 +106,7 @@ spec fn loads_follow_lists(before: State, after: State) -> Bool {
   }
 }
 
+// Whether no piece has changed but for its route.
 spec fn only_moves_pieces(before: State, after: State) -> Bool {
   (every id: PieceId {
     match (before.pieces.row(id), after.pieces.row(id)) {

@@ -77,7 +77,6 @@ fn wire_lanes(state: State, now: Moment) -> List<Text> {
 
   var names: List<Text> = [wire_lane]
   for row in state.drives.all() {
-    invariant names.has(wire_lane)
     invariant every name: Name {
       names.has(name) == (is_given_up(state, name, now) and not _rest.rows_left().has(name))
     }

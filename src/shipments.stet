@@ -8,9 +8,7 @@ import ./terms { Name, PieceId }
 import ./validity { is_valid }
 
 pub fn record(edit state: State, name: Name, report: Report, now: Moment) {
-  claim if succeeds and is_valid(old state) { is_valid(state) } by {
-    counting.other_counts_hold(old state, state, none)
-  }
+  claim if succeeds and is_valid(old state) { is_valid(state) }
 
   var drive = state.drive(name)
   match report {
@@ -41,9 +39,7 @@ pub fn note_bad_copy(edit state: State, name: Name, id: PieceId, now: Moment) {
 
 // Keeps a drive from going overdue while the desk is getting pieces from it.
 pub fn note_reading(edit state: State, name: Name, now: Moment) {
-  claim if succeeds and is_valid(old state) { is_valid(state) } by {
-    counting.other_counts_hold(old state, state, none)
-  }
+  claim if succeeds and is_valid(old state) { is_valid(state) }
 
   var drive = state.drive(name)
   drive.note_reading(now)
