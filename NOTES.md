@@ -25,8 +25,10 @@
 ## Other rules
 - A packed drive is overdue once its courier's time has passed since the plan. SHIP starts that time
   again, once. Plans allow nothing for copying or reading, so include those in the courier's time.
-- A delivered drive is overdue a day after its ARRIVE, or after the desk last sent a piece from it or
-  reported one unreadable.
+- A delivered drive is overdue a day after its ARRIVE, or after the desk last sent a piece's bytes
+  from it or reported one unreadable. A piece of an older scan doesn't count.
+- A READ that has been told to SEND goes on even if the drive is closed meanwhile. A good copy is
+  received, a corrupt one counts as unreadable, and the drive stays closed.
 - ARRIVE is accepted without a SHIP, and reopens a drive that was closed. The drive then gets back
   its missing pieces, apart from those that were unreadable or were put on another drive.
 - A packed drive's list never changes, and room that a rescan or an upload frees isn't used again.

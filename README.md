@@ -86,26 +86,47 @@ The limits are 1 GiB for a piece, 10,000 pieces for a scan, a million pieces in 
 name is up to 64 of `a-z 0-9 - _ .`, and can't start with a dot.
 
 ## What's proved
-- **Routes.** A missing piece's route is the wire, unless its drive is neither closed nor past its
-  deadline. That NEXT finds all the pieces on the wire, and in the right order, is only tested.
-- **Capacity.** A drive's load is the total of its packing list. That the load is within its
-  capacity is checked whenever a drive is changed or loaded, and the planner is proved to choose only
-  a drive with room.
+These are about the server's records. They hold for a store that started empty, after any series of
+commands, given that the store's library works as it says. Parsing a request, and turning the records
+into a reply, are only tested.
+
+- **Routes.** A missing piece's route is the wire, unless it's on the packing list of a drive that's
+  neither closed nor past its deadline. The queue behind NEXT is never empty while a piece needs the
+  wire, and no such piece is more urgent than its first one.
+- **The rest of the queue.** It has only pieces that need the wire, in order, and leaves one out only
+  if it's full of more urgent ones. That proof takes it as given that the store's index finds the
+  piece after a given one, which is only tested. So is that no piece is listed twice.
+- **Capacity.** The sizes on a packing list are the ones that were announced for its pieces. Their
+  total is the drive's load, which is within its capacity, and that stays as it was offered. A packed
+  drive's list never changes. The load's limit is checked whenever a drive is added to or loaded, and
+  the planner is proved to choose only a drive with room.
 - **Older scans.** No change takes a specimen back to an older scan. Announcing one, or receiving a
-  piece of one, is refused and changes no record. That the newer scan's files are left alone is only
-  tested.
-- **Verification.** Nothing but the evidence of a check can mark a piece received, and there's no
-  evidence unless the hash matched and the file was saved. That the evidence is for the same piece is
-  checked on every call. That the bytes which are hashed are the ones sent and saved is only tested.
-- **Reports.** A report is only added in the change that takes its scan's count of missing pieces to
-  0, and is never altered. That every complete scan gets exactly one is only tested.
+  piece of one, is refused and changes no record. A specimen has all of its newest scan's pieces and
+  no others, and their checksums and due date stay as they were announced. A newer scan is only
+  refused if there could be over a million pieces. That its files are left alone is only tested.
+- **Verification.** A piece starts out missing, and a received one never goes back. The one operation
+  that marks it received needs the evidence of a check, and there's no evidence unless the SHA-256
+  matched and the file was saved. Evidence for a piece of the newest scan is never refused. That it's
+  for the same piece and checksum is checked on every call. That the bytes which are hashed are the
+  ones sent and saved is only tested.
+- **Reports.** A specimen's count of missing pieces is exact. Its newest scan has a report if all of
+  its pieces have been received, and otherwise has none. No scan has two. A report is added in the
+  change that receives the last piece, gets the next number, and is never altered. That WATCH sends
+  each one once is only tested.
 - **Planning.** Given the pieces before it, no route would bring a piece sooner than the one that the
-  planner chooses. Feeding it the right pieces and drives is only tested.
+  planner chooses. Feeding it the right pieces and drives is only tested, and so are PLAN's counts.
+- **Roles.** No request is carried out unless the client has signed in, and its role has passed the
+  check for that request. Which tokens and requests are accepted is only tested.
 
-Two more rules are checked after every change, and nothing is saved if one is broken: each specimen
-counts exactly its missing pieces, and a piece that's waiting for a drive is on its packing list.
+src/validity.stet says what's always true of the records. The rules on a change, in src/state.stet,
+are all proved. They're also checked at every write, and nothing is saved if one is broken.
 
-The rest is only tested. Random histories are compared with a plain model, and small plans with
-every other possible plan. Simulations try races, crashes and power failures. test/largest.stet runs
-the built server with a million pieces and 10,000 drives, where a plan took 9 seconds, and the server
-about 150 MB.
+## What's only tested
+That includes when each drive's deadline falls, and that what's confirmed survives a crash.
+
+Random histories of the commands are compared with a plain model, on each reply and on NEXT, ROUTES,
+STATUS, DRIVES and LIST after each step. They run on the logic alone, and through the whole server
+with crashes and power failures, where WATCH and the archive's files are compared too. Small plans
+are compared with every other possible plan. Simulations try races, and faults in the middle of a
+PUT, a READ or a PLAN. test/largest.stet runs the built server with a million pieces and 10,000
+drives, where a plan took about 10 seconds, and the server about 150 MB.
