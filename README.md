@@ -103,7 +103,8 @@ into a reply, are only tested.
 - **Older scans.** No change takes a specimen back to an older scan. Announcing one, or receiving a
   piece of one, is refused and changes no record. A specimen has all of its newest scan's pieces and
   no others, and their checksums and due date stay as they were announced. A newer scan is only
-  refused if there could be over a million pieces. That its files are left alone is only tested.
+  refused if its pieces and those on record come to over a million. That its files are left alone is
+  only tested.
 - **Verification.** A piece starts out missing, and a received one never goes back. The one operation
   that marks it received needs the evidence of a check, and there's no evidence unless the SHA-256
   matched and the file was saved. Evidence for a piece of the newest scan is never refused. That it's
