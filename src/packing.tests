@@ -29,3 +29,13 @@ test "the next plan finishes it, however much later" {
   expect on_wire(state, now) == [0, 5]
   expect state.drive("van").stage == :packed and state.drive("van").load == 40
 }
+
+test "the next plan doesn't take an urgent piece off the wire for a drive that would be late" {
+  var state = half_planned()
+  now = start + 1h - 12s  // The wire needs 10 seconds for piece 1, and the drive needs 15.
+  expect on_wire(state, now) == [1, 2, 0, 3, 4, 5]
+
+  plan = plan_batch(edit state, Progress {}, 1, now)
+  expect on_wire(state, now) == [1, 4, 5]
+  expect (plan.by_drive, plan.by_wire, plan.late) == (3, 3, 5)
+}
