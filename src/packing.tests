@@ -1,4 +1,6 @@
+import random
 import ./catalog
+import ./shipments
 import ./terms { Checksum }
 
 const start = Moment.epoch()
@@ -38,4 +40,74 @@ test "the next plan doesn't take an urgent piece off the wire for a drive that w
   plan = plan_batch(edit state, Progress {}, 1, now)
   expect on_wire(state, now) == [1, 4, 5]
   expect (plan.by_drive, plan.by_wire, plan.late) == (3, 3, 5)
+}
+
+fn minutes(count: Int) -> Duration { Duration.from_seconds(60 * count) }
+
+// Announces a scan, offers a drive, closes one, or makes the first few batches of a plan.
+fn take_any_step(edit state: State, step: Int, now: Moment, edit rng: random.Rng) {
+  match rng.below(8) {
+    0..=1 => {
+      checksums = List.filled_by(1 + rng.below(6), _ => {
+        Checksum { size: 60 * (1 + rng.below(3)), sha256: [0; 32] }
+      })
+
+      catalog.announce(
+        edit state,
+        "s{rng.below(4)}",
+        step + 1,
+        now + minutes(rng.below(9)),
+        checksums,
+      )
+    }
+    2..=3 => offer(edit state, "d{step}", 60 * (1 + rng.below(12)), 60 * (1 + rng.below(4)))
+    4 => if rng.choice(state.drives.all().keys()) is some(name) {
+      shipments.record(edit state, name, :closed, now)
+    }
+    else => {
+      var plan = Progress {}
+      for _ in 0..1 + rng.below(3) {
+        if not plan.is_done {
+          plan = plan_batch(edit state, plan, 1, now, 1 + rng.below(3))
+        }
+      }
+    }
+  }
+}
+
+// Plans to the end, and judges the plan by the routes that it leaves. The wire carries a byte a
+// second.
+fn check_whole_plan(take state: State, now: Moment, batch_size: PageSize) {
+  waiting = routes.wire_queue(state, now, none, 99)
+  var plan = Progress {}
+  while not plan.is_done { plan = plan_batch(edit state, plan, 1, now, batch_size) }
+
+  var wire_seconds = 0, by_drive = 0, by_wire = 0, late = 0
+  for piece in waiting {
+    var seconds = wire_seconds + piece.checksum.size
+    if routes.route(state, state.piece(piece.id), now) is :drive(name) {
+      expect state.drive(name).stage == :packed and state.drive(name).courier <= seconds
+      seconds = state.drive(name).courier
+      by_drive += 1
+    } else {
+      wire_seconds = seconds
+      by_wire += 1
+    }
+
+    if now + Duration.from_seconds(seconds) > piece.due { late += 1 }
+  }
+
+  expect (plan.by_drive, plan.by_wire, plan.late) == (by_drive, by_wire, late)
+  expect routes.wire_queue(state, now, none, 99).size == by_wire
+}
+
+test "however earlier plans ended, a plan counts each of the wire's pieces, and delays none" (
+  seed: u64,
+) {
+  var rng = random.new(seed), state = State {}, now = start
+  for step in 0..25 {
+    take_any_step(edit state, step, now, edit rng)
+    now += minutes(rng.below(4))
+    check_whole_plan(copy state, now, 1 + rng.below(5))
+  }
 }
