@@ -33,7 +33,8 @@
   its missing pieces, apart from those that were unreadable or were put on another drive.
 - A packed drive's list never changes, and room that a rescan or an upload frees isn't used again.
 - A plan that's cut short leaves drives `packing`, and they can't be listed or shipped until another
-  PLAN finishes them.
+  PLAN finishes them. Such a drive is overdue once its courier's time has passed since it got its
+  first piece. That PLAN then routes its pieces afresh, and all of them stay on its list.
 - A good copy of a missing piece is accepted from the wire, or from any drive that it was packed on.
 - A rescan starts from nothing, even if some of its pieces are the same as before.
 - Repeating a SCAN or a DRIVE changes nothing, and one with different details is refused. So a due

@@ -47,11 +47,13 @@ fn Drive.enter(edit self, stage: Stage, now: Moment) {
   }
 }
 
+// Only the first piece sets the deadline. So an overdue drive stays overdue while a later plan goes
+// on filling it, and that plan finds all of its pieces in the wire's queue.
 pub fn Drive.add(edit self, size: PieceSize, now: Moment) {
   require @is_open() and size <= @room()
 
   @load += size
-  @enter(:packing, now)
+  if @stage is :spare { @enter(:packing, now) }
 }
 
 pub fn Drive.finish_packing(edit self, now: Moment) {

@@ -57,13 +57,22 @@ pub fn plan_batch(
     invariant if is_valid(old state) { only_moves_pieces(old state, state) }
     invariant if is_valid(old state) { has_true_lists(state) and lists_waiting_pieces(state) }
 
-    // A plan that was cut short packed this one. Its drive is expected again once this plan ends.
-    if piece.place is :drive(name) and state.drive(name).is_open() { continue }
+    // A plan that was cut short may have packed this one. Its drive is expected again once this
+    // plan ends, so the piece has to leave it if there's a quicker route.
+    holder = open_drive_of(state, piece)
+    if holder is some(drive) and not planner.can_beat(drive.courier, piece.checksum.size) {
+      if now + Duration.from_seconds(drive.courier) > piece.due { progress.late += 1 }
+      progress.by_drive += 1
+      continue
+    }
 
     choice = planner.place(piece.checksum.size)
     if now + planner.time_to_arrive(choice) > piece.due { progress.late += 1 }
     match choice {
-      :wire => progress.by_wire += 1
+      :wire => {
+        if holder is not none { leave_on_wire(edit state, piece) }
+        progress.by_wire += 1
+      }
       :drive(at) => {
         pack(edit state, piece, open[at].0, now)
         progress.by_drive += 1
@@ -76,12 +85,26 @@ pub fn plan_batch(
   Progress { ..progress, last: batch.last()?.turn(), is_done, wire_bytes: planner.wire_bytes }
 }
 
+fn open_drive_of(state: State, piece: Piece) -> Drive? {
+  :drive(name) = piece.place else return none
+  drive = state.drive(name)
+  if drive.is_open() { drive } else { none }
+}
+
+fn leave_on_wire(edit state: State, take piece: Piece) {
+  piece.stop_waiting()
+  state.pieces.put(piece.id, piece)
+}
+
 fn pack(edit state: State, take piece: Piece, name: Name, now: Moment) {
-  size = piece.checksum.size
-  var drive = state.drive(name)
-  drive.add(size, now)
-  state.drives.put(name, drive)
-  state.cargo.insert((name, piece.id), Cargo { drive: name, size })
+  // It's already on the list if one unfinished plan packed it here, and another rerouted it.
+  if not state.cargo.has((name, piece.id)) {
+    size = piece.checksum.size
+    var drive = state.drive(name)
+    drive.add(size, now)
+    state.drives.put(name, drive)
+    state.cargo.insert((name, piece.id), Cargo { drive: name, size })
+  }
 
   piece.assign_to(name)
   state.pieces.put(piece.id, piece)

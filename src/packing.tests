@@ -28,7 +28,9 @@ test "the next plan finishes it, however much later" {
   var state = half_planned()
   now = start + each(0s, 24h)
   expect plan_batch(edit state, Progress {}, 1, now).is_done
-  expect on_wire(state, now) == [0, 5]
+
+  // Once the drive is overdue, piece 1 is first on the wire, which brings it sooner.
+  expect on_wire(state, now) == if now == start { [0, 5] } else { [1, 4, 5] }
   expect state.drive("van").stage == :packed and state.drive("van").load == 40
 }
 
@@ -40,6 +42,18 @@ test "the next plan doesn't take an urgent piece off the wire for a drive that w
   plan = plan_batch(edit state, Progress {}, 1, now)
   expect on_wire(state, now) == [1, 4, 5]
   expect (plan.by_drive, plan.by_wire, plan.late) == (3, 3, 5)
+}
+
+test "a piece that goes back to a drive that already lists it takes no more room there" {
+  var state = half_planned()
+  now = start + 1m
+  expect not plan_batch(edit state, Progress {}, 1, now, batch_size: 1).is_done
+
+  // Piece 1 was left on the wire, but now the wire has something more urgent to carry.
+  catalog.announce(edit state, "dodo", 1, now, [Checksum { size: 99, sha256: [0; 32] }])
+  expect plan_batch(edit state, Progress {}, 1, now).is_done
+  expect state.pieces_of("trex")[1].place == :drive("van")
+  expect state.drive("van").load == 10 * state.cargo.size()
 }
 
 fn minutes(count: Int) -> Duration { Duration.from_seconds(60 * count) }

@@ -40,6 +40,11 @@ pub fn Piece.assign_to(edit self, drive: Name) {
   @place = :drive(drive)
 }
 
+// Keeps the piece on the wire, even if its overdue drive comes to be expected again.
+pub fn Piece.stop_waiting(edit self) {
+  if @place is :drive(_) { @place = :wire(:overdue) }
+}
+
 // A bad copy matters only if that's the drive that the piece was counting on.
 pub fn Piece.give_up_on(edit self, drive: Name) {
   if @place == :drive(drive) { @place = :wire(:unreadable) }

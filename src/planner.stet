@@ -85,6 +85,16 @@ fn Planner.choose(self, size: PieceSize) -> Choice {
   best
 }
 
+// Whether some route would bring the next piece sooner than a courier who takes this long.
+pub fn Planner.can_beat(self, courier: CourierSeconds, size: PieceSize) -> Bool {
+  claim result == (@arrival(@choose(size), size) < courier * @rate)
+
+  match @choose(size) {
+    :wire => @wire_bytes + size < courier * @rate
+    :drive(at) => @offers[at].courier < courier
+  }
+}
+
 // How long the piece that was just placed will take to arrive, in whole seconds.
 pub fn Planner.time_to_arrive(self, choice: Choice) -> Duration {
   Duration.from_seconds(match choice {
