@@ -90,3 +90,10 @@ test "the server won't start with a token for a role that doesn't exist" {
     expect run_command("--listen 127.0.0.1:8090").exit_code == 2
   })
 }
+
+test "a stranger can't put off signing in by sending a byte now and then" {
+  with_server(() => {
+    _ = write_bytes("stranger", "H", 20s)
+    expect write_bytes("stranger", "E", 20s).is_closed()
+  })
+}
