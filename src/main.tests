@@ -1,5 +1,7 @@
 // Scenes about connections, starting and stopping.
-import server/scenarios { checkpoint, power_loss, run_command, send_sigterm, start, write_bytes }
+import server/scenarios {
+  checkpoint, power_loss, run_command, send_sigterm, start, wait, write_bytes,
+}
 import ./clients { desk, june, museum, reconnect, scan, send, with_server }
 
 with scenarios
@@ -95,5 +97,16 @@ test "a stranger can't put off signing in by sending a byte now and then" {
   with_server(() => {
     _ = write_bytes("stranger", "H", 20s)
     expect write_bytes("stranger", "E", 20s).is_closed()
+  })
+}
+
+test "a client has 30 seconds to sign in, and may then be silent for 10 minutes" {
+  with_server(() => {
+    expect not write_bytes("slow", "HELLO ", 29s).is_closed()
+    expect send("slow", "desk-0123456789abcdef") == "OK desk"
+    wait(9m)
+    expect send("slow", "NEXT 1") == "OK 0"
+    expect write_bytes("slow", "", 11m).is_closed()
+    expect write_bytes("silent", "", 31s).is_closed()
   })
 }

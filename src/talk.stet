@@ -2,6 +2,7 @@
 import error
 import io
 import net
+import tasks
 import server/config
 import server/listener
 import server/rules
@@ -20,10 +21,10 @@ import ./terms { Checksum, Name, WireRate }
 
 const max_line_size = 512
 const reports_per_send = 1_000
-const signed_in_idle_timeout = 10m
+const time_to_sign_in = 30s
 
 pub const options: listener.Options = listener.Options {
-  idle_timeout: 30s,
+  idle_timeout: 10m,
   shutdown_timeout: 4s,
   memory_per_connection: 1 << 20,  // for the longest listing
 }
@@ -61,10 +62,9 @@ fn converse(
     last roles.sign_in returned role and role.may_send(request)
   }
 
-  token = protocol.parse_hello(next_request(edit connection))
-  role = roles.sign_in(connection.socket, token, tokens)
+  hello = tasks.limit_waits(time_to_sign_in, () => next_request(edit connection))
+  role = roles.sign_in(connection.socket, protocol.parse_hello(hello), tokens)
   connection.send("OK {role.name}\n")
-  connection.idle_timeout = signed_in_idle_timeout
 
   loop {
     request = protocol.parse_request(next_request(edit connection))
