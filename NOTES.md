@@ -6,10 +6,25 @@
   with the same due date, but not ahead of those that are due sooner. Otherwise one lost drive that
   isn't needed for a year could make everything else late.
 - **What's the best plan when some specimens have to be late?** Here the earliest due date always
-  goes first, which keeps the longest delay short. It doesn't give up on one specimen to save others.
+  goes first, which keeps the longest delay short. It doesn't give up on one specimen to save others,
+  so one that can't be on time may make many small ones late.
+- **Should a plan look ahead?** Here each piece takes its quickest route, even if the wire would be
+  in time. So a small piece can take the room that a large one needed, and make that one late. PLAN
+  counts it as late. The alternative is a search for a better packing.
 - **Should the wire race a drive that's on schedule?** Here it doesn't, even if it's idle, or the
   drive left so late that it will miss a due date. The museum can upload those pieces anyway, or
-  CLOSE the drive to have them queued.
+  CLOSE the drive to have them queued. A late SHIP even takes an overdue drive's pieces back off the
+  wire, and nothing warns that they'll be late.
+- **Should a repeated PLAN count what's already on drives?** Here it only counts the wire's pieces.
+  So after `down` or a lost reply, it may say that none are late when the first try packed some that
+  will be. The alternative is to count every missing piece.
+- **Should a used drive's name be refused?** Here offering a closed drive again, with the same
+  details, gets `OK`, since it may be a repeat. But the drive stays closed, and no plan uses it.
+  Closed drives also count toward the 10,000 forever.
+- **Should the server notice files that leave the archive?** Here it doesn't, so that finished scans
+  can be moved away. But if a received piece is deleted, or its disk is swapped, its scan is still
+  reported complete, and only a rescan lets it be sent again. The alternative is a command that
+  checks the files and queues what's gone.
 - **May an older scan be thrown away?** Here it never is. Its files stay in the archive, apart from
   the newer scan's, until someone removes them.
 

@@ -74,8 +74,9 @@ n lines. PIECE stands for three words: the specimen, the scan's number and the p
 | `WATCH after` | either | Sends `COMPLETE number specimen scan on-time\|late time` for each report after that number, and then as they happen. It takes over the connection. |
 
 PUT and READ answer `SEND size` if the piece is wanted. The client should wait for that, and then
-send exactly that many bytes. The final reply is `OK received`, `OK complete` for a scan's last
-piece, `OK duplicate`, `ERR stale` for an older scan, or `ERR corrupt`.
+send exactly that many bytes, since any that weren't asked for are read as requests. The final reply
+is `OK received`, `OK complete` for a scan's last piece, `OK duplicate`, `ERR stale` for an older
+scan, or `ERR corrupt`.
 
 src/refusal.stet explains each error but `down`, which means that the server couldn't save. The
 connection is closed after `syntax`, `denied`, `busy` and `down`. After `down` or a lost reply, it's
@@ -115,7 +116,8 @@ into a reply, are only tested.
   change that receives the last piece, gets the next number, and is never altered. That WATCH sends
   each one once is only tested.
 - **Planning.** Given the pieces before it, no route would bring a piece sooner than the one that the
-  planner chooses. Feeding it the right pieces and drives is only tested, and so are PLAN's counts.
+  planner chooses. That doesn't make it the best plan for all of them. Feeding it the right pieces
+  and drives is only tested, and so are PLAN's counts, and finishing a plan that was cut short.
 - **Roles.** No request is carried out unless the client has signed in, and its role has passed the
   check for that request. Which tokens and requests are accepted is only tested.
 
@@ -128,6 +130,8 @@ That includes when each drive's deadline falls, and that what's confirmed surviv
 Random histories of the commands are compared with a plain model, on each reply and on NEXT, ROUTES,
 STATUS, DRIVES and LIST after each step. They run on the logic alone, and through the whole server
 with crashes and power failures, where WATCH and the archive's files are compared too. Small plans
-are compared with every other possible plan. Simulations try races, and faults in the middle of a
-PUT, a READ or a PLAN. test/largest.stet runs the built server with a million pieces and 10,000
-drives, where a plan took about 10 seconds, and the server about 150 MB.
+with pieces of one size are compared with every other possible plan. Other histories cut plans
+short, and check the next plan's routes and counts. Simulations try races, and faults in the middle
+of a PUT, a READ or a PLAN. test/largest.stet runs the built server with a million pieces and 10,000
+drives, where a plan took about 10 seconds, and the server about 150 MB. With the longest names it
+takes about 550 MB.
