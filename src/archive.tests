@@ -1,8 +1,11 @@
 // Scenes about receiving pieces.
 import tasks
-import server/scenarios { close, power_loss, read_file, set_disk_fault, start, wait }
+import server/scenarios {
+  close, power_loss, read_file, remove_file, set_disk_fault, start, wait, write_file,
+}
 import ./clients {
-  connect, june, listed, museum, offer, reconnect, scan, send, send_bytes, upload, with_server,
+  connect, heard, june, listed, museum, offer, reconnect, scan, send, send_bytes, upload,
+  with_server,
 }
 
 with scenarios
@@ -144,5 +147,44 @@ test "whatever fails, a confirmed piece is kept, and one that's counted is in th
     reconnect()
     expect museum("STATUS trex") == "OK complete 1 0 1 {june}"
     expect read_file("archive/trex@1/0000") == "skull"
+  })
+}
+
+fn reports() -> List<Text> {
+  connect("watcher")
+  lines = heard("watcher", "WATCH 0\n")
+  close("watcher")
+  expect lines[0] == "OK"
+  copy lines[1..]
+}
+
+test "a scan isn't complete while a file is gone or cut short, and then its files may be moved" {
+  with_server(() => {
+    due = "2099-01-01T00:00:00.000Z"
+    expect museum(scan("trex", 1, due, ["skull", "spine", "tail"])) == "OK"
+    expect upload("trex 1 0", "skull") == "OK received"
+    expect upload("trex 1 1", "spine") == "OK received"
+    remove_file("archive/trex@1/0000")
+    expect upload("trex 1 2", "tail") == "OK received"
+    expect museum("STATUS trex") == "OK incomplete 1 1 3 {due}"
+    expect listed("NEXT 10") == ["trex 1 0 5 wire lost"]
+    expect reports() == []
+
+    start([])
+    reconnect()
+    expect listed("NEXT 10") == ["trex 1 0 5 wire lost"]
+    write_file("archive/trex@1/0001", "sp")
+    expect upload("trex 1 0", "skull") == "OK received"
+    expect listed("NEXT 10") == ["trex 1 1 5 wire lost"]
+    expect upload("trex 1 1", "spine") == "OK complete"
+    expect reports() == ["COMPLETE 1 trex 1 on-time"]
+    for index, contents in ["skull", "spine", "tail"] {
+      expect read_file("archive/trex@1/000{index}") == contents
+      remove_file("archive/trex@1/000{index}")
+    }
+
+    expect museum("STATUS trex") == "OK complete 1 0 3 {due}"
+    expect museum("PUT trex 1 0") == "OK duplicate"
+    expect listed("NEXT 10") == []
   })
 }
