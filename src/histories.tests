@@ -1,5 +1,6 @@
 // Compares the server's logic with the model, over random histories. With no network in the way,
 // these reach deadlines to the second, and split each plan into tiny batches.
+import io
 import random
 import sha256
 import system { FakeDisk }
@@ -56,6 +57,11 @@ fn apply(edit state: State, step: Step, now: Moment, edit rng: random.Rng) -> Te
       return receive(edit state, piece, is_intact, now)
     }
     :put(id, is_intact) => return receive(edit state, state.piece(id), is_intact, now)
+    :damage(id, size) => {
+      path: Path = "archive/{id.specimen}@{id.scan}/000{id.index}"
+      if size is some(bytes) { io.save(path, contents(bytes, true)) } else { io.remove(path) }
+      return ""
+    }
   }
 
   "OK"
@@ -63,7 +69,7 @@ fn apply(edit state: State, step: Step, now: Moment, edit rng: random.Rng) -> Te
 
 test "every reply is the model's, and no fair change breaks a rule" (seed: u64) {
   var rng = random.new(seed), expected = Model(), state = State {}
-  for _ in 0..60 {
+  for _ in 0..80 {
     expected.pass_time(edit rng)
     (step, now) = (expected.draw_step(edit rng), moment(expected.now))
     before = copy state

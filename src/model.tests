@@ -21,6 +21,7 @@ pub type Step =
   | unreadable(Name, PieceId)
   | read(Name, PieceId, is_intact: Bool)
   | put(PieceId, is_intact: Bool)
+  | damage(PieceId, size: Int?)  // Someone resizes the piece's file, or with none, deletes it.
 
 data Piece {
   id: PieceId,
@@ -48,7 +49,7 @@ pub type Model {
   scans: List<Scan> = [],  // Every one that was accepted, oldest first.
   pieces: List<Piece> = [],
   drives: List<Drive> = [],
-  received: List<PieceId> = [],  // These stay after a rescan, as their files do.
+  files: Map<PieceId, Int> = Map(),  // The sizes in the archive, which has older scans too.
 }
 
 pub fn Model.new() -> Model { Model {} }
@@ -65,6 +66,10 @@ pub fn Model.reply(edit self, step: Step) -> Text {
     :unreadable(name, id) => @refusal_at_desk(name, id) else @give_up(name, id)
     :read(name, id, is_intact) => @refusal_at_desk(name, id) else @unload(name, id, is_intact)
     :put(id, is_intact) => @refusal(id) else @receive(id, is_intact)
+    :damage(id, size) => {
+      if size is some(bytes) { @files[id] = bytes } else { _ = @files.swap_remove(id) }
+      ""
+    }
   }
 }
 
@@ -199,14 +204,25 @@ fn Model.receive(edit self, id: PieceId, is_intact: Bool) -> Text {
   if piece.is_here { return "OK duplicate" }
   if not is_intact { return "ERR corrupt" }
   piece.is_here = true
-  @received.push(id)
+  @files[id] = piece.size
   timing = if @now > piece.due { "late" } else { "on-time" }
-  if @pieces.any(other => other.id.specimen == id.specimen and not other.is_here) {
-    return "OK received"
+  if not @has_all_of(id.specimen) { return "OK received" }
+
+  for edit other in @pieces {
+    if other.id.specimen == id.specimen and @files.get(other.id) != other.size {
+      other.is_here = false
+      other.drive = none
+      other.why = "lost"
+    }
   }
 
+  if not @has_all_of(id.specimen) { return "OK received" }
   @reports.push("COMPLETE {@reports.size + 1} {id.specimen} {id.scan} {timing} {stamp(@now)}")
   "OK complete"
+}
+
+fn Model.has_all_of(self, specimen: Str) -> Bool {
+  @pieces.all(piece => piece.id.specimen != specimen or piece.is_here)
 }
 
 fn stamp(second: Int) -> Text { time.format(moment(second)) }
@@ -275,9 +291,9 @@ pub fn Model.views(self) -> List<(Text, Text)> {
 pub fn Model.archive(self) -> List<(PieceId, Int?)> {
   var files = List<(PieceId, Int?)>()
   for scan in @scans {
-    for index, size in scan.sizes {
+    for index in 0..scan.sizes.size {
       id = PieceId { specimen: scan.specimen, scan: scan.number, index }
-      files.push((id, if @received.has(id) { size } else { none }))
+      files.push((id, @files.get(id)))
     }
   }
 
@@ -289,6 +305,14 @@ const specimens: List<Name> = ["a", "ab", "b", "c"]
 // Makes up a step. Most are ones that get somewhere, and the rest should be refused or change
 // nothing.
 pub fn Model.draw_step(self, edit rng: random.Rng) -> Step {
+  // Otherwise few scans would get as far as their last piece.
+  if rng.below(5) == 0 and @queue().first() is some(next) { return :put(next.id, is_intact: true) }
+
+  if rng.below(8) == 0 and rng.choice(@files.keys().last_items(3)) is some(id) {
+    sizes: List<Int?> = [none, none, 0, 1799, 1800, 3601]
+    return :damage(id, sizes[rng.below(sizes.size)])
+  }
+
   any_drive: Name = "d{rng.below(12)}"
   any_piece = PieceId {
     specimen: specimens[rng.below(4)],
@@ -356,4 +380,22 @@ test "a few histories are enough to reach every outcome of a SCAN, a READ and a 
   expect puts.keys().sorted()
     == ["ERR corrupt", "ERR stale", "ERR unknown", "OK complete", "OK duplicate", "OK received"]
   expect reads.has_all(puts) and reads.has("ERR stage")
+}
+
+test "a few histories are enough to lose pieces, and to plan, read and upload them afterward" {
+  var cures = Set<Text>()
+  for seed in 0..40 {
+    var rng = random.new(u64(seed)), model = Model()
+    for _ in 0..80 {
+      model.pass_time(edit rng)
+      lost = model.queue().filter(piece => model.route(piece) == "wire lost").map(piece => piece.id)
+      step = model.draw_step(edit rng)
+      _ = model.reply(step)
+      if model.pieces.any(piece => lost.has(piece.id) and not model.queue().has(piece)) {
+        cures.add(if step is :plan { "plan" } else if step is :read(..) { "read" } else { "put" })
+      }
+    }
+  }
+
+  expect cures.keys().sorted() == ["plan", "put", "read"]
 }

@@ -3,15 +3,17 @@ import codec
 import random
 import sha256
 import time
-import server/scenarios { kill, move_clock, power_loss, read_file, start }
-import ./clients { connect, desk, museum, reconnect, send, send_bytes, with_server }
+import server/scenarios { kill, move_clock, power_loss, read_file, remove_file, start, write_file }
+import ./clients { connect, desk, listed, museum, reconnect, send, send_bytes, with_server }
 import ./model { Model, Step, moment, words }
 import ./terms { PieceId }
 
 with scenarios
 
 // No two pieces have the same contents, so a file can't pass for another.
-fn contents(id: PieceId, size: Int) -> Text { words(id).pad_end(size, '.') }
+fn contents(id: PieceId, size: Int) -> Text { words(id).pad_end(size, '.').first_bytes(size) }
+
+fn path_of(id: PieceId) -> Text { "archive/{id.specimen}@{id.scan}/000{id.index}" }
 
 fn send_piece(role: Str, request: Str, id: PieceId, is_intact: Bool) -> Text {
   reply = send(role, "{request} {words(id)}")
@@ -39,6 +41,24 @@ fn send_step(step: Step) -> Text {
     :unreadable(name, id) => desk("UNREADABLE {name} {words(id)}")
     :read(name, id, is_intact) => send_piece("desk", "READ {name}", id, is_intact)
     :put(id, is_intact) => send_piece("museum", "PUT", id, is_intact)
+    :damage(id, size) => {
+      if size is some(bytes) {
+        write_file(path_of(id), contents(id, bytes))
+      } else {
+        remove_file(path_of(id))
+      }
+
+      ""
+    }
+  }
+}
+
+// This is when the museum deletes its original, so it goes by the disk and not by the model.
+fn expect_whole_files(step: Step) {
+  :put(last, _) | :read(_, last, _) = step else panic("only a piece can complete a scan")
+  for index, line in listed("ROUTES {last.specimen}") {
+    file = read_file(path_of(PieceId { ..last, index }))
+    expect line == "{last.specimen} {last.scan} {index} {file?.size else 0} received"
   }
 }
 
@@ -50,13 +70,15 @@ test "the server gives the model's replies, and keeps all that it confirmed" (se
   set_time_limit(120s)
   with_server(() => {
     var rng = random.new(seed), expected = Model()
-    for _ in 0..50 {
+    for _ in 0..65 {
       // That's time enough for a step and its queries, and no two steps are whole half hours apart.
       expected.now += 70
       expected.pass_time(edit rng)
       move_clock(moment(expected.now) - Clock.now())
       step = expected.draw_step(edit rng)
-      expect send_step(step) == expected.reply(step)
+      reply = send_step(step)
+      if reply == "OK complete" { expect_whole_files(step) }
+      expect reply == expected.reply(step)
 
       if rng.below(6) == 0 {
         if rng.below(3) == 0 { kill() } else { power_loss() }
@@ -74,8 +96,7 @@ test "the server gives the model's replies, and keeps all that it confirmed" (se
       == without_fractions("OK\n{expected.reports.join("\n")}")
 
     for (id, size) in expected.archive() {
-      file = read_file("archive/{id.specimen}@{id.scan}/000{id.index}")
-      expect file == size.map(bytes => contents(id, bytes))
+      expect read_file(path_of(id)) == size.map(bytes => contents(id, bytes))
     }
   })
 }
