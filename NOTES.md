@@ -21,21 +21,21 @@
 - **Should a used drive's name be refused?** Here offering a closed drive again, with the same
   details, gets `OK`, since it may be a repeat. But the drive stays closed, and no plan uses it.
   Closed drives also count toward the 10,000 forever.
-- **Should the server notice files that leave the archive?** Here it doesn't, so that finished scans
-  can be moved away. But if a received piece is deleted, or its disk is swapped, its scan is still
-  reported complete, and only a rescan lets it be sent again. The alternative is a command that
-  checks the files and queues what's gone.
 - **May an older scan be thrown away?** Here it never is. Its files stay in the archive, apart from
   the newer scan's, until someone removes them.
 
 ## Rules that must always hold
-1. Every piece that's still missing has a route: the wire, or a drive that's still expected.
+1. Every piece that's still missing has a route: the wire, or a drive that's still expected. That
+   goes for a lost one too.
 2. No drive is given more than it holds.
 3. An older scan never replaces a newer one, however late it arrives.
 4. A piece counts as received only after its bytes have been read, checked against the museum's
    checksum and saved. Shipping or delivering a drive isn't enough.
-5. A scan is reported complete once, when its last piece is received, and never before.
+5. A scan is reported complete once, and only after all of its pieces were received and all of its
+   files were found in the archive, even when its last pieces arrive together.
 6. Whatever the server has confirmed is still there after a crash or a power failure.
+7. A received piece becomes missing again only if its file is absent, or has another size, when its
+   scan's last missing piece is received.
 
 ## Other rules
 - A packed drive is overdue once its courier's time has passed since the plan. SHIP starts that time
@@ -45,12 +45,16 @@
 - A READ that has been told to SEND goes on even if the drive is closed meanwhile. A good copy is
   received, a corrupt one counts as unreadable, and the drive stays closed.
 - ARRIVE is accepted without a SHIP, and reopens a drive that was closed. The drive then gets back
-  its missing pieces, apart from those that were unreadable or were put on another drive.
+  its missing pieces, apart from those that were unreadable, lost or put on another drive.
 - A packed drive's list never changes, and room that a rescan or an upload frees isn't used again.
 - A plan that's cut short leaves drives `packing`, and they can't be listed or shipped until another
   PLAN finishes them. Such a drive is overdue once its courier's time has passed since it got its
   first piece. That PLAN then routes its pieces afresh, and all of them stay on its list.
 - A good copy of a missing piece is accepted from the wire, or from any drive that it was packed on.
+- A lost piece is treated as an unreadable one: it counts as redirected, and a plan may pack it.
+- The check of a scan's files includes the piece that was just sent. If that file is already gone,
+  the reply is still `OK received`, and the piece is lost. A folder in a file's place counts as absent.
+- If the disk can't say whether a file is there, the last piece gets `ERR down`, and no record changes.
 - A rescan starts from nothing, even if some of its pieces are the same as before.
 - Repeating a SCAN or a DRIVE changes nothing, and one with different details is refused. So a due
   date can only be moved by a rescan, and each trip needs a new name for its drive.

@@ -49,6 +49,16 @@ missing pieces go to the wire if it's closed, and for as long as it's overdue. A
 them on another drive. The wire takes the earliest due date first, and among equals, the pieces that
 were redirected or rescanned.
 
+## When a scan is complete
+When a scan's last missing piece is received, the server looks for each of its files in the archive.
+Any that's absent, or isn't the size that was announced, makes its piece missing again, on the wire
+as `lost`. The reply is then `OK received`, there's no report, and the check is made again when the
+last of them comes back.
+
+The bytes aren't read again, so **damage that keeps a file's size isn't noticed.** And that's the
+only check: **once a scan is reported complete, the server never looks at its files again.** They
+may be moved away, and the scan stays complete, so only a rescan lets them be sent again.
+
 ## The protocol
 A request is a line of words. The reply is `OK …` or `ERR word`, and a listing is `OK n` followed by
 n lines. PIECE stands for three words: the specimen, the scan's number and the piece's index, from
@@ -66,7 +76,7 @@ n lines. PIECE stands for three words: the specimen, the scan's number and the p
 | `READ drive PIECE` | desk | Sends a piece that was read from it. A corrupt one goes to the wire. |
 | `UNREADABLE drive PIECE` | desk | Gives a piece up to the wire. |
 | `CLOSE drive` | either | Says that it's finished, lost or withdrawn. |
-| `NEXT n` | either | Lists the next n pieces to upload, as `PIECE size wire reason`. The reason is `planned`, `rescanned`, `unreadable`, `overdue` or `unread` (its drive was closed). |
+| `NEXT n` | either | Lists the next n pieces to upload, as `PIECE size wire reason`. The reason is `planned`, `rescanned`, `unreadable`, `lost`, `overdue` or `unread` (its drive was closed). |
 | `ROUTES specimen` | either | Lists all of its pieces, as `PIECE size` and then `wire reason`, `drive name` or `received`. |
 | `STATUS specimen` | either | Replies `OK complete\|incomplete scan missing pieces due`. |
 | `LIST drive n [PIECE]` | either | Lists n lines of its packing list, after PIECE, as `PIECE size missing\|received\|stale`. |
@@ -75,12 +85,12 @@ n lines. PIECE stands for three words: the specimen, the scan's number and the p
 
 PUT and READ answer `SEND size` if the piece is wanted. The client should wait for that, and then
 send exactly that many bytes, since any that weren't asked for are read as requests. The final reply
-is `OK received`, `OK complete` for a scan's last piece, `OK duplicate`, `ERR stale` for an older
+is `OK received`, `OK complete` if it completes its scan, `OK duplicate`, `ERR stale` for an older
 scan, or `ERR corrupt`.
 
-src/refusal.stet explains each error but `down`, which means that the server couldn't save. The
-connection is closed after `syntax`, `denied`, `busy` and `down`. After `down` or a lost reply, it's
-safe to send the request again.
+src/refusal.stet explains each error but `down`, which means that the server couldn't save, or
+couldn't look in the archive. The connection is closed after `syntax`, `denied`, `busy` and `down`.
+After `down` or a lost reply, it's safe to send the request again.
 
 The limits are 1 GiB for a piece, 10,000 pieces for a scan, a million pieces in the newest scans,
 10,000 drives of up to 1 PiB and 366 days each, 100 GB a second, and 10,000 lines for a listing. A
@@ -106,11 +116,16 @@ into a reply, are only tested.
   no others, and their checksums and due date stay as they were announced. A newer scan is only
   refused if its pieces and those on record come to over a million. That its files are left alone is
   only tested.
-- **Verification.** A piece starts out missing, and a received one never goes back. The one operation
-  that marks it received needs the evidence of a check, and there's no evidence unless the SHA-256
-  matched and the file was saved. Evidence for a piece of the newest scan is never refused. That it's
-  for the same piece and checksum is checked on every call. That the bytes which are hashed are the
-  ones sent and saved is only tested.
+- **Verification.** A piece starts out missing. The one operation that marks it received needs the
+  evidence of a check, and there's no evidence unless the SHA-256 matched and the file was saved.
+  Evidence for a piece of the newest scan is never refused, though the last also needs an inventory of
+  the scan's files. That it's for the same piece and checksum is checked on every call. That the bytes
+  which are hashed are the ones sent and saved is only tested.
+- **Lost files.** Receiving a piece completes its scan only if the inventory has each file at its
+  announced size. The last piece sends just those that it doesn't have to the wire, as `lost`. No
+  change makes a received piece missing unless it's as `lost`, and its scan lacked exactly one piece.
+  That the inventory is of the right scan is checked on every call. That it's true to the disk is
+  only tested.
 - **Reports.** A specimen's count of missing pieces is exact. Its newest scan has a report if all of
   its pieces have been received, and otherwise has none. No scan has two. A report is added in the
   change that receives the last piece, gets the next number, and is never altered. That WATCH sends
@@ -127,9 +142,12 @@ are all proved. They're also checked at every write, and nothing is saved if one
 ## What's only tested
 That includes when each drive's deadline falls, and that what's confirmed survives a crash.
 
-Random histories of the commands are compared with a plain model, on each reply and on NEXT, ROUTES,
-STATUS, DRIVES and LIST after each step. They run on the logic alone, and through the whole server
-with crashes and power failures, where WATCH and the archive's files are compared too. Small plans
+Random histories of the commands, in which files are also deleted and resized, are compared with a
+plain model, on each reply and on NEXT, ROUTES, STATUS, DRIVES and LIST after each step. They run on
+the logic alone, and through the whole server with crashes and power failures, where WATCH and the
+archive's files are compared too.
+
+Small plans
 with pieces of one size are compared with every other possible plan. Other histories cut plans
 short, and check the next plan's routes and counts. Simulations try races, and faults in the middle
 of a PUT, a READ or a PLAN. test/largest.stet runs the built server with a million pieces and 10,000

@@ -2,8 +2,9 @@
 // of an older scan can't be written over one of a newer scan.
 import io
 import sha256 { Sha256 }
+import tasks
 import ./refusal { Refusal }
-import ./terms { Checksum, PieceId }
+import ./terms { Checksum, Name, PieceCount, PieceId, PieceIndex, ScanNumber }
 
 const chunk_size = 64 << 10
 
@@ -23,11 +24,9 @@ pub fn save<E>(
   claim if succeeds { last matches(_, checksum) returned true }
   claim if succeeds { result.id == id and result.checksum == checksum }
 
-  folder: Path = "{archive}/{id.specimen}@{id.scan}"
+  folder = folder_of(archive, id.specimen, id.scan)
   io.make_folders(folder)
-
-  // The padding makes the names sort in the pieces' order.
-  io.save_with("{folder}/{id.index.zero_pad(4)}", add => {
+  io.save_with(file_in(folder, id.index), add => {
     var hash = Sha256.new()
     for start in 0..checksum.size by chunk_size {
       chunk = read(min(chunk_size, checksum.size - start))
@@ -48,3 +47,41 @@ fn matches(hash: Sha256, checksum: Checksum) -> Bool {
 
   hash.digest() == checksum.sha256
 }
+
+// Evidence of what was in a scan's folder: the size of each piece's file, or none if it had none.
+pub check Inventory { pub specimen: Name, pub scan: ScanNumber, pub sizes: List<Int?> }
+
+// Fails if the disk can't say whether a file is there, since that doesn't make it lost.
+pub fn take_inventory(
+  archive: Path,
+  specimen: Name,
+  scan: ScanNumber,
+  count: PieceCount,
+) -> Inventory {
+  folder = folder_of(archive, specimen, scan)
+  var sizes = List<Int?>()
+  for index in 0..count {
+    if not tasks.yield_now() { fail io.Error { path: folder.display(), reason: :canceled } }
+    found = io.stat(file_in(folder, index))
+    sizes.push(if found is some(file) and file.kind is :file { file.size } else { none })
+  }
+
+  Inventory { specimen, scan, sizes }
+}
+
+pub fn Inventory.covers(self, id: PieceId) -> Bool {
+  id.specimen == @specimen and id.scan == @scan and id.index < @sizes.size
+}
+
+pub fn Inventory.has_whole(self, id: PieceId, checksum: Checksum) -> Bool {
+  require @covers(id)
+
+  @sizes[id.index] == checksum.size
+}
+
+fn folder_of(archive: Path, specimen: Name, scan: ScanNumber) -> Path {
+  "{archive}/{specimen}@{scan}"
+}
+
+// The padding makes the names sort in the pieces' order.
+fn file_in(folder: Path, index: PieceIndex) -> Path { "{folder}/{index.zero_pad(4)}" }

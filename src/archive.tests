@@ -188,3 +188,60 @@ test "a scan isn't complete while a file is gone or cut short, and then its file
     expect listed("NEXT 10") == []
   })
 }
+
+test "a file of any other size is lost, and so is a folder in its place, but not one of wrong bytes" {
+  with_server(() => {
+    expect museum(scan("trex", 1, june, List.filled(7, "bone"))) == "OK"
+    for index in 0..6 { expect upload("trex 1 {index}", "bone") == "OK received" }
+    for index, contents in ["", "bon", "bones", "BONE"] {
+      write_file("archive/trex@1/000{index}", contents)
+    }
+
+    remove_file("archive/trex@1/0004")
+    write_file("archive/trex@1/0004/bone", "bone")
+    expect listed("NEXT 9") == ["trex 1 6 4 wire planned"]
+    expect upload("trex 1 6", "bone") == "OK received"
+    expect listed("NEXT 9") == [0, 1, 2, 4].map(index => "trex 1 {index} 4 wire lost")
+  })
+}
+
+test "when a scan's last pieces arrive together, its files are still checked" {
+  with_server(() => {
+    expect museum(scan("trex", 1, june, List.filled(4, "bone"))) == "OK"
+    for index in 0..2 { expect upload("trex 1 {index}", "bone") == "OK received" }
+    for index in 0..2 { remove_file("archive/trex@1/000{index}") }
+    for i in 0..4 { connect("client-{i}") }
+    first = simulate(only: [], () => {
+      tasks.map_index(4, i => offer("client-{i}", "PUT trex 1 {2 + i % 2}", "bone"))
+    })
+
+    expect first.sorted() == ["OK duplicate", "OK duplicate", "OK received", "OK received"]
+    expect listed("NEXT 9") == ["trex 1 0 4 wire lost", "trex 1 1 4 wire lost"]
+    expect reports() == []
+
+    second = simulate(only: [], () => {
+      tasks.map_index(4, i => offer("client-{i}", "PUT trex 1 {i % 2}", "bone"))
+    })
+
+    expect second.sorted() == ["OK complete", "OK duplicate", "OK duplicate", "OK received"]
+    expect reports() == ["COMPLETE 1 trex 1 on-time"]
+  })
+}
+
+test "whatever fails while the last piece is sent, just the piece that's gone ends up lost" {
+  with_server(() => {
+    expect museum(scan("trex", 1, june, List.filled(3, "bone"))) == "OK"
+    for index in 0..2 { expect upload("trex 1 {index}", "bone") == "OK received" }
+    remove_file("archive/trex@1/0001")
+    reply = simulate(() => upload("trex 1 2", "bone"))
+
+    wait(5s)  // The server may still be saving a piece whose connection was cut.
+    reconnect()
+    if reply != "OK received" {
+      expect upload("trex 1 2", "bone") is "OK received" | "OK duplicate"
+    }
+
+    expect listed("NEXT 9") == ["trex 1 1 4 wire lost"]
+    expect reports() == []
+  })
+}

@@ -1,10 +1,12 @@
 // The collection's scans. Each function edits a draft of the State, which is discarded if it fails.
-import ./archive { Verified }
-import ./counting { counts_follow_pieces, is_among, missing_among, newly_missing }
+import ./archive { Inventory, Verified }
+import ./counting {
+  count_of, counts_follow_pieces, is_among, is_missing, missing_among, newly_missing,
+}
 import ./pieces { Piece }
 import ./refusal { Refusal }
 import ./state { Completion, Specimen, State, max_pieces }
-import ./terms { Checksum, Name, PieceId, ScanNumber }
+import ./terms { Checksum, Name, PieceCount, PieceId, ScanNumber }
 import ./validity { has_newest_pieces, is_valid }
 
 // Records a specimen's first scan, or a newer one. Announcing the same scan again changes nothing.
@@ -138,26 +140,86 @@ spec fn has_added(
 // What a verified piece turned out to be. `complete` is for the one that its scan was waiting for.
 pub type Receipt = received | complete | duplicate
 
+// The piece is the last that its scan is missing, so it can't be received without an inventory.
+pub data NeedsInventory { piece_count: PieceCount }
+
 // The specimen may have been rescanned, or the piece received by another route, while it was read.
-pub fn receive(edit state: State, verified: Verified, now: Moment) -> Receipt {
-  // A piece of an older scan changes nothing, and no piece ever changes another.
+// Which piece is the last is only settled here, since several may arrive together.
+pub fn receive(
+  edit state: State,
+  verified: Verified,
+  inventory: Inventory?,
+  now: Moment,
+) -> Receipt {
+  require if inventory is some(found) { found.covers(verified.id) }
+
+  // A piece of an older scan changes nothing.
   claim if (old state).specimens.row(verified.id.specimen) is some(known)
       and verified.id.scan < known.scan {
     fails :stale and identical(state, old state)
   }
 
-  claim state.pieces.differs_only_at(old state.pieces, verified.id)
   claim if succeeds and is_valid(old state) { is_valid(state) }
+  claim if succeeds and is_valid(old state) { counts_follow_pieces(old state, state) }
 
   // A good copy of a piece of the newest scan is never refused, and the receipt is true.
   claim if is_valid(old state) and (old state).pieces.row(verified.id) is some(was) {
-    succeeds
-      and state.pieces.row(verified.id)?.place == :received
-      and (result is :duplicate) == (was.place is :received)
-      and (result is :complete)
-        == (was.place is not :received
-          and state.specimens.row(verified.id.specimen)?.missing_count == 0)
+    if inventory is none and is_last(old state, verified.id) {
+      fails NeedsInventory and identical(state, old state)
+    } else {
+      succeeds
+        and (result is :duplicate) == (was.place is :received)
+        and (result is :complete)
+          == (was.place is not :received
+            and state.specimens.row(verified.id.specimen)?.missing_count == 0)
+    }
   }
+
+  // **A scan is complete only if each of its files was found, at the size that was announced.**
+  claim if succeeds and is_valid(old state) and result is :complete {
+    inventory is some(found) and every id: PieceId {
+      if id.specimen == verified.id.specimen and state.pieces.row(id) is some(piece) {
+        found.sizes.get(id.index) is some(size) and size == piece.checksum.size
+      }
+    }
+  } by {
+    validity.complete_means_received(state, verified.id.specimen)
+  }
+
+  // The piece is received, and no other changes, except that the last one sends those whose files
+  // are gone back to the wire.
+  claim if succeeds and is_valid(old state) {
+    every id: PieceId {
+      if is_last(old state, verified.id)
+          and inventory is some(found)
+          and is_gone(old state, found, id) {
+        state.pieces.row(id)?.place == :wire(:lost)
+      } else if id == verified.id {
+        state.pieces.row(id)?.place == :received
+      } else {
+        state.pieces.row(id) == (old state).pieces.row(id)
+      }
+    }
+  }
+
+  id = verified.id
+  piece = state.piece(id)
+  if not piece.is_missing() { return :duplicate }
+
+  specimen = state.specimen(id.specimen)
+  if specimen.missing_count == 1 {
+    found = inventory else fail NeedsInventory { piece_count: specimen.piece_count }
+    requeue_lost(edit state, found, specimen.piece_count)
+
+    // Even the file that was just saved may be gone.
+    if not found.has_whole(id, piece.checksum) { return :received }
+  }
+
+  mark_received(edit state, verified, now)
+}
+
+fn mark_received(edit state: State, verified: Verified, now: Moment) -> Receipt {
+  claim if succeeds and is_valid(old state) { is_valid(state) }
 
   id = verified.id
   var piece = state.piece(id)
@@ -178,4 +240,83 @@ pub fn receive(edit state: State, verified: Verified, now: Moment) -> Receipt {
   report = Completion { specimen: id.specimen, scan: id.scan, at: now, due: specimen.due }
   state.completions.insert(state.completions.size() + 1, report)
   :complete
+}
+
+fn requeue_lost(edit state: State, found: Inventory, piece_count: PieceCount) {
+  claim has_requeued(old state, state, found, piece_count)
+
+  for index in 0..piece_count {
+    invariant has_requeued(old state, state, found, index)
+
+    id = PieceId { specimen: found.specimen, scan: found.scan, index }
+    piece = state.pieces.get(id) else panic("a specimen's newest scan has all of its pieces")
+    if not found.has_whole(id, piece.checksum) { mark_lost(edit state, id, found) }
+  }
+}
+
+fn mark_lost(edit state: State, id: PieceId, found: Inventory) {
+  claim if is_valid(old state) and count_of(old state, id.specimen) > 0 { is_valid(state) }
+
+  var piece = state.pieces.get(id) else panic("a specimen's newest scan has all of its pieces")
+  was_received = not piece.is_missing()
+  piece.lose(found)
+  state.pieces.put(id, piece)
+  if was_received {
+    _ = state.specimens.update(id.specimen, specimen => { specimen.missing_count += 1 })
+  }
+
+  prove if is_valid(old state) { validity.counts_missing_pieces(state) } by {
+    counting.other_counts_hold(old state, state, if was_received { id.specimen } else { none })
+    if was_received {
+      counting.one_less_missing(
+        state,
+        old state,
+        id,
+        state.specimens.row(id.specimen)?.piece_count else 0,
+      )
+    }
+  }
+}
+
+// Whether just the gone files among the first `count` have been requeued, and counted as missing.
+spec fn has_requeued(before: State, after: State, found: Inventory, count: Int) -> Bool {
+  (every id: PieceId {
+    if id.index < count and is_gone(before, found, id) {
+      before.pieces.row(id) is some(was)
+        and after.pieces.row(id) is some(piece)
+        and piece.id == was.id
+        and piece.due == was.due
+        and piece.checksum == was.checksum
+        and piece.place is :wire(:lost)
+    } else {
+      after.pieces.row(id) == before.pieces.row(id)
+    }
+  })
+    and (every name: Name {
+      if name == found.specimen and before.specimens.row(name) is some(was) {
+        after.specimens.row(name) is some(specimen)
+          and specimen.scan == was.scan
+          and specimen.due == was.due
+          and specimen.piece_count == was.piece_count
+          and specimen.missing_count >= was.missing_count
+      } else {
+        after.specimens.row(name) == before.specimens.row(name)
+      }
+    })
+    and if is_valid(before) and count_of(before, found.specimen) > 0 {
+      is_valid(after) and counts_follow_pieces(before, after)
+    }
+}
+
+// Whether its scan is missing this piece and no other.
+spec fn is_last(state: State, id: PieceId) -> Bool {
+  is_missing(state.pieces, id) and state.specimens.row(id.specimen)?.missing_count == 1
+}
+
+// Whether the inventory is of this piece's scan, and doesn't have its file at the announced size.
+spec fn is_gone(state: State, found: Inventory, id: PieceId) -> Bool {
+  id.specimen == found.specimen
+    and id.scan == found.scan
+    and state.pieces.row(id) is some(piece)
+    and not (found.sizes.get(id.index) is some(size) and size == piece.checksum.size)
 }

@@ -27,11 +27,13 @@ pub fn scans_are_fixed(before: State, after: State) -> Bool {
   specimens_are_fixed and pieces_are_fixed
 }
 
-pub fn receipts_are_final(before: State, after: State) -> Bool {
-  after.pieces.all_changes(before.pieces, (_, earlier, later) => {
+// A complete scan is missing no piece, so it can never lose one.
+pub fn receipts_are_kept(before: State, after: State) -> Bool {
+  after.pieces.all_changes(before.pieces, (id, earlier, later) => {
     piece = later else return true
     was = earlier else return piece.place is not :received
-    was.place is not :received or piece.place is :received
+    if was.place is not :received or piece.place is :received { return true }
+    piece.place is :wire(:lost) and before.specimens.get(id.specimen)?.missing_count == 1
   })
 }
 

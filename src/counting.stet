@@ -30,7 +30,7 @@ pub spec fn counts_follow_pieces(before: State, after: State) -> Bool {
   }
 }
 
-spec fn count_of(state: State, name: Name) -> Int {
+pub spec fn count_of(state: State, name: Name) -> Int {
   state.specimens.row(name)?.missing_count else 0
 }
 

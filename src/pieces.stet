@@ -1,6 +1,6 @@
 // One piece of a scan, and how it's meant to get here. Other modules can't write its fields.
 import server/store
-import ./archive { Verified }
+import ./archive { Inventory, Verified }
 import ./terms { Checksum, Name, PieceId }
 
 // Why a piece is to be uploaded.
@@ -10,6 +10,7 @@ pub type Reason =
   | unreadable  // Its copy on a drive couldn't be read, or didn't match its checksum.
   | overdue     // Its drive has passed its deadline.
   | unread      // Its drive was closed without it.
+  | lost        // It was received, and then its file left the archive or changed its size.
 
 // A drive stays a piece's place while it's overdue, in case it turns up. See routes.stet.
 pub type Place = wire(Reason) | drive(Name) | received
@@ -20,8 +21,8 @@ pub type Piece {
   pub readonly checksum: Checksum,
   pub readonly place: Place,
 }
-  // **Only verified bytes make a piece received,** and then it stays received.
-  claim every method except [receive] { (@place is :received) == (old @place is :received) }
+  // **Only verified bytes make a piece received,** and only the loss of its file undoes that.
+  claim every method except [receive, lose] { (@place is :received) == (old @place is :received) }
   claim every method { @id == old @id and @checksum == old @checksum }
 
 pub Piece is store.Row
@@ -54,6 +55,13 @@ pub fn Piece.receive(edit self, verified: Verified) {
   require verified.id == @id and verified.checksum == @checksum
 
   @place = :received
+}
+
+pub fn Piece.lose(edit self, inventory: Inventory) {
+  require inventory.covers(@id) and not inventory.has_whole(@id, @checksum)
+  claim @place == :wire(:lost)
+
+  @place = :wire(:lost)
 }
 
 // A piece's position in the queue for the wire, where the lowest goes first.

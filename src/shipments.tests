@@ -1,6 +1,6 @@
 // Scenes about drives that arrive whole, late, damaged or out of date.
 import tasks
-import server/scenarios { move_clock, power_loss, read_file, start, wait }
+import server/scenarios { move_clock, power_loss, read_file, remove_file, start, wait }
 import ./clients {
   april, desk, heard, june, listed, museum, reconnect, scan, send_bytes, unload, upload,
   with_server,
@@ -241,5 +241,24 @@ test "a lost drive's pieces can go on another, and either copy will do if it's f
     expect unload("van", "trex 1 1", "tall") == "ERR corrupt"
     expect listed("ROUTES trex") == ["trex 1 0 5 received", "trex 1 1 4 drive jet"]
     expect unload("jet", "trex 1 1", "tail") == "OK complete"
+  })
+}
+
+test "a lost piece doesn't go back to its drive, but may be read from it again or put on another" {
+  with_server(() => {
+    ship_trex()
+    expect desk("ARRIVE van") == "OK"
+    expect unload("van", "trex 1 0", "skull") == "OK received"
+    remove_file("archive/trex@1/0000")
+    expect unload("van", "trex 1 1", "tail") == "OK received"
+    expect desk("CLOSE van") == "OK" and desk("ARRIVE van") == "OK"
+    expect listed("NEXT 9") == ["trex 1 0 5 wire lost", ammonite]
+    expect listed("LIST van 9") == ["trex 1 0 5 missing", "trex 1 1 4 received"]
+
+    expect museum("DRIVE jet 9 2") == "OK"
+    expect museum("PLAN 1") == "OK 1 1 0"
+    expect listed("ROUTES trex") == ["trex 1 0 5 drive jet", "trex 1 1 4 received"]
+    expect desk("ARRIVE jet") == "OK"
+    expect unload(each("van", "jet"), "trex 1 0", "skull") == "OK complete"
   })
 }

@@ -67,8 +67,11 @@ pub State is saved_state.Stored {
     scans_are_fixed = changes.scans_are_fixed(before, after)
     tx.guard_rule("a scan stays as it was announced", scans_are_fixed)
 
-    receipts_are_final = changes.receipts_are_final(before, after)
-    tx.guard_rule("a piece starts out missing, and never goes back to that", receipts_are_final)
+    receipts_are_kept = changes.receipts_are_kept(before, after)
+    tx.guard_rule(
+      "a piece starts out missing, and goes back only as lost, when its scan lacks one piece",
+      receipts_are_kept,
+    )
 
     kept_loads = tx.keeps_rule(
       "each drive's load is the total of its packing list",
@@ -115,7 +118,7 @@ pub State is saved_state.Stored {
       proved require if is_valid(before) { missing_adds_up }
       proved require if is_valid(before) { keeps_newest_pieces }
       proved require if is_valid(before) { scans_are_fixed }
-      proved require if is_valid(before) { receipts_are_final }
+      proved require if is_valid(before) { receipts_are_kept }
       proved require if is_valid(before) { sizes_are_real }
       proved require if is_valid(before) { pieces_are_listed }
     }

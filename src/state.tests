@@ -16,15 +16,17 @@ fn tail() -> PieceId { PieceId { specimen: "trex", scan: 2, index: 1 } }
 // Every piece has the same contents.
 fn bones() -> Checksum { Checksum { size: 5, sha256: sha256.sha256("bones") } }
 
-fn verify(id: PieceId) -> archive.Verified {
-  archive.save("archive", id, bones(), _ => copy "bones".bytes)
+fn receive(edit state: State, id: PieceId) {
+  verified = archive.save("archive", id, bones(), _ => copy "bones".bytes)
+  inventory = archive.take_inventory("archive", "trex", id.scan, state.specimen("trex").piece_count)
+  _ = catalog.receive(edit state, verified, inventory, now)
 }
 
 // The skull is missing, the tail has been received, and there's an empty drive.
 fn sample() -> State {
   var state = State {}
   catalog.announce(edit state, "trex", 2, now, [bones(), bones()])
-  _ = catalog.receive(edit state, verify(tail()), now)
+  receive(edit state, tail())
   packing.offer(edit state, "van", 10, 1)
   state
 }
@@ -93,18 +95,34 @@ test "a scan's checksums, size and due date can't be replaced" {
   }
 }
 
-test "a received piece can't go missing again, even if it's counted" {
+const receipt_rule =
+  "a piece starts out missing, and goes back only as lost, when its scan lacks one piece"
+
+test "a received piece can't go missing again unless it's lost, even if it's counted" {
   expect rule_broken_by(state => {
     state.pieces.put(tail(), Piece(tail(), now, bones(), false))
     _ = state.specimens.update("trex", trex => { trex.missing_count += 1 })
-  }) == "a piece starts out missing, and never goes back to that"
+  }) == receipt_rule
+}
+
+test "a piece can't be lost while its scan lacks several, or once it's complete" {
+  (received, rule): (Int, Text?) = each((1, receipt_rule), (2, none), (3, receipt_rule))
+  var before = State {}
+  catalog.announce(edit before, "trex", 2, now, [bones(), bones(), bones()])
+  for index in 0..received { receive(edit before, PieceId { ..skull(), index }) }
+
+  nothing = archive.take_inventory("empty", "trex", 2, 3)
+  expect rule_broken_from(before, state => {
+    _ = state.pieces.update(skull(), piece => piece.lose(nothing))
+    _ = state.specimens.update("trex", trex => { trex.missing_count += 1 })
+  }) == rule
 }
 
 test "a piece can't be received in the change that announces it" {
   expect rule_broken_by(state => {
     catalog.announce(edit state, "trex", 3, now, [bones(), bones()])
-    _ = catalog.receive(edit state, verify(PieceId { ..tail(), scan: 3 }), now)
-  }) == "a piece starts out missing, and never goes back to that"
+    receive(edit state, PieceId { ..tail(), scan: 3 })
+  }) == receipt_rule
 }
 
 test "nothing can be packed without taking up room" {
@@ -177,7 +195,7 @@ test "a complete scan's report can't be left out, repeated or misnumbered" {
 
   for (numbers, rule) in cases {
     expect rule_broken_by(state => {
-      _ = catalog.receive(edit state, verify(skull()), now)
+      receive(edit state, skull())
       state.completions.remove(1)
       for number in numbers { state.completions.insert(number, report) }
     }) == rule
@@ -186,7 +204,7 @@ test "a complete scan's report can't be left out, repeated or misnumbered" {
 
 test "a report can't be made again later, altered or removed" {
   var before = sample()
-  _ = catalog.receive(edit before, verify(skull()), now)
+  receive(edit before, skull())
   report = Completion { specimen: "trex", scan: 2, at: now + 1h, due: now }
   rule = "a scan is reported only as it becomes complete"
   for number in 1..=2 {

@@ -7,8 +7,8 @@ import server/config
 import server/listener
 import server/rules
 import server/slots
-import ./archive
-import ./catalog { Receipt }
+import ./archive { Inventory, Verified }
+import ./catalog { NeedsInventory, Receipt }
 import ./packing { Progress }
 import ./pieces { Piece }
 import ./protocol { Request }
@@ -42,7 +42,7 @@ pub fn handle_connection(
         "down"
       }
       io.Error(failure) => {
-        Log.line("can't save a piece: {failure}")
+        Log.line("can't use the archive: {failure}")
         "down"
       }
       listener.EndReason(reason) => fail reason
@@ -158,9 +158,19 @@ fn receive_piece(
   connection.send("SEND {piece.checksum.size}\n")
   verified =
     archive.save(archive_folder, piece.id, piece.checksum, size => connection.read_exact(size))
+  record_piece(verified, from_drive, none) catch NeedsInventory(needed) {
+    id = piece.id
+    inventory = archive.take_inventory(archive_folder, id.specimen, id.scan, needed.piece_count)
+    record_piece(verified, from_drive, inventory) catch NeedsInventory(_) {
+      panic("it was given one")
+    }
+  }
+}
+
+fn record_piece(verified: Verified, from_drive: Name?, inventory: Inventory?) -> Receipt {
   database.change(rules.no_caller(), (state, tx) => {
     if from_drive is some(drive) { shipments.note_reading(edit state, drive, tx.now) }
-    catalog.receive(edit state, verified, tx.now)
+    catalog.receive(edit state, verified, inventory, tx.now)
   })
 }
 

@@ -79,6 +79,23 @@ fn send_piece(edit client: Connection, request: Str) {
   check_reply(edit client, "OK received")
 }
 
+// Rescans s100 as pieces of one byte, and moves its folder away before the last is sent.
+fn lose_largest_scan(edit museum: Connection) {
+  checksums = "\n1 {codec.hex(sha256.sha256("x"))}".repeat(10_000)
+  ask(edit museum, "SCAN s100 2 {due} 10000{checksums}", "OK")
+  timed("upload", () => for index in 0..9_999 { send_byte(edit museum, "PUT s100 2 {index}") })
+  io.rename("archive/s100@2", "moved")
+  timed("check files", () => send_byte(edit museum, "PUT s100 2 9999"))
+  ask(edit museum, "STATUS s100", "OK incomplete 2 9999 10000 {due}")
+  check_listing(edit museum, "NEXT 10000", 10_000, "s100 2 0 1 wire lost")
+}
+
+fn send_byte(edit client: Connection, request: Str) {
+  ask(edit client, request, "SEND 1")
+  client.send("x")
+  check_reply(edit client, "OK received")
+}
+
 fn main() {
   with_server((edit museum, edit desk) => {
     timed("announce", () => announce_all(edit museum))
@@ -93,12 +110,14 @@ fn main() {
     timed("close", () => for n in 10_000..20_000 { ask(edit museum, "CLOSE d{n}", "OK") })
   })
 
-  timed("restart and list", () => with_server((edit museum, _) => {
+  timed("second run", () => with_server((edit museum, _) => {
     ask(edit museum, "STATUS s100", "OK incomplete 1 9999 10000 {due}")
     timed("list", () => {
       check_listing(edit museum, "NEXT 10000", 10_000, "s100 1 81 {gibibyte} wire unread")
       check_listing(edit museum, "ROUTES s100", 10_000, "s100 1 0 {gibibyte} wire planned")
       check_listing(edit museum, "DRIVES", 10_000, "d10000 closed {90 * gibibyte} {90 * gibibyte}")
     })
+
+    lose_largest_scan(edit museum)
   }))
 }
