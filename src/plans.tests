@@ -1,8 +1,9 @@
 // Scenes about dividing the collection. With PLAN 1, the wire carries a byte each second.
 import tasks
-import server/scenarios { wait }
+import time
+import server/scenarios { set_disk_fault, wait }
 import ./clients {
-  april, connect, june, listed, museum, reconnect, scan, send, upload, with_server,
+  april, connect, desk, june, listed, museum, reconnect, scan, send, upload, with_server,
 }
 
 with scenarios
@@ -97,5 +98,54 @@ test "whatever fails during a plan, asking again finishes it" {
     if not reply.starts_with("OK") { expect museum("PLAN 1").starts_with("OK") }
     expect listed("LIST van 9")
       == ["ammonite 1 0 5 missing", "trex 1 1 5 missing", "trex 1 2 4 missing"]
+  })
+}
+
+fn from_now(delay: Duration) -> Text { time.format(Clock.now() + delay) }
+
+test "pieces on a slow drive are counted as late by every plan, until the drive is delivered" {
+  with_server(() => {
+    bone = "x".repeat(100_000)
+    expect museum(scan("dodo", 1, from_now(1h), [bone, bone])) == "OK"
+    expect museum("DRIVE van 200000 7200") == "OK"
+    expect museum("PLAN 1") == "OK 2 0 2"
+    expect museum("PLAN 1") == "OK 0 0 2"
+    expect museum("SHIP van") == "OK"
+    expect museum("PLAN 1") == "OK 0 0 2"
+    expect desk("ARRIVE van") == "OK"
+    expect museum("PLAN 1") == "OK 0 0 0"
+  })
+}
+
+test "a piece whose drive is shipped too late is counted as late, and keeps its route" {
+  with_server(() => {
+    expect museum(scan("moa", 1, from_now(8s), ["x".repeat(1000)])) == "OK"
+    expect museum("DRIVE bike 1000 5") == "OK"
+    expect museum("PLAN 1") == "OK 1 0 0"
+    expect museum("PLAN 1") == "OK 0 0 0"
+    wait(4s)
+    expect museum("PLAN 1") == "OK 0 0 1"
+    expect museum("SHIP bike") == "OK"
+    expect museum("PLAN 1") == "OK 0 0 1"
+    expect listed("ROUTES moa") == ["moa 1 0 1000 drive bike"]
+  })
+}
+
+test "a plan counts a late piece that's announced between its batches" {
+  set_time_limit(120s)
+  with_server(() => {
+    expect museum(scan("trex", 1, june, List.filled(2_001, "bone"))) == "OK"
+    expect museum("DRIVE van 4 1") == "OK"
+    connect("scanner")
+    set_disk_fault(:slow(1s))
+    (plan, _) = tasks.all(
+      () => museum("PLAN 1"),
+      () => {
+        _ = tasks.sleep(500ms)
+        expect send("scanner", scan("dodo", 1, "2000-01-01T00:00:00Z", ["beak"])) == "OK"
+      },
+    )
+
+    expect plan == "OK 1 2000 1"
   })
 }
