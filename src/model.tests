@@ -110,7 +110,8 @@ fn Model.offer(edit self, drive: Drive) -> Text {
 }
 
 fn Model.plan(edit self) -> Text {
-  var wire_seconds = 0, by_drive = 0, by_wire = 0, late = 0
+  var wire_seconds = 0, by_drive = 0, by_wire = 0
+  var late = @pieces.count(piece => @arrival_by_drive(piece) is some(at) and at > piece.due)
   for piece in @queue() {
     usable = List.filled_by(@drives.size, n => n).filter(n => {
       drive = @drives[n]
@@ -142,6 +143,16 @@ fn Model.plan(edit self) -> Text {
   }
 
   "OK {by_drive} {by_wire} {late}"
+}
+
+// When the piece is expected, if its route is a drive.
+fn Model.arrival_by_drive(self, piece: Piece) -> Int? {
+  drive = try @drives.first_where(drive => @route(piece) == "drive {drive.name}")
+  match drive.stage {
+    "shipped" => drive.deadline
+    "delivered" => @now
+    else => @now + drive.courier
+  }
 }
 
 fn Model.move_drive(edit self, name: Name, step: Step) -> Text {

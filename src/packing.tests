@@ -58,9 +58,9 @@ test "a piece that goes back to a drive that already lists it takes no more room
 
 fn minutes(count: Int) -> Duration { Duration.from_seconds(60 * count) }
 
-// Announces a scan, offers a drive, closes one, or makes the first few batches of a plan.
+// Announces a scan, offers a drive, reports on one, or makes the first few batches of a plan.
 fn take_any_step(edit state: State, step: Int, now: Moment, edit rng: random.Rng) {
-  match rng.below(8) {
+  match rng.below(10) {
     0..=1 => {
       checksums = List.filled_by(1 + rng.below(6), _ => {
         Checksum { size: 60 * (1 + rng.below(3)), sha256: [0; 32] }
@@ -77,6 +77,12 @@ fn take_any_step(edit state: State, step: Int, now: Moment, edit rng: random.Rng
     2..=3 => offer(edit state, "d{step}", 60 * (1 + rng.below(12)), 60 * (1 + rng.below(4)))
     4 => if rng.choice(state.drives.all().keys()) is some(name) {
       shipments.record(edit state, name, :closed, now)
+    }
+    5..=6 => {
+      sent = state.drives.all().keys().filter(name => state.drive(name).stage is :packed | :shipped)
+      if rng.choice(sent) is some(name) {
+        shipments.record(edit state, name, if rng.below(3) > 0 { :shipped } else { :arrived }, now)
+      }
     }
     else => {
       var plan = Progress {}
@@ -111,15 +117,26 @@ fn check_whole_plan(take state: State, now: Moment, batch_size: PageSize) {
     if now + Duration.from_seconds(seconds) > piece.due { late += 1 }
   }
 
+  for piece in state.pieces.all().values() {
+    if waiting.any(routed => routed.id == piece.id) { continue }
+    :drive(name) = routes.route(state, piece, now) else panic("it would have been waiting")
+    drive = state.drive(name)
+    arrival = match drive.stage {
+      :shipped => drive.deadline else panic("it's expected")
+      :delivered => now
+      else => now + Duration.from_seconds(drive.courier)
+    }
+
+    if arrival > piece.due { late += 1 }
+  }
+
   expect (plan.by_drive, plan.by_wire, plan.late) == (by_drive, by_wire, late)
   expect routes.wire_queue(state, now, none, 99).size == by_wire
 }
 
-test "however earlier plans ended, a plan counts each of the wire's pieces, and delays none" (
-  seed: u64,
-) {
+test "however earlier plans ended, a plan counts every piece once, and delays none" (seed: u64) {
   var rng = random.new(seed), state = State {}, now = start
-  for step in 0..25 {
+  for step in 0..30 {
     take_any_step(edit state, step, now, edit rng)
     now += minutes(rng.below(4))
     check_whole_plan(copy state, now, 1 + rng.below(5))
