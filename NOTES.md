@@ -14,10 +14,7 @@
 - **Should the wire race a drive that's on schedule?** Here it doesn't, even if it's idle, or the
   drive left so late that it will miss a due date. The museum can upload those pieces anyway, or
   CLOSE the drive to have them queued. A late SHIP even takes an overdue drive's pieces back off the
-  wire, and nothing warns that they'll be late.
-- **Should a repeated PLAN count what's already on drives?** Here it only counts the wire's pieces.
-  So after `down` or a lost reply, it may say that none are late when the first try packed some that
-  will be. The alternative is to count every missing piece.
+  wire, and only a PLAN says that they'll be late.
 - **Should a used drive's name be refused?** Here offering a closed drive again, with the same
   details, gets `OK`, since it may be a repeat. But the drive stays closed, and no plan uses it.
   Closed drives also count toward the 10,000 forever.
@@ -36,6 +33,7 @@
 6. Whatever the server has confirmed is still there after a crash or a power failure.
 7. A received piece becomes missing again only if its file is absent, or has another size, when its
    scan's last missing piece is received.
+8. PLAN never says that nothing is late while a missing piece is expected after its due date.
 
 ## Other rules
 - A packed drive is overdue once its courier's time has passed since the plan. SHIP starts that time
@@ -50,6 +48,8 @@
 - A plan that's cut short leaves drives `packing`, and they can't be listed or shipped until another
   PLAN finishes them. Such a drive is overdue once its courier's time has passed since it got its
   first piece. That PLAN then routes its pieces afresh, and all of them stay on its list.
+- PLAN's count of late pieces is of one moment, just after it has chosen the routes. So it includes a
+  piece that was announced or redirected during a long plan, even if the other two numbers don't.
 - A good copy of a missing piece is accepted from the wire, or from any drive that it was packed on.
 - A lost piece is treated as an unreadable one: it counts as redirected, and a plan may pack it.
 - The check of a scan's files includes the piece that was just sent. If that file is already gone,

@@ -49,6 +49,11 @@ missing pieces go to the wire if it's closed, and for as long as it's overdue. A
 them on another drive. The wire takes the earliest due date first, and among equals, the pieces that
 were redirected or rescanned.
 
+Once the routes are chosen, PLAN counts the missing pieces that will be late. One on the wire is
+expected when the wire has carried it and all that's ahead of it. One on a drive is expected the
+courier's time from now if the drive hasn't been shipped, at its deadline if it has, and now if it has
+been delivered. Exactly at the due date is on time.
+
 ## When a scan is complete
 When a scan's last missing piece is received, the server looks for each of its files in the archive.
 Any that's absent, or isn't the size that was announced, makes its piece missing again, on the wire
@@ -69,7 +74,7 @@ n lines. PIECE stands for three words: the specimen, the scan's number and the p
 | `HELLO token` | either | Signs in. It has to come first. |
 | `SCAN specimen number due count` | museum | Announces a scan. `count` lines of `size sha256-in-hex` follow, one for each piece. A higher number is a rescan. |
 | `DRIVE name capacity seconds` | museum | Offers a drive for one trip, with its courier's time. |
-| `PLAN bytes-per-second` | museum | Fills the spare drives. Replies `OK by-drive by-wire late`, counting the pieces that were on the wire. |
+| `PLAN bytes-per-second` | museum | Fills the spare drives. Replies `OK by-drive by-wire late`. The first two count the pieces that were on the wire, and `late` counts every missing piece that's expected after its due date. |
 | `PUT PIECE` | museum | Uploads a piece. |
 | `SHIP drive` | museum | Says that the courier has it. |
 | `ARRIVE drive` | desk | Says that it was delivered. |
@@ -132,7 +137,10 @@ into a reply, are only tested.
   each one once is only tested.
 - **Planning.** Given the pieces before it, no route would bring a piece sooner than the one that the
   planner chooses. That doesn't make it the best plan for all of them. Feeding it the right pieces
-  and drives is only tested, and so are PLAN's counts, and finishing a plan that was cut short.
+  and drives is only tested, and so is finishing a plan that was cut short.
+- **Lateness.** The count of late pieces isn't 0 while a drive that's still expected would bring one
+  of its missing pieces after the due date. The exact number is only tested, and so are the wire's part
+  of it and PLAN's other two counts.
 - **Roles.** No request is carried out unless the client has signed in, and its role has passed the
   check for that request. Which tokens and requests are accepted is only tested.
 

@@ -38,6 +38,17 @@ pub fn Drive.is_expected(self, now: Moment) -> Bool {
   @deadline is some(deadline) and now <= deadline
 }
 
+// When its pieces should reach the desk. It's none if the server isn't counting on the drive.
+pub fn Drive.expected_at(self, now: Moment) -> Moment? {
+  if not @is_expected(now) { return none }
+  match @stage {
+    :spare | :packing | :packed => now + Duration.from_seconds(@courier)
+    :shipped => @deadline
+    :delivered => now
+    :closed => none
+  }
+}
+
 fn Drive.enter(edit self, stage: Stage, now: Moment) {
   @stage = stage
   @deadline = match stage {

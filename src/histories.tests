@@ -7,6 +7,7 @@ import system { FakeDisk }
 import server/saved_state
 import ./archive
 import ./catalog
+import ./lateness
 import ./model { Model, Step, moment }
 import ./packing { Progress }
 import ./pieces { Piece }
@@ -45,7 +46,8 @@ fn apply(edit state: State, step: Step, now: Moment, edit rng: random.Rng) -> Te
         plan = packing.plan_batch(edit state, plan, 1, now, 1 + rng.below(4))
       }
 
-      return "OK {plan.by_drive} {plan.by_wire} {plan.late}"
+      late = lateness.count(state, 1, now, 1 + rng.below(4))
+      return "OK {plan.by_drive} {plan.by_wire} {late}"
     }
     :ship(name) => shipments.record(edit state, name, :shipped, now)
     :arrive(name) => shipments.record(edit state, name, :arrived, now)

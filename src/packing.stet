@@ -29,7 +29,6 @@ pub data Progress {
   wire_bytes: Size = 0,
   by_drive: Int = 0,
   by_wire: Int = 0,
-  late: Int = 0,
 }
 
 pub fn plan_batch(
@@ -61,14 +60,11 @@ pub fn plan_batch(
     // plan ends, so the piece has to leave it if there's a quicker route.
     holder = open_drive_of(state, piece)
     if holder is some(drive) and not planner.can_beat(drive.courier, piece.checksum.size) {
-      if now + Duration.from_seconds(drive.courier) > piece.due { progress.late += 1 }
       progress.by_drive += 1
       continue
     }
 
-    choice = planner.place(piece.checksum.size)
-    if now + planner.time_to_arrive(choice) > piece.due { progress.late += 1 }
-    match choice {
+    match planner.place(piece.checksum.size) {
       :wire => {
         if holder is not none { leave_on_wire(edit state, piece) }
         progress.by_wire += 1

@@ -1,5 +1,6 @@
 import random
 import ./catalog
+import ./lateness
 import ./shipments
 import ./terms { Checksum }
 
@@ -41,7 +42,7 @@ test "the next plan doesn't take an urgent piece off the wire for a drive that w
 
   plan = plan_batch(edit state, Progress {}, 1, now)
   expect on_wire(state, now) == [1, 4, 5]
-  expect (plan.by_drive, plan.by_wire, plan.late) == (3, 3, 5)
+  expect (plan.by_drive, plan.by_wire, lateness.count(state, 1, now)) == (3, 3, 5)
 }
 
 test "a piece that goes back to a drive that already lists it takes no more room there" {
@@ -130,7 +131,8 @@ fn check_whole_plan(take state: State, now: Moment, batch_size: PageSize) {
     if arrival > piece.due { late += 1 }
   }
 
-  expect (plan.by_drive, plan.by_wire, plan.late) == (by_drive, by_wire, late)
+  expect (plan.by_drive, plan.by_wire, lateness.count(state, 1, now, batch_size))
+    == (by_drive, by_wire, late)
   expect routes.wire_queue(state, now, none, 99).size == by_wire
 }
 

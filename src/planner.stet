@@ -94,11 +94,3 @@ pub fn Planner.can_beat(self, courier: CourierSeconds, size: PieceSize) -> Bool 
     :drive(at) => @offers[at].courier < courier
   }
 }
-
-// How long the piece that was just placed will take to arrive, in whole seconds.
-pub fn Planner.time_to_arrive(self, choice: Choice) -> Duration {
-  Duration.from_seconds(match choice {
-    :wire => @wire_bytes.ceil_div(@rate)
-    :drive(at) => @offers[at].courier
-  })
-}

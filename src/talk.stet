@@ -1,4 +1,5 @@
 // Handles one connection. A write gets its reply only once it's safely on disk.
+import cores
 import error
 import io
 import net
@@ -9,6 +10,7 @@ import server/rules
 import server/slots
 import ./archive { Inventory, Verified }
 import ./catalog { NeedsInventory, Receipt }
+import ./lateness
 import ./packing { Progress }
 import ./pieces { Piece }
 import ./protocol { Request }
@@ -105,7 +107,8 @@ fn respond(edit connection: listener.Connection, request: Request, archive_folde
     :plan(rate) => {
       connection.flush()
       plan = make_plan(rate) else fail listener.EndReason.aborted
-      "OK {plan.by_drive} {plan.by_wire} {plan.late}"
+      late = count_late(rate) else fail listener.EndReason.aborted
+      "OK {plan.by_drive} {plan.by_wire} {late}"
     }
     :report(drive, report) => {
       database.change(
@@ -188,6 +191,12 @@ fn make_plan(rate: WireRate) -> Progress? {
 
     progress
   })
+}
+
+// Other clients are served meanwhile. The result is none if the count was canceled.
+fn count_late(rate: WireRate) -> Int? {
+  (state, now) = (database.state(), Clock.now())
+  cores.compute(() => lateness.count(state, rate, now))
 }
 
 // Sends every report after the numbered one, and then each new one, until the connection ends.

@@ -103,6 +103,7 @@ fn main() {
 
     // In the day that the drives take, the wire carries the first 80 pieces.
     timed("plan", () => ask(edit museum, "PLAN 1000000", "OK 900000 100000 0"))
+    timed("plan again", () => ask(edit museum, "PLAN 1000000", "OK 0 100000 0"))
     check_listing(edit museum, "LIST d10000 10000", 90, "s100 1 80 {gibibyte} missing")
     ask(edit desk, "ARRIVE d10000", "OK")
     timed("read", () => send_piece(edit desk, "READ d10000 s100 1 80"))
