@@ -2,7 +2,7 @@
 import tasks
 import server/scenarios { move_clock, power_loss, read_file, remove_file, start, wait }
 import ./clients {
-  april, desk, heard, june, listed, museum, reconnect, scan, send_bytes, unload, upload,
+  april, desk, heard, june, listed, museum, reconnect, scan, send, send_bytes, unload, upload,
   with_server,
 }
 
@@ -260,5 +260,27 @@ test "a lost piece doesn't go back to its drive, but may be read from it again o
     expect listed("ROUTES trex") == ["trex 1 0 5 drive jet", "trex 1 1 4 received"]
     expect desk("ARRIVE jet") == "OK"
     expect unload(each("van", "jet"), "trex 1 0", "skull") == "OK complete"
+  })
+}
+
+test "a drive that has left can't be offered again" {
+  with_server(() => {
+    bone = "x".repeat(100_000)
+    expect museum(scan("dodo", 1, june, [bone, bone])) == "OK"
+    for _ in 0..2 { expect museum("DRIVE van 200000 7200") == "OK" }
+    expect museum("PLAN 1") == "OK 2 0 0"
+    expect museum("DRIVE van 200000 7200") == "OK"
+
+    for (role, news) in [("museum", "SHIP van"), ("desk", "ARRIVE van")] {
+      expect send(role, news) == "OK"
+      expect museum("DRIVE van 200000 7200") == "ERR stage"
+    }
+
+    expect unload("van", "dodo 1 0", bone) == "OK received"
+    expect unload("van", "dodo 1 1", bone) == "OK complete"
+    expect desk("CLOSE van") == "OK"
+    expect museum("DRIVE van 200000 7200") == "ERR stage"
+    expect museum("DRIVE van 5 5") == "ERR conflict"
+    expect listed("DRIVES") == ["van closed 200000 200000"]
   })
 }
