@@ -101,7 +101,8 @@ fn Model.announce(edit self, scan: Scan) -> Text {
 fn Model.offer(edit self, drive: Drive) -> Text {
   if @drives.first_where(known => known.name == drive.name) is some(known) {
     is_repeat = known.capacity == drive.capacity and known.courier == drive.courier
-    return if is_repeat { "OK" } else { "ERR conflict" }
+    if not is_repeat { return "ERR conflict" }
+    return if known.stage is "shipped" | "delivered" | "closed" { "ERR stage" } else { "OK" }
   }
 
   @drives.push(drive)
@@ -338,7 +339,7 @@ pub fn Model.draw_step(self, edit rng: random.Rng) -> Step {
     if rng.below(8) > 0 { id = chosen.list[rng.below(chosen.list.size)].0 }
   }
 
-  match rng.below(if loaded.is_empty() { 12 } else { 24 }) {
+  match rng.below(if loaded.is_empty() { 12 } else { 25 }) {
     0..=2 => :scan(@draw_scan(edit rng))
     3..=5 => :offer(any_drive, 1800 * (1 + rng.below(6)), hour * (1 + rng.below(2)))
     6..=7 => :plan
@@ -348,6 +349,7 @@ pub fn Model.draw_step(self, edit rng: random.Rng) -> Step {
     13..=15 => :arrive(drive)
     16 => :close(drive)
     17..=18 => :unreadable(drive, id)
+    19 if rng.choice(@drives) is some(known) => :offer(known.name, known.capacity, known.courier)
     else => :read(drive, id, is_intact: rng.below(4) > 0)
   }
 }
@@ -373,8 +375,8 @@ pub fn Model.pass_time(edit self, edit rng: random.Rng) {
   if rng.below(8) == 0 { @now += hour * [1, 1, 2, 24][rng.below(4)] }
 }
 
-test "a few histories are enough to reach every outcome of a SCAN, a READ and a PUT" {
-  var scans = Set<Text>(), reads = Set<Text>(), puts = Set<Text>()
+test "a few histories are enough to reach every outcome of a SCAN, a DRIVE, a READ and a PUT" {
+  var scans = Set<Text>(), offers = Set<Text>(), reads = Set<Text>(), puts = Set<Text>()
   for seed in 0..20 {
     var rng = random.new(u64(seed)), model = Model()
     for _ in 0..60 {
@@ -382,12 +384,14 @@ test "a few histories are enough to reach every outcome of a SCAN, a READ and a 
       step = model.draw_step(edit rng)
       reply = model.reply(step)
       if step is :scan(_) { scans.add(reply) }
+      if step is :offer(..) { offers.add(reply) }
       if step is :read(..) { reads.add(reply) }
       if step is :put(..) { puts.add(reply) }
     }
   }
 
   expect scans.keys().sorted() == ["ERR conflict", "ERR stale", "OK"]
+  expect offers.keys().sorted() == ["ERR conflict", "ERR stage", "OK"]
   expect puts.keys().sorted()
     == ["ERR corrupt", "ERR stale", "ERR unknown", "OK complete", "OK duplicate", "OK received"]
   expect reads.has_all(puts) and reads.has("ERR stage")

@@ -12,6 +12,16 @@ import ./validity { has_true_lists, is_valid, lists_waiting_pieces, load_of }
 
 // Offering the same drive again changes nothing.
 pub fn offer(edit state: State, name: Name, capacity: Capacity, courier: CourierSeconds) {
+  // An OK means that this very drive is on record, and that its trip is still ahead of it.
+  claim if succeeds {
+    state.drives.row(name) is some(drive)
+      and drive.capacity == capacity
+      and drive.courier == courier
+      and drive.stage is :spare | :packing | :packed
+  }
+
+  claim if (old state).drives.has(name) { identical(state, old state) }
+
   if state.drives.get(name) is some(known) {
     if known.capacity != capacity or known.courier != courier { fail Refusal.conflict }
     return
