@@ -15,9 +15,6 @@
   drive left so late that it will miss a due date. The museum can upload those pieces anyway, or
   CLOSE the drive to have them queued. A late SHIP even takes an overdue drive's pieces back off the
   wire, and only a PLAN says that they'll be late.
-- **Should a used drive's name be refused?** Here offering a closed drive again, with the same
-  details, gets `OK`, since it may be a repeat. But the drive stays closed, and no plan uses it.
-  Closed drives also count toward the 10,000 forever.
 - **May an older scan be thrown away?** Here it never is. Its files stay in the archive, apart from
   the newer scan's, until someone removes them.
 
@@ -56,7 +53,7 @@
   the reply is still `OK received`, and the piece is lost. A folder in a file's place counts as absent.
 - If the disk can't say whether a file is there, the last piece gets `ERR down`, and no record changes.
 - A rescan starts from nothing, even if some of its pieces are the same as before.
-- Repeating a SCAN or a DRIVE changes nothing, and one with different details is refused. So a due
-  date can only be moved by a rescan, and each trip needs a new name for its drive.
+- Repeating a SCAN or a DRIVE changes nothing, and one with different details gets `ERR conflict`
+  at any stage. So a due date can only be moved by a rescan. Each trip needs a new name for its drive.
 - NEXT reserves nothing, so several uploaders have to divide its list among themselves.
 - A client has 30 seconds to sign in, and may then be silent for 10 minutes, or forever in a WATCH.

@@ -73,7 +73,7 @@ n lines. PIECE stands for three words: the specimen, the scan's number and the p
 |-|-|-|
 | `HELLO token` | either | Signs in. It has to come first. |
 | `SCAN specimen number due count` | museum | Announces a scan. `count` lines of `size sha256-in-hex` follow, one for each piece. A higher number is a rescan. |
-| `DRIVE name capacity seconds` | museum | Offers a drive for one trip, with its courier's time. |
+| `DRIVE name capacity seconds` | museum | Offers a drive for one trip, with its courier's time. A repeat gets `ERR stage` once the drive is shipped, delivered or closed. |
 | `PLAN bytes-per-second` | museum | Fills the spare drives. Replies `OK by-drive by-wire late`. The first two count the pieces that were on the wire, and `late` counts every missing piece that's expected after its due date. |
 | `PUT PIECE` | museum | Uploads a piece. |
 | `SHIP drive` | museum | Says that the courier has it. |
@@ -116,6 +116,9 @@ into a reply, are only tested.
   total is the drive's load, which is within its capacity, and that stays as it was offered. A packed
   drive's list never changes. The load's limit is checked whenever a drive is added to or loaded, and
   the planner is proved to choose only a drive with room.
+- **Offers.** A DRIVE is accepted only if that drive is then on record with those details, and isn't
+  shipped, delivered or closed. Offering a name that's on record changes nothing. Which offers are
+  refused, and with what error, is otherwise only tested.
 - **Older scans.** No change takes a specimen back to an older scan. Announcing one, or receiving a
   piece of one, is refused and changes no record. A specimen has all of its newest scan's pieces and
   no others, and their checksums and due date stay as they were announced. A newer scan is only

@@ -24,6 +24,7 @@ pub fn offer(edit state: State, name: Name, capacity: Capacity, courier: Courier
 
   if state.drives.get(name) is some(known) {
     if known.capacity != capacity or known.courier != courier { fail Refusal.conflict }
+    if known.stage is :shipped | :delivered | :closed { fail Refusal.stage }
     return
   }
 

@@ -25,6 +25,12 @@ test "a plan that's cut short and forgotten doesn't strand its pieces" {
   expect on_wire(half_planned(), start + 1m).sorted() == [0, 1, 2, 3, 4, 5]
 }
 
+test "a drive that's still being packed can be offered again" {
+  var state = half_planned()
+  offer(edit state, "van", 40, 15)
+  expect state.drive("van") == half_planned().drive("van")
+}
+
 test "the next plan finishes it, however much later" {
   var state = half_planned()
   now = start + each(0s, 24h)
