@@ -1,22 +1,7 @@
 # Notes
 
 ## Open questions
-- **Does a redirected piece jump the whole queue?** The spec says that the network is redirected
-  toward overdue shipments, unreadable pieces and rescans. Here they go ahead of the other pieces
-  with the same due date, but not ahead of those that are due sooner. Otherwise one lost drive that
-  isn't needed for a year could make everything else late.
-- **What's the best plan when some specimens have to be late?** Here the earliest due date always
-  goes first, which keeps the longest delay short. It doesn't give up on one specimen to save others,
-  so one that can't be on time may make many small ones late.
-- **Should a plan look ahead?** Here each piece takes its quickest route, even if the wire would be
-  in time. So a small piece can take the room that a large one needed, and make that one late. PLAN
-  counts it as late. The alternative is a search for a better packing.
-- **Should the wire race a drive that's on schedule?** Here it doesn't, even if it's idle, or the
-  drive left so late that it will miss a due date. The museum can upload those pieces anyway, or
-  CLOSE the drive to have them queued. A late SHIP even takes an overdue drive's pieces back off the
-  wire, and only a PLAN says that they'll be late.
-- **May an older scan be thrown away?** Here it never is. Its files stay in the archive, apart from
-  the newer scan's, until someone removes them.
+There are none.
 
 ## Rules that must always hold
 1. Every piece that's still missing has a route: the wire, or a drive that's still expected. That
@@ -33,6 +18,17 @@
 8. PLAN never says that nothing is late while a missing piece is expected after its due date.
 
 ## Other rules
+- Redirected and rescanned pieces go first only among equal due dates, and never ahead of a piece
+  that's due sooner.
+- The earliest due date goes first, even when some specimens must be late. So one that can't be on
+  time may make many small ones late.
+- A plan doesn't look ahead. Each piece takes its quickest route, even if the wire would be in time,
+  so a small piece can take the room that a large one needed.
+- The wire doesn't of its own accord race a drive that isn't overdue, even if it's idle or the drive
+  will miss a due date. A late SHIP even takes an overdue drive's pieces back off the wire. PLAN counts
+  those that will be late, and the museum can upload them anyway, or CLOSE the drive to queue them.
+- Closed drives count toward the limit of 10,000.
+- The server never removes an older scan's files. They stay in the archive, apart from the newer scan's.
 - A packed drive is overdue once its courier's time has passed since the plan. SHIP starts that time
   again, once. Plans allow nothing for copying or reading, so include those in the courier's time.
 - A delivered drive is overdue a day after its ARRIVE, or after the desk last sent a piece's bytes
