@@ -204,10 +204,8 @@ pub fn receive(
 
   id = verified.id
   piece = state.piece(id)
-  if not piece.is_missing() { return :duplicate }
-
   specimen = state.specimen(id.specimen)
-  if specimen.missing_count == 1 {
+  if piece.is_missing() and specimen.missing_count == 1 {
     found = inventory else fail NeedsInventory { piece_count: specimen.piece_count }
     requeue_lost(edit state, found, specimen.piece_count)
 
@@ -261,20 +259,17 @@ fn mark_lost(edit state: State, id: PieceId, found: Inventory) {
   was_received = not piece.is_missing()
   piece.lose(found)
   state.pieces.put(id, piece)
-  if was_received {
-    _ = state.specimens.update(id.specimen, specimen => { specimen.missing_count += 1 })
-  }
+  if not was_received { return }
+
+  specimen = state.specimens.get(id.specimen) else panic("every piece has a specimen")
+  state.specimens.put(id.specimen, Specimen {
+    ..specimen,
+    missing_count: specimen.missing_count + 1,
+  })
 
   prove if is_valid(old state) { validity.counts_missing_pieces(state) } by {
-    counting.other_counts_hold(old state, state, if was_received { id.specimen } else { none })
-    if was_received {
-      counting.one_less_missing(
-        state,
-        old state,
-        id,
-        state.specimens.row(id.specimen)?.piece_count else 0,
-      )
-    }
+    // Losing a piece is receiving it in reverse.
+    counting.one_less_missing(state, old state, id, specimen.piece_count)
   }
 }
 
