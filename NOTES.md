@@ -25,10 +25,12 @@ There are none.
 - A plan doesn't look ahead. Each piece takes its quickest route, even if the wire would be in time,
   so a small piece can take the room that a large one needed.
 - The wire doesn't of its own accord race a drive that isn't overdue, even if it's idle or the drive
-  will miss a due date. A late SHIP even takes an overdue drive's pieces back off the wire. PLAN counts
-  those that will be late, and the museum can upload them anyway, or CLOSE the drive to queue them.
+  will miss a due date. A late SHIP even takes an overdue drive's pieces back off the wire. PLAN
+  counts those that will be late, and the museum can upload them anyway, or CLOSE the drive to queue
+  them.
 - Closed drives count toward the limit of 10,000.
-- The server never removes an older scan's files. They stay in the archive, apart from the newer scan's.
+- The server never removes an older scan's files. They stay in the archive, apart from the newer
+  scan's.
 - A packed drive is overdue once its courier's time has passed since the plan. SHIP starts that time
   again, once. Plans allow nothing for copying or reading, so include those in the courier's time.
 - A delivered drive is overdue a day after its ARRIVE, or after the desk last sent a piece's bytes
@@ -46,10 +48,13 @@ There are none.
 - A good copy of a missing piece is accepted from the wire, or from any drive that it was packed on.
 - A lost piece is treated as an unreadable one: it counts as redirected, and a plan may pack it.
 - The check of a scan's files includes the piece that was just sent. If that file is already gone,
-  the reply is still `OK received`, and the piece is lost. A folder in a file's place counts as absent.
-- If the disk can't say whether a file is there, the last piece gets `ERR down`, and no record changes.
+  the reply is still `OK received`, and the piece is lost. A folder in a file's place counts as
+  absent.
+- If the disk can't say whether a file is there, the last piece gets `ERR down`, and no record
+  changes.
 - A rescan starts from nothing, even if some of its pieces are the same as before.
-- Repeating a SCAN or a DRIVE changes nothing, and one with different details gets `ERR conflict`
-  at any stage. So a due date can only be moved by a rescan. Each trip needs a new name for its drive.
+- Repeating a SCAN or a DRIVE changes nothing, and one with different details gets `ERR conflict`,
+  whatever the drive's stage. So a due date can only be moved by a rescan. Each trip needs a new
+  name for its drive.
 - NEXT reserves nothing, so several uploaders have to divide its list among themselves.
 - A client has 30 seconds to sign in, and may then be silent for 10 minutes, or forever in a WATCH.

@@ -130,7 +130,7 @@ into a reply, are only tested.
   the scan's files. That it's for the same piece and checksum is checked on every call. That the bytes
   which are hashed are the ones sent and saved is only tested.
 - **Lost files.** Receiving a piece completes its scan only if the inventory has each file at its
-  announced size. The last piece sends just those that it doesn't have to the wire, as `lost`. No
+  announced size. Just the pieces whose files it lacks go back to the wire, as `lost`. No
   change makes a received piece missing unless it's as `lost`, and its scan lacked exactly one piece.
   That the inventory is of the right scan is checked on every call. That it's true to the disk is
   only tested.
@@ -142,8 +142,8 @@ into a reply, are only tested.
   planner chooses. That doesn't make it the best plan for all of them. Feeding it the right pieces
   and drives is only tested, and so is finishing a plan that was cut short.
 - **Lateness.** The count of late pieces isn't 0 while a drive that's still expected would bring one
-  of its missing pieces after the due date. The exact number is only tested, and so are the wire's part
-  of it and PLAN's other two counts.
+  of its missing pieces after the due date. The exact number is only tested, and so are the wire's
+  part of it and PLAN's other two counts.
 - **Roles.** No request is carried out unless the client has signed in, and its role has passed the
   check for that request. Which tokens and requests are accepted is only tested.
 
@@ -158,9 +158,9 @@ plain model, on each reply and on NEXT, ROUTES, STATUS, DRIVES and LIST after ea
 the logic alone, and through the whole server with crashes and power failures, where WATCH and the
 archive's files are compared too.
 
-Small plans
-with pieces of one size are compared with every other possible plan. Other histories cut plans
-short, and check the next plan's routes and counts. Simulations try races, and faults in the middle
-of a PUT, a READ or a PLAN. test/largest.stet runs the built server with a million pieces and 10,000
-drives, where a plan took about 10 seconds, and the server about 150 MB. With the longest names it
-takes about 550 MB.
+Small plans with pieces of one size are compared with every other possible plan. Other histories cut
+plans short, and check the next plan's routes and counts. Simulations try races, and faults in the
+middle of a PUT, a READ or a PLAN. test/largest.stet runs the built server with a million pieces and
+10,000 drives, where a plan took about 10 seconds, and the server about 150 MB. It also loses all
+but one of a scan's 10,000 files, which took about a tenth of a second to find and record. With the
+longest names the server takes about 550 MB.
