@@ -26,7 +26,10 @@ fn contents(size: Size, is_intact: Bool) -> List<u8> {
 
 fn receive(edit state: State, piece: Piece, is_intact: Bool, now: Moment) -> Text {
   if not piece.is_missing() and not is_intact { return "OK duplicate" }
-  verified = archive.save("archive", piece.id, piece.checksum, size => contents(size, is_intact))
+
+  // The server doesn't ask for a duplicate's bytes, so they mustn't mend a damaged file here.
+  folder: Path = if piece.is_missing() { "archive" } else { "duplicates" }
+  verified = archive.save(folder, piece.id, piece.checksum, size => contents(size, is_intact))
   (id, count) = (piece.id, state.specimen(piece.id.specimen).piece_count)
   inventory = archive.take_inventory("archive", id.specimen, id.scan, count)
   "OK {catalog.receive(edit state, verified, inventory, now).name}"
