@@ -16,18 +16,25 @@ There are none.
 7. A received piece becomes missing again only if its file is absent, or has another size, when its
    scan's last missing piece is received.
 8. PLAN never says that nothing is late while a missing piece is expected after its due date.
+9. FORECAST never shows a specimen as on time while one of its missing pieces is expected after its
+   due date.
+10. RESCUE never makes an on-time specimen late, and a specimen is on time once it's rescued. That's
+    judged at the given rate, at the moment of the move, whatever other clients are doing.
+11. A specimen's stranded pieces move all together or not at all, even in a crash.
+12. Nothing is rescued without a RESCUE, and a RESCUE changes no drive and no other piece's route.
+13. With a million pieces, in few specimens or many, neither FORECAST nor RESCUE takes longer than a
+    PLAN that packs them all.
 
 ## Other rules
-- Redirected and rescanned pieces go first only among equal due dates, and never ahead of a piece
-  that's due sooner.
+- Redirected, rescued and rescanned pieces go first only among equal due dates, and never ahead of a
+  piece that's due sooner.
 - The earliest due date goes first, even when some specimens must be late. So one that can't be on
   time may make many small ones late.
 - A plan doesn't look ahead. Each piece takes its quickest route, even if the wire would be in time,
   so a small piece can take the room that a large one needed.
 - The wire doesn't of its own accord race a drive that isn't overdue, even if it's idle or the drive
-  will miss a due date. A late SHIP even takes an overdue drive's pieces back off the wire. PLAN
-  counts those that will be late, and the museum can upload them anyway, or CLOSE the drive to queue
-  them.
+  will miss a due date. A late SHIP even takes an overdue drive's pieces back off the wire. FORECAST
+  shows whose pieces will be late, and RESCUE queues those that the wire can save.
 - Closed drives count toward the limit of 10,000.
 - The server never removes an older scan's files. They stay in the archive, apart from the newer
   scan's.
@@ -38,13 +45,24 @@ There are none.
 - A READ that has been told to SEND goes on even if the drive is closed meanwhile. A good copy is
   received, a corrupt one counts as unreadable, and the drive stays closed.
 - ARRIVE is accepted without a SHIP, and reopens a drive that was closed. The drive then gets back
-  its missing pieces, apart from those that were unreadable, lost or put on another drive.
+  its missing pieces, apart from those that were unreadable, lost, rescued or put on another drive.
 - A packed drive's list never changes, and room that a rescan or an upload frees isn't used again.
 - A plan that's cut short leaves drives `packing`, and they can't be listed or shipped until another
   PLAN finishes them. Such a drive is overdue once its courier's time has passed since it got its
   first piece. That PLAN then routes its pieces afresh, and all of them stay on its list.
 - PLAN's count of late pieces is of one moment, just after it has chosen the routes. So it includes a
   piece that was announced or redirected during a long plan, even if the other two numbers don't.
+- FORECAST compares exact times to find a specimen's last piece, and rounds only to print them. So
+  two drives that are a fraction of a second apart aren't tied.
+- Each page of a FORECAST is of its own moment, and goes on from the named specimen's newest scan.
+  FORECASTs take turns with one another.
+- An overdue or closed drive's pieces are already on the wire, so they aren't stranded, and RESCUE
+  leaves their reason alone.
+- RESCUE and PLAN take turns, so a RESCUE waits for a plan that's under way.
+- A very large RESCUE is saved in batches of whole specimens, each judged afresh as it's moved, and
+  other clients' writes wait for one batch at most. If it's cut short, the batches that were saved
+  stay, and another RESCUE goes on from there. Its count of late specimens is of the last batch's
+  moment.
 - A good copy of a missing piece is accepted from the wire, or from any drive that it was packed on.
 - A lost piece is treated as an unreadable one: it counts as redirected, and a plan may pack it.
 - The check of a scan's files includes the piece that was just sent. If that file is already gone,
