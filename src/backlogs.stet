@@ -93,6 +93,8 @@ pub fn Backlog.is_late(self, rate: WireRate, now: Moment) -> Bool {
   @stranded > 0 or (@uses_wire() and @slack(rate, now) < 0)
 }
 
-pub fn Backlog.comes_after(self, due: Moment, specimen: Name) -> Bool {
+// The position is a specimen's due date and name, or none for the start.
+pub fn Backlog.comes_after(self, position: (Moment, Name)?) -> Bool {
+  (due, specimen) = position else return true
   @due > due or (@due == due and @specimen > specimen)
 }

@@ -87,7 +87,7 @@ test "every reply is the model's, and no fair change breaks a rule" (seed: u64) 
     saved_state.run_rules(before, state, edit tx)
     expect tx.broken_rule is none
 
-    for (request, view) in expected.views() {
+    for (request, view) in expected.views() + expected.forecasts(1 + rng.below(7)) {
       :query(query) = protocol.parse_request(request) else panic("a view is a query")
       expect (queries.run(state, query, now) catch reason { "ERR {reason.name}" }) == view
     }

@@ -4,7 +4,7 @@ import random
 import time
 import ./terms { Name, PieceId }
 
-// Times are in seconds from the start of a history, and the wire carries a byte a second.
+// Times are in seconds from the start of a history, and a plan's wire carries a byte a second.
 pub fn moment(second: Int) -> Moment { Moment.from_seconds(1_900_000_000 + second) }
 
 const hour = 3600
@@ -294,6 +294,45 @@ pub fn Model.views(self) -> List<(Text, Text)> {
     views.push(("LIST {drive.name} 100", whole))
     (first, _) = lines.first() else continue
     views.push(("LIST {drive.name} 1 {words(first)}", @packing_list(lines[1..].first_items(1))))
+  }
+
+  views
+}
+
+// When a missing piece is expected.
+fn Model.arrival(self, piece: Piece, queue: [Piece], rate: Int) -> Int {
+  at = queue.find(piece) else return @arrival_by_drive(piece) else panic("it has no route")
+  @now + queue[..at + 1].sum(ahead => ahead.size).ceil_div(rate)
+}
+
+// The newest scan of each specimen, by due date and then by name.
+fn Model.agenda(self) -> List<Scan> {
+  @scans
+    .filter(scan => @newest(scan.specimen) == scan)
+    .sorted_by(scan => (scan.due, scan.specimen[..]))
+}
+
+// It's none if the scan is complete.
+fn Model.forecast_line(self, scan: Scan, queue: [Piece], rate: Int) -> Text? {
+  missing = @pieces.filter(piece => piece.id.specimen == scan.specimen and not piece.is_here)
+  expected = try missing.map(piece => @arrival(piece, queue, rate)).max()
+  last_routes =
+    missing.filter(piece => @arrival(piece, queue, rate) == expected).map(piece => @route(piece))
+  is_by_wire = last_routes.any(route => route.starts_with("wire"))
+  route: Text = if is_by_wire { "wire" } else { last_routes.sorted()[0] }
+  timing = if expected > scan.due { "late" } else { "on-time" }
+  bytes = missing.sum(piece => piece.size)
+  "{scan.specimen} {scan.number} {timing} {stamp(scan.due)} {expected - @now} {bytes} {route}"
+}
+
+// The whole forecast, and the page after each specimen, each with its reply.
+pub fn Model.forecasts(self, rate: Int) -> List<(Text, Text)> {
+  (agenda, queue) = (@agenda(), @queue())
+  lines = agenda.map(scan => @forecast_line(scan, queue, rate))
+  var views: List<(Text, Text)> = [("FORECAST {rate} 100", listing(lines.filter_map(line => line)))]
+  for at, scan in agenda {
+    rest = lines[at + 1..].filter_map(line => line)
+    views.push(("FORECAST {rate} 2 {scan.specimen}", listing(rest.first_items(2))))
   }
 
   views

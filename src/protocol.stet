@@ -26,6 +26,7 @@ pub type Query =
   | status(specimen: Name)
   | drives
   | list(drive: Name, count: PageSize, after: PieceId?)
+  | forecast(rate: WireRate, count: PageSize, after: Name?)
 
 // Parses a connection's first line, and returns its token.
 pub fn parse_hello(line: [u8]) -> Text {
@@ -43,7 +44,10 @@ pub fn parse_request(line: [u8]) -> Request {
       Capacity.of(parse_number(capacity)) else fail Refusal.syntax,
       CourierSeconds.of(parse_number(courier)) else fail Refusal.syntax,
     )
-    ["PLAN", rate] => :plan(WireRate.of(parse_number(rate)) else fail Refusal.syntax)
+    ["PLAN", rate] => :plan(parse_rate(rate))
+    ["FORECAST", rate, count] => :query(:forecast(parse_rate(rate), parse_page_size(count), none))
+    ["FORECAST", rate, count, specimen] =>
+      :query(:forecast(parse_rate(rate), parse_page_size(count), parse_name(specimen)))
     ["SHIP", drive] => :report(parse_name(drive), :shipped)
     ["ARRIVE", drive] => :report(parse_name(drive), :arrived)
     ["CLOSE", drive] => :report(parse_name(drive), :closed)
@@ -88,6 +92,8 @@ fn parse_scan_number(word: Str) -> ScanNumber {
 fn parse_count(word: Str) -> PieceCount {
   PieceCount.of(parse_number(word)) else fail Refusal.syntax
 }
+
+fn parse_rate(word: Str) -> WireRate { WireRate.of(parse_number(word)) else fail Refusal.syntax }
 
 fn parse_page_size(word: Str) -> PageSize {
   PageSize.of(parse_number(word)) else fail Refusal.syntax

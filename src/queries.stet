@@ -1,6 +1,7 @@
 // The commands that only read.
 import time
 import ./drives { Drive }
+import ./forecast { Outlook }
 import ./pieces { Piece, Place }
 import ./protocol { Query }
 import ./refusal { Refusal }
@@ -15,6 +16,8 @@ pub fn run(state: State, query: Query, now: Moment) -> Text {
     :routes(specimen) => route_listing(state, state.pieces_of(specimen), now)
     :drives => listing(state.drives.all().map(row => drive_line(row.key(), row.value(), now)))
     :list(drive, count, after) => listing(packing_list(state, drive, count, after))
+    :forecast(rate, count, after) =>
+      listing(forecast.page(state, rate, now, count, after).map(outlook => forecast_line(outlook)))
     :status(name) => {
       specimen = state.specimen(name)
       progress = if specimen.missing_count == 0 { "complete" } else { "incomplete" }
@@ -41,6 +44,12 @@ fn route_line(piece: Piece, place: Place) -> Text {
   }
 
   "{piece.id.words()} {piece.checksum.size} {route}"
+}
+
+fn forecast_line(outlook: Outlook) -> Text {
+  timing = if outlook.is_late { "late" } else { "on-time" }
+  route: Text = if outlook.drive is some(name) { "drive {name}" } else { "wire" }
+  "{outlook.specimen} {outlook.scan} {timing} {time.format(outlook.due)} {outlook.seconds} {outlook.bytes} {route}"
 }
 
 fn drive_line(name: Name, drive: Drive, now: Moment) -> Text {

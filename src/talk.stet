@@ -13,7 +13,7 @@ import ./catalog { NeedsInventory, Receipt }
 import ./lateness
 import ./packing { Progress }
 import ./pieces { Piece }
-import ./protocol { Request }
+import ./protocol { Query, Request }
 import ./queries
 import ./refusal { Refusal }
 import ./roles
@@ -88,7 +88,11 @@ fn next_request(edit connection: listener.Connection) -> List<u8> {
 
 fn respond(edit connection: listener.Connection, request: Request, archive_folder: Path) -> Text {
   match request {
-    :query(query) => queries.run(database.state(), query, Clock.now())
+    :query(query) => {
+      if query is not :forecast(..) { return queries.run(database.state(), query, Clock.now()) }
+      connection.flush()
+      run_forecast(query) else fail listener.EndReason.aborted
+    }
     :scan(specimen, number, due, piece_count) => {
       checksums = read_checksums(edit connection, piece_count)
       database.change(
@@ -197,6 +201,15 @@ fn make_plan(rate: WireRate) -> Progress? {
 fn count_late(rate: WireRate) -> Int? {
   (state, now) = (database.state(), Clock.now())
   cores.compute(() => lateness.count(state, rate, now))
+}
+
+// Other clients are served meanwhile, but forecasts take turns, since each holds a record for every
+// incomplete specimen. The result is none if it was canceled.
+fn run_forecast(query: Query) -> Text? {
+  try slots.run_when_free("forecast", () => 1, forever, () => {
+    (state, now) = (database.state(), Clock.now())
+    cores.compute(() => queries.run(state, query, now))
+  })
 }
 
 // Sends every report after the numbered one, and then each new one, until the connection ends.

@@ -1,0 +1,61 @@
+// When each incomplete specimen is expected, and which route it's waiting for.
+import ./backlogs { Backlog }
+import ./state { State }
+import ./terms { Name, PageSize, ScanNumber, WireRate }
+
+pub data Outlook {
+  specimen: Name,
+  scan: ScanNumber,
+  is_late: Bool,
+  due: Moment,
+  // This isn't a Moment, since a slow wire may need longer than the calendar lasts.
+  seconds: Int,
+  bytes: Size,
+  drive: Name?,  // It's none if the wire brings the last piece.
+}
+
+// Returns the first `count` that come after the named specimen, by due date and then by name.
+pub fn page(
+  state: State,
+  rate: WireRate,
+  now: Moment,
+  count: PageSize,
+  after: Name?,
+) -> List<Outlook> {
+  var start: (Moment, Name)? = none
+  if after is some(name) { start = (state.specimen(name).due, name) }
+
+  all = backlogs.survey(state, now)
+  first = all.partition_point(backlog => not backlog.comes_after(start))
+  all[first..].first_items(count).map(backlog => outlook_of(state, backlog, rate, now))
+}
+
+fn outlook_of(state: State, backlog: Backlog, rate: WireRate, now: Moment) -> Outlook {
+  var bytes: Size = 0, last: Delivery? = none
+  for piece in state.pieces_of(backlog.specimen) {
+    if piece.is_missing() { bytes += piece.checksum.size }
+    :drive(drive) = piece.place else continue
+    at = backlogs.arrival_by_drive(state, piece, now) else continue
+    if last is not some(latest) or at > latest.at or (at == latest.at and drive < latest.drive) {
+      last = Delivery { drive, at }
+    }
+  }
+
+  wire_seconds = backlog.wire_end.ceil_div(rate)
+  by_wire = Outlook {
+    specimen: backlog.specimen,
+    scan: state.specimen(backlog.specimen).scan,
+    is_late: backlog.is_late(rate, now),
+    due: backlog.due,
+    seconds: wire_seconds,
+    bytes,
+    drive: none,
+  }
+
+  delivery = last else return by_wire
+  seconds = (delivery.at - now).round_up(1s).seconds()
+  if backlog.uses_wire() and wire_seconds >= seconds { return by_wire }
+  Outlook { ..by_wire, seconds, drive: delivery.drive }
+}
+
+data Delivery { drive: Name, at: Moment }
