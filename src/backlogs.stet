@@ -11,6 +11,7 @@ pub data Backlog {
   redirected: Size = 0,  // On the wire, ahead of all the planned pieces that are due with them.
   planned: Size = 0,
   stranded: Size = 0,
+  stranded_pieces: Size = 0,
   // The length of the wire's queue up to its last piece there, or up to where a rescued one would
   // go.
   wire_end: Size = 0,
@@ -36,7 +37,10 @@ fn by_name(state: State, now: Moment) -> List<Backlog> {
     edit backlog = backlogs[backlogs.size - 1]
     size = piece.checksum.size
     match arrival_by_drive(state, piece, now) {
-      some(arrival) => if arrival > piece.due { backlog.stranded += size }
+      some(arrival) => if arrival > piece.due {
+        backlog.stranded += size
+        backlog.stranded_pieces += 1
+      }
       none if piece.place is :wire(:planned) => backlog.planned += size
       none => backlog.redirected += size
     }
