@@ -11,6 +11,7 @@ pub type Reason =
   | overdue     // Its drive has passed its deadline.
   | unread      // Its drive was closed without it.
   | lost        // It was received, and then its file left the archive or changed its size.
+  | rescued     // Its drive was expected after its due date, and a RESCUE found time for it.
 
 // A drive stays a piece's place while it's overdue, in case it turns up. See routes.stet.
 pub type Place = wire(Reason) | drive(Name) | received
@@ -44,6 +45,13 @@ pub fn Piece.assign_to(edit self, drive: Name) {
 // Keeps the piece on the wire, even if its overdue drive comes to be expected again.
 pub fn Piece.stop_waiting(edit self) {
   if @place is :drive(_) { @place = :wire(:overdue) }
+}
+
+// It stays on its drive's packing list, so the desk can still read it.
+pub fn Piece.rescue(edit self) {
+  require @place is :drive(_)
+
+  @place = :wire(:rescued)
 }
 
 // A bad copy matters only if that's the drive that the piece was counting on.

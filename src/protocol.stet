@@ -13,6 +13,7 @@ pub type Request =
   | put(PieceId)
   | offer(drive: Name, capacity: Capacity, courier: CourierSeconds)
   | plan(WireRate)
+  | rescue(WireRate)
   | report(drive: Name, Report)
   | read(drive: Name, PieceId)
   | watch(after: Int)
@@ -45,6 +46,7 @@ pub fn parse_request(line: [u8]) -> Request {
       CourierSeconds.of(parse_number(courier)) else fail Refusal.syntax,
     )
     ["PLAN", rate] => :plan(parse_rate(rate))
+    ["RESCUE", rate] => :rescue(parse_rate(rate))
     ["FORECAST", rate, count] => :query(:forecast(parse_rate(rate), parse_page_size(count), none))
     ["FORECAST", rate, count, specimen] =>
       :query(:forecast(parse_rate(rate), parse_page_size(count), parse_name(specimen)))

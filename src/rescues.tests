@@ -1,7 +1,7 @@
 // Scenes about finding the specimens that will be late, and rescuing them by wire.
 import time
-import server/scenarios
-import ./clients { desk, listed, museum, scan, with_server }
+import server/scenarios { power_loss, start, wait }
+import ./clients { desk, listed, museum, reconnect, scan, unload, upload, with_server }
 
 with scenarios
 
@@ -51,5 +51,117 @@ test "the desk can page through a forecast" {
     expect desk("FORECAST 12 2 moa") == "ERR unknown"
     expect desk("FORECAST {each("0 1", "100000000001 1", "1 0", "1 10001", "1", "1 1 Moa")}")
       == "ERR syntax"
+  })
+}
+
+test "only the museum may rescue, and only at a real rate" {
+  with_server(() => {
+    expect museum("RESCUE 12") == "OK 0 0 0"
+    pack_slow_van()
+    expect desk("RESCUE 12") == "ERR denied"
+    expect museum(each("RESCUE 0", "RESCUE", "RESCUE 100000000001")) == "ERR syntax"
+    reconnect()
+    expect listed("NEXT 10") == ["egg 1 0 6000 wire planned"]
+  })
+}
+
+test "a rescue moves whole specimens, spares those that are on time, and survives a restart" {
+  with_server(() => {
+    pack_slow_van()
+    expect museum("RESCUE 12") == "OK 2 3 1"
+    expect listed("ROUTES bison") == ["bison 1 0 10000 drive van", "bison 1 1 10000 drive van"]
+    expect museum("RESCUE 12") == "OK 0 0 1"
+    expect forecast("12 10") == [
+      "ammonite 1 on-time DUE 667 8000 wire",
+      "bison 1 late DUE 3000 20000 drive van",
+      "egg 1 on-time DUE 1167 6000 wire",
+      "coral 1 on-time DUE 1500 4000 wire",
+      "dodo 1 on-time DUE 3000 5000 drive van",
+    ]
+
+    queue: List<Text> = [
+      "ammonite 1 0 4000 wire rescued",
+      "ammonite 1 1 4000 wire rescued",
+      "egg 1 0 6000 wire planned",
+      "coral 1 0 4000 wire rescued",
+    ]
+    expect listed("NEXT 10") == queue
+
+    // That would bring bison in time, but not egg.
+    expect museum("RESCUE 15") == "OK 0 0 1"
+    power_loss()
+    start([])
+    reconnect()
+    expect listed("NEXT 10") == queue
+    expect museum("RESCUE 20") == "OK 1 2 0"
+    expect museum("PLAN 20") == "OK 0 6 0"
+  })
+}
+
+// Rescues all but dodo from the van, which then arrives and brings one piece of ammonite.
+fn rescue_and_finish_ammonite() {
+  pack_slow_van()
+  expect museum("RESCUE 20") == "OK 3 5 0"
+  queue = listed("NEXT 10")
+  expect museum("SHIP van") == "OK" and desk("ARRIVE van") == "OK"
+  expect queue.size == 6 and listed("NEXT 10") == queue
+  expect listed("LIST van 10").count(line => line.ends_with(" missing")) == 6
+  expect listed("DRIVES")[0].starts_with("van delivered 37000 ")
+
+  expect unload("van", "ammonite 1 0", bytes(4000)) == "OK received"
+  expect upload("ammonite 1 0", bytes(4000)) == "OK duplicate"
+  expect unload("van", "ammonite 1 1", "?".repeat(4000)) == "ERR corrupt"
+  expect listed("ROUTES ammonite")[1] == "ammonite 1 1 4000 wire rescued"
+  expect upload("ammonite 1 1", bytes(4000)) == "OK complete"
+}
+
+test "a rescued piece stays on the wire whatever its drive does, and either copy will do" {
+  with_server(() => {
+    rescue_and_finish_ammonite()
+    expect forecast("20 10 ammonite") == [
+      "bison 1 on-time DUE 1000 20000 wire",
+      "egg 1 on-time DUE 1300 6000 wire",
+      "coral 1 on-time DUE 1500 4000 wire",
+      "dodo 1 on-time DUE 0 5000 drive van",
+    ]
+
+    expect desk("UNREADABLE van bison 1 0") == "OK" and desk("CLOSE van") == "OK"
+    expect listed("ROUTES bison")
+      == ["bison 1 0 10000 wire rescued", "bison 1 1 10000 wire rescued"]
+  })
+}
+
+test "a later plan may pack a rescued piece, and it can then be rescued again" {
+  with_server(() => {
+    rescue_and_finish_ammonite()
+    expect museum("DRIVE bike 10000 60") == "OK"
+    expect museum("PLAN 20") == "OK 1 3 0"
+    expect listed("ROUTES bison") == ["bison 1 0 10000 drive bike", "bison 1 1 10000 wire rescued"]
+    expect forecast("20 1") == ["bison 1 on-time DUE 500 20000 wire"]
+    expect forecast("1000 1") == ["bison 1 on-time DUE 60 20000 drive bike"]
+
+    expect museum("DRIVE barge 10000 5000") == "OK"
+    expect museum("PLAN 1") == "OK 1 2 3"
+    expect museum("RESCUE 20") == "OK 1 1 0"
+    expect listed("ROUTES bison") == ["bison 1 0 10000 drive bike", "bison 1 1 10000 wire rescued"]
+  })
+}
+
+test "a piece whose drive is shipped too late can be rescued, and the drive is still expected" {
+  with_server(() => {
+    rescue_and_finish_ammonite()
+    expect museum("DRIVE bike 10000 60") == "OK" and museum("PLAN 20") == "OK 1 3 0"
+
+    expect museum(scan("moa", 1, from_now(8s), [bytes(1000)])) == "OK"
+    expect museum("DRIVE cart 1000 5") == "OK"
+    expect museum("PLAN 20") == "OK 1 3 0"
+    expect museum("RESCUE 1000") == "OK 0 0 0"
+    wait(4s)
+    expect museum("SHIP cart") == "OK"
+    drives = listed("DRIVES")
+    expect museum("RESCUE 20") == "OK 0 0 1"
+    expect museum("RESCUE 1000") == "OK 1 1 0"
+    expect listed("NEXT 1") == ["moa 1 0 1000 wire rescued"]
+    expect listed("DRIVES") == drives and drives[1].starts_with("cart shipped 1000 1000 expected")
   })
 }

@@ -16,6 +16,7 @@ import ./pieces { Piece }
 import ./protocol { Query, Request }
 import ./queries
 import ./refusal { Refusal }
+import ./rescue { Tally }
 import ./roles
 import ./shipments
 import ./state { database }
@@ -114,6 +115,11 @@ fn respond(edit connection: listener.Connection, request: Request, archive_folde
       late = count_late(rate) else fail listener.EndReason.aborted
       "OK {plan.by_drive} {plan.by_wire} {late}"
     }
+    :rescue(rate) => {
+      connection.flush()
+      tally = make_rescue(rate) else fail listener.EndReason.aborted
+      "OK {tally.specimens} {tally.pieces} {tally.still_late}"
+    }
     :report(drive, report) => {
       database.change(
         rules.no_caller(),
@@ -194,6 +200,22 @@ fn make_plan(rate: WireRate) -> Progress? {
     }
 
     progress
+  })
+}
+
+// A rescue takes its turn with the plans, since half a plan's wire is full of pieces that are about
+// to leave it. The result is none if the wait for a turn was canceled.
+fn make_rescue(rate: WireRate) -> Tally? {
+  slots.run_when_free("plan", () => 1, forever, () => {
+    var tally = Tally {}
+    while not tally.is_done {
+      tally = database.change(
+        rules.no_caller(),
+        (state, tx) => rescue.rescue_batch(edit state, tally, rate, tx.now),
+      )
+    }
+
+    tally
   })
 }
 
