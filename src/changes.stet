@@ -11,6 +11,21 @@ pub fn scans_only_advance(before: State, after: State) -> Bool {
   })
 }
 
+// Whether the change moves some pieces from their drives to the wire, as rescued, and edits no
+// other piece, specimen or packing list.
+pub fn only_rescues(before: State, after: State) -> Bool {
+  after.specimens.all_changes(before.specimens, (_, _, _) => false)
+    and after.cargo.all_changes(before.cargo, (_, _, _) => false)
+    and after.pieces.all_changes(before.pieces, (_, earlier, later) => {
+      (some(was), some(piece)) = (earlier, later) else return false
+      was.place is :drive(_)
+        and piece.place is :wire(:rescued)
+        and piece.id == was.id
+        and piece.due == was.due
+        and piece.checksum == was.checksum
+    })
+}
+
 pub fn scans_are_fixed(before: State, after: State) -> Bool {
   specimens_are_fixed = after.specimens.all_changes(before.specimens, (_, earlier, later) => {
     (some(was), some(specimen)) = (earlier, later) else return true

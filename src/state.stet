@@ -58,16 +58,20 @@ pub State is saved_state.Stored {
     )
     proved require kept_scans
 
-    missing_adds_up = changes.missing_adds_up(before, after)
+    // Five of the rules each read every piece that was edited. A change that only rescues can't
+    // break them, so one reading does for all five, and that keeps a RESCUE quicker than a PLAN.
+    is_rescue = changes.only_rescues(before, after)
+
+    missing_adds_up = is_rescue or changes.missing_adds_up(before, after)
     tx.guard_rule("each specimen counts exactly its missing pieces", missing_adds_up)
 
-    keeps_newest_pieces = changes.keeps_newest_pieces(before, after)
+    keeps_newest_pieces = is_rescue or changes.keeps_newest_pieces(before, after)
     tx.guard_rule("a specimen has just the pieces of its newest scan", keeps_newest_pieces)
 
-    scans_are_fixed = changes.scans_are_fixed(before, after)
+    scans_are_fixed = is_rescue or changes.scans_are_fixed(before, after)
     tx.guard_rule("a scan stays as it was announced", scans_are_fixed)
 
-    receipts_are_kept = changes.receipts_are_kept(before, after)
+    receipts_are_kept = is_rescue or changes.receipts_are_kept(before, after)
     tx.guard_rule(
       "a piece starts out missing, and goes back only as lost, when its scan lacks one piece",
       receipts_are_kept,
@@ -90,7 +94,7 @@ pub State is saved_state.Stored {
       tx.keeps_rule("a packed drive's list never changes", changes.lists_are_final(before, after))
     proved require kept_lists
 
-    pieces_are_listed = changes.pieces_are_listed(before, after)
+    pieces_are_listed = is_rescue or changes.pieces_are_listed(before, after)
     tx.guard_rule("a piece that's on a drive is on its packing list", pieces_are_listed)
 
     kept_reports = tx.keeps_rule(
@@ -115,12 +119,12 @@ pub State is saved_state.Stored {
     // tests skip the proofs, as package.stet sees to.
     if not tx.skips_proof {
       proved require if is_valid(before) { is_valid(after) }
-      proved require if is_valid(before) { missing_adds_up }
-      proved require if is_valid(before) { keeps_newest_pieces }
-      proved require if is_valid(before) { scans_are_fixed }
-      proved require if is_valid(before) { receipts_are_kept }
+      proved require if is_valid(before) { changes.missing_adds_up(before, after) }
+      proved require if is_valid(before) { changes.keeps_newest_pieces(before, after) }
+      proved require if is_valid(before) { changes.scans_are_fixed(before, after) }
+      proved require if is_valid(before) { changes.receipts_are_kept(before, after) }
       proved require if is_valid(before) { sizes_are_real }
-      proved require if is_valid(before) { pieces_are_listed }
+      proved require if is_valid(before) { changes.pieces_are_listed(before, after) }
     }
   }
 }

@@ -172,6 +172,46 @@ test "a packed drive can't be given more, or be opened again" {
   }) == rule
 }
 
+// Puts this piece in the skull's place, as if it had been rescued from the van.
+fn put_rescued(edit state: State, take piece: Piece) {
+  piece.assign_to("van")
+  piece.rescue()
+  state.pieces.put(skull(), piece)
+}
+
+test "a rescue can't hide an edit that breaks a rule" {
+  var before = sample()
+  _ = packing.plan_batch(edit before, packing.Progress {}, 1, now)
+  packed = before.piece(skull())
+  expect rule_broken_from(before, state => put_rescued(edit state, packed)) is none
+
+  for other in [
+    Piece(skull(), now, Checksum { ..bones(), size: 1 }, false),
+    Piece(skull(), now + 1h, bones(), false),
+    Piece(tail(), now, bones(), false),
+  ] {
+    expect rule_broken_from(before, state => put_rescued(edit state, other))
+      == "a scan stays as it was announced"
+  }
+
+  expect rule_broken_from(before, state => {
+    put_rescued(edit state, packed)
+    _ = state.specimens.update("trex", trex => { trex.missing_count += 1 })
+  }) == "each specimen counts exactly its missing pieces"
+
+  expect rule_broken_from(before, state => {
+    put_rescued(edit state, packed)
+    state.pieces.remove(tail())
+  }) == "a specimen has just the pieces of its newest scan"
+}
+
+test "a received piece can't be rescued" {
+  var before = sample()
+  receive(edit before, skull())
+  expect rule_broken_from(before, state => put_rescued(edit state, sample().piece(skull())))
+    == "each specimen counts exactly its missing pieces"
+}
+
 test "a piece can't wait for a drive that it wasn't packed on" {
   expect rule_broken_by(state => _ = state.pieces.update(skull(), piece => piece.assign_to("van")))
     == "a piece that's on a drive is on its packing list"
