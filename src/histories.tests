@@ -1,5 +1,5 @@
 // Compares the server's logic with the model, over random histories. With no network in the way,
-// these reach deadlines to the second, and split each plan into tiny batches.
+// these reach deadlines to the second, and split each plan and rescue into tiny batches.
 import io
 import random
 import sha256
@@ -14,9 +14,10 @@ import ./pieces { Piece }
 import ./protocol
 import ./queries
 import ./refusal { Refusal }
+import ./rescue { Tally }
 import ./shipments
 import ./state { State }
-import ./terms { Checksum }
+import ./terms { Checksum, WireRate }
 
 with Fs, Disk, FileInfo, FileControl = FakeDisk.new()
 
@@ -52,6 +53,15 @@ fn apply(edit state: State, step: Step, now: Moment, edit rng: random.Rng) -> Te
       late = lateness.count(state, 1, now, 1 + rng.below(4))
       return "OK {plan.by_drive} {plan.by_wire} {late}"
     }
+    :rescue(drawn) => {
+      rate = WireRate.of(drawn) else panic("the model draws real rates")
+      var tally = Tally {}
+      while not tally.is_done {
+        tally = rescue.rescue_batch(edit state, tally, rate, now, 1 + rng.below(8))
+      }
+
+      return "OK {tally.specimens} {tally.pieces} {tally.still_late}"
+    }
     :ship(name) => shipments.record(edit state, name, :shipped, now)
     :arrive(name) => shipments.record(edit state, name, :arrived, now)
     :close(name) => shipments.record(edit state, name, :closed, now)
@@ -74,11 +84,11 @@ fn apply(edit state: State, step: Step, now: Moment, edit rng: random.Rng) -> Te
   "OK"
 }
 
-test "every reply is the model's, and no fair change breaks a rule" (seed: u64) {
+fn check_history(seed: u64, steps: Int, draw: fn(Model, edit random.Rng) -> Step) {
   var rng = random.new(seed), expected = Model(), state = State {}
-  for _ in 0..80 {
+  for _ in 0..steps {
     expected.pass_time(edit rng)
-    (step, now) = (expected.draw_step(edit rng), moment(expected.now))
+    (step, now) = (draw(expected, edit rng), moment(expected.now))
     before = copy state
     reply = apply(edit state, step, now, edit rng) catch Refusal(reason) { "ERR {reason.name}" }
     expect reply == expected.reply(step)
@@ -92,4 +102,12 @@ test "every reply is the model's, and no fair change breaks a rule" (seed: u64) 
       expect (queries.run(state, query, now) catch reason { "ERR {reason.name}" }) == view
     }
   }
+}
+
+test "every reply is the model's, and no fair change breaks a rule" (seed: u64) {
+  check_history(seed, 80, (model, edit rng) => model.draw_step(edit rng))
+}
+
+test "the same goes for a rush, with many specimens to rescue" (seed: u64) {
+  check_history(seed, 50, (model, edit rng) => model.draw_rushed_step(edit rng))
 }

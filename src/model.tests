@@ -15,6 +15,7 @@ pub type Step =
   | scan(Scan)
   | offer(drive: Name, capacity: Int, courier: Int)
   | plan
+  | rescue(rate: Int)
   | ship(Name)
   | arrive(Name)
   | close(Name)
@@ -62,6 +63,7 @@ pub fn Model.reply(edit self, step: Step) -> Text {
     :scan(scan) => @announce(scan)
     :offer(name, capacity, courier) => @offer(Drive { name, capacity, courier })
     :plan => @plan()
+    :rescue(rate) => @rescue(rate)
     :ship(name) | :arrive(name) | :close(name) => @move_drive(name, step)
     :unreadable(name, id) => @refusal_at_desk(name, id) else @give_up(name, id)
     :read(name, id, is_intact) => @refusal_at_desk(name, id) else @unload(name, id, is_intact)
@@ -144,6 +146,42 @@ fn Model.plan(edit self) -> Text {
   }
 
   "OK {by_drive} {by_wire} {late}"
+}
+
+// Tries each specimen's move, and takes it back if it does no good or does harm.
+fn Model.rescue(edit self, rate: Int) -> Text {
+  var rescued = 0, moved = 0
+  for scan in @agenda() {
+    stranded = @pieces.filter(piece => {
+      piece.id.specimen == scan.specimen and @arrival_by_drive(piece) is some(at) and at > piece.due
+    })
+
+    if stranded.is_empty() { continue }
+
+    (untouched, were_late) = (copy @pieces, @late_specimens(rate))
+    for edit piece in @pieces {
+      if stranded.has(piece) {
+        piece.drive = none
+        piece.why = "rescued"
+      }
+    }
+
+    are_late = @late_specimens(rate)
+    if not are_late.has(scan.specimen) and were_late.has_all(are_late) {
+      rescued += 1
+      moved += stranded.size
+    } else {
+      @pieces = untouched
+    }
+  }
+
+  "OK {rescued} {moved} {@late_specimens(rate).size}"
+}
+
+fn Model.late_specimens(self, rate: Int) -> Set<Name> {
+  queue = @queue()
+  late = @pieces.filter(piece => not piece.is_here and @arrival(piece, queue, rate) > piece.due)
+  Set.of(late.map(piece => piece.id.specimen))
 }
 
 // When the piece is expected, if its route is a drive.
@@ -278,8 +316,8 @@ pub fn Model.views(self) -> List<(Text, Text)> {
     ("DRIVES", listing(@drives.map(drive => @drive_line(drive)))),
   ]
 
-  for name in specimens {
-    scan = @newest(name) else continue
+  for scan in @agenda() {
+    name = scan.specimen
     pieces = @pieces.filter(piece => piece.id.specimen == name)
     missing = pieces.count(piece => not piece.is_here)
     progress = if missing == 0 { "complete" } else { "incomplete" }
@@ -378,7 +416,7 @@ pub fn Model.draw_step(self, edit rng: random.Rng) -> Step {
     if rng.below(8) > 0 { id = chosen.list[rng.below(chosen.list.size)].0 }
   }
 
-  match rng.below(if loaded.is_empty() { 12 } else { 25 }) {
+  match rng.below(if loaded.is_empty() { 12 } else { 26 }) {
     0..=2 => :scan(@draw_scan(edit rng))
     3..=5 => :offer(any_drive, 1800 * (1 + rng.below(6)), hour * (1 + rng.below(2)))
     6..=7 => :plan
@@ -389,6 +427,7 @@ pub fn Model.draw_step(self, edit rng: random.Rng) -> Step {
     16 => :close(drive)
     17..=18 => :unreadable(drive, id)
     19 if rng.choice(@drives) is some(known) => :offer(known.name, known.capacity, known.courier)
+    20 => :rescue(2)
     else => :read(drive, id, is_intact: rng.below(4) > 0)
   }
 }
@@ -406,6 +445,25 @@ fn Model.draw_scan(self, edit rng: random.Rng) -> Scan {
     2 => Scan { ..earlier, sizes }
     3 => Scan { ..earlier, number: max(earlier.number - 1, 1) }
     else => Scan { specimen, number, due, sizes }
+  }
+}
+
+// Makes up a step in a rush, where many scans are due within hours and the couriers are too slow.
+pub fn Model.draw_rushed_step(self, edit rng: random.Rng) -> Step {
+  match rng.below(16) {
+    0..=4 => {
+      specimen: Name = "s{rng.below(8)}"
+      :scan(Scan {
+        specimen,
+        number: (@newest(specimen)?.number else 0) + 1,
+        due: hour * (@now / hour + 2 + rng.below(3)),
+        sizes: List.filled_by(1 + rng.below(3), _ => hour * (1 + rng.below(3))),
+      })
+    }
+    5..=6 => :offer("d{@drives.size}", hour * (1 + rng.below(8)), hour * (2 + rng.below(4)))
+    7..=8 => :plan
+    9..=11 => :rescue([2, 3, 4, 6, 8][rng.below(5)])
+    else => @draw_step(edit rng)
   }
 }
 
@@ -452,4 +510,23 @@ test "a few histories are enough to lose pieces, and to plan, read and upload th
   }
 
   expect cures.keys().sorted() == ["plan", "put", "read"]
+}
+
+test "a few rushed histories are enough to rescue some specimens, and to leave others" {
+  var outcomes = Set<(Int, Bool)>()
+  for seed in 0..20 {
+    var rng = random.new(u64(seed)), model = Model()
+    for _ in 0..40 {
+      model.pass_time(edit rng)
+      step = model.draw_rushed_step(edit rng)
+      reply = model.reply(step)
+      if step is :rescue(_) and reply.split(' ').get(1)?.to_int() is some(rescued) {
+        is_any_left =
+          model.pieces.any(piece => model.arrival_by_drive(piece) is some(at) and at > piece.due)
+        outcomes.add((min(rescued, 2), is_any_left))
+      }
+    }
+  }
+
+  expect outcomes.size == 6
 }

@@ -35,6 +35,7 @@ fn send_step(step: Step) -> Text {
     }
     :offer(name, capacity, courier) => museum("DRIVE {name} {capacity} {courier}")
     :plan => museum("PLAN 1")
+    :rescue(rate) => museum("RESCUE {rate}")
     :ship(name) => museum("SHIP {name}")
     :arrive(name) => desk("ARRIVE {name}")
     :close(name) => desk("CLOSE {name}")
@@ -66,16 +67,15 @@ fn expect_whole_files(step: Step) {
 // history has a dot.
 fn without_fractions(reply: Str) -> List<Text> { reply.lines().map(line => "{line.cut('.').0}") }
 
-test "the server gives the model's replies, and keeps all that it confirmed" (seed: u64) {
-  set_time_limit(120s)
+fn check_history(seed: u64, steps: Int, draw: fn(Model, edit random.Rng) -> Step) {
   with_server(() => {
     var rng = random.new(seed), expected = Model()
-    for _ in 0..65 {
+    for _ in 0..steps {
       // That's time enough for a step and its queries, and no two steps are whole half hours apart.
       expected.now += 70
       expected.pass_time(edit rng)
       move_clock(moment(expected.now) - Clock.now())
-      step = expected.draw_step(edit rng)
+      step = draw(expected, edit rng)
       reply = send_step(step)
       if reply == "OK complete" { expect_whole_files(step) }
       expect reply == expected.reply(step)
@@ -99,4 +99,16 @@ test "the server gives the model's replies, and keeps all that it confirmed" (se
       expect read_file(path_of(id)) == size.map(bytes => contents(id, bytes))
     }
   })
+}
+
+test "the server gives the model's replies, and keeps all that it confirmed" (seed: u64) {
+  set_time_limit(120s)
+  check_history(seed, 65, (model, edit rng) => model.draw_step(edit rng))
+}
+
+// The rushed wire takes multiples of 450 or 600 seconds, and no multiple of 70 is one of those
+// until the 45th step. So no piece is expected just at its due date, where a fraction would matter.
+test "the same goes for a rush, with many specimens to rescue" (seed: u64) {
+  set_time_limit(120s)
+  check_history(seed, 40, (model, edit rng) => model.draw_rushed_step(edit rng))
 }
