@@ -1,7 +1,10 @@
 // Scenes about finding the specimens that will be late, and rescuing them by wire.
+import tasks
 import time
-import server/scenarios { power_loss, start, wait }
-import ./clients { desk, listed, museum, reconnect, scan, unload, upload, with_server }
+import server/scenarios { power_loss, set_disk_fault, start, wait }
+import ./clients {
+  connect, desk, listed, museum, reconnect, scan, send, unload, upload, with_server,
+}
 
 with scenarios
 
@@ -163,5 +166,70 @@ test "a piece whose drive is shipped too late can be rescued, and the drive is s
     expect museum("RESCUE 1000") == "OK 1 1 0"
     expect listed("NEXT 1") == ["moa 1 0 1000 wire rescued"]
     expect listed("DRIVES") == drives and drives[1].starts_with("cart shipped 1000 1000 expected")
+  })
+}
+
+// Sends each request on a connection of its own, all at once.
+fn race(requests: [Text]) -> List<Text> {
+  for i in 0..requests.size { connect("client-{i}") }
+  simulate(only: [], () => tasks.map_index(requests.size, i => send("client-{i}", requests[i])))
+}
+
+test "when two clients rescue at once, each piece is moved once, and a forecast sees all or none" {
+  with_server(() => {
+    pack_slow_van()
+    replies = race(["RESCUE 12", "RESCUE 12", "FORECAST 12 10"])
+    expect replies[..2].sorted() == ["OK 0 0 1", "OK 2 3 1"]
+    expect replies[2].count(" late ") is 1 | 3
+  })
+}
+
+test "a rescue that races with a scan is judged either before it or after it" {
+  with_server(() => {
+    pack_slow_van()
+
+    // The wire has time for ammonite or for fern, but not for both.
+    replies = race(["RESCUE 12", scan("fern", 1, from_now(1100s), [bytes(9000)])])
+    routes = listed("ROUTES ammonite").map(line => "{line.cut_last(' ').1 else line}")
+    expect (replies, routes) == (["OK 2 3 1", "OK"], ["rescued", "rescued"])
+      or (replies, routes) == (["OK 1 1 2", "OK"], ["van", "van"])
+  })
+}
+
+test "a rescue waits for a plan that's under way" {
+  set_time_limit(120s)
+  with_server(() => {
+    expect museum(scan("trex", 1, from_now(1000s), List.filled(2_001, bytes(5000)))) == "OK"
+    expect museum("DRIVE van 99999999 3000") == "OK"
+    connect("rescuer")
+    set_disk_fault(:slow(1s))
+    replies = tasks.all(
+      () => museum("PLAN 1"),
+      () => {
+        _ = tasks.sleep(500ms)
+        send("rescuer", "RESCUE 99999")
+      },
+    )
+
+    expect replies.0.starts_with("OK 2001 0 ") and replies.1 == "OK 1 2001 0"
+  })
+}
+
+test "whatever fails during a rescue, no specimen is split, and asking again finishes it" {
+  with_server(() => {
+    pack_slow_van()
+    reply = simulate(() => museum("RESCUE 20"))
+
+    wait(5s)  // The server may still be saving a rescue whose connection was cut.
+    power_loss()
+    start([])
+    reconnect()
+    for name in ["ammonite", "bison"] {
+      moved = listed("ROUTES {name}").count(line => line.ends_with("rescued"))
+      expect moved == 2 or (moved == 0 and not reply.starts_with("OK"))
+    }
+
+    expect museum("RESCUE 20") is "OK 0 0 0" | "OK 3 5 0"
+    expect listed("NEXT 10").size == 6
   })
 }
