@@ -1,60 +1,13 @@
 // Runs the built server at its limits: a million pieces, ten thousand drives and a piece of 1 GiB.
-// It starts in an empty folder, with the program's path in PROGRAM and a free port in PORT.
 import codec
-import exec
 import io
-import net
-import settings
 import sha256 { Sha256 }
 import server/listener { Connection }
+import ./sessions { ask, check_listing, check_reply, timed, with_server }
 
-const token = "0123456789abcdef"
 const gibibyte = 1 << 30
 const mebibyte = 1 << 20
 const due = "2099-01-01T00:00:00.000Z"
-
-fn reply_line(edit client: Connection) -> Text { client.read_line(512).utf8_lossy() }
-
-fn check_reply(edit client: Connection, expected: Str) {
-  reply = reply_line(edit client)
-  if reply != expected { panic("expected {expected}, and got {reply}") }
-}
-
-fn ask(edit client: Connection, request: Str, expected: Str) {
-  client.send("{request}\n")
-  check_reply(edit client, expected)
-}
-
-fn check_listing(edit client: Connection, request: Str, count: Int, first: Str) {
-  ask(edit client, request, "OK {count}")
-  check_reply(edit client, first)
-  for _ in 1..count { _ = reply_line(edit client) }
-}
-
-// Starts the server, runs `session` as the museum and the desk, and stops it.
-fn with_server<E>(session: fn(edit Connection, edit Connection) fails E) {
-  program = Env.get("PROGRAM") else panic("PROGRAM isn't set")
-  port = settings.port("PORT") else panic("PORT isn't set")
-  command = exec.any_program(program, ["--listen", "127.0.0.1:{port}"])
-  tokens = exec.EnvVar { name: "TOKENS", value: "museum:m0123456789abcdef,desk:d0123456789abcdef" }
-  options = exec.Start { output: :pipe, error: :inherit, settings: [tokens] }
-  :started(server) = exec.start(command, options) else panic("the server didn't start")
-  if Exec.stream(server, :output)?.next() is none { panic("the server didn't start") }
-
-  (first, second) = (net.connect("127.0.0.1", port), net.connect("127.0.0.1", port))
-  var museum = listener.wrap_outgoing(first.id(), 5m)
-  var desk = listener.wrap_outgoing(second.id(), 5m)
-  ask(edit museum, "HELLO m{token}", "OK museum")
-  ask(edit desk, "HELLO d{token}", "OK desk")
-  session(edit museum, edit desk)
-  if exec.stop(server, :term, 60s) is not :exited(0) { panic("the server didn't stop cleanly") }
-}
-
-fn timed<E>(what: Str, work: fn() fails E) {
-  started = Clock.monotonic()
-  work()
-  Console.print("{what}: {Clock.monotonic() - started}")
-}
 
 // Every piece is a gibibyte of zeros.
 fn announce_all(edit museum: Connection) {
