@@ -1,8 +1,9 @@
 // What each incomplete specimen is still waiting for, and how far back in the wire's queue that is.
 // One walk of the pieces gives all of it, which is far quicker than listing the queue.
+import ./lateness { is_in_time }
 import ./pieces { Piece }
 import ./state { State }
-import ./terms { Name, WireRate }
+import ./terms { Name, PieceId, WireRate }
 
 // One specimen's missing pieces, in bytes. Those that a drive will bring in time need no total.
 pub data Backlog {
@@ -101,4 +102,11 @@ pub fn Backlog.is_late(self, rate: WireRate, now: Moment) -> Bool {
 pub fn Backlog.comes_after(self, position: (Moment, Name)?) -> Bool {
   (due, specimen) = position else return true
   @due > due or (@due == due and @specimen > specimen)
+}
+
+// Whether the piece's route is a drive, and it's expected after its due date.
+pub spec fn is_stranded(state: State, id: PieceId, now: Moment) -> Bool {
+  state.pieces.row(id) is some(piece)
+    and piece.place is :drive(name)
+    and not is_in_time(state, name, piece.due, now)
 }

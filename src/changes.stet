@@ -1,8 +1,8 @@
 // What each rule in `State.rules` asks of a change. They run at every write, so they start from the
 // rows that it edited.
-import ./counting { counts_follow_pieces }
+import ./counting { count_of, counts_follow_pieces, is_missing }
 import ./state { State }
-import ./terms { PieceId }
+import ./terms { Name, PieceId }
 
 pub fn scans_only_advance(before: State, after: State) -> Bool {
   after.specimens.all_changes(before.specimens, (_, earlier, later) => {
@@ -24,6 +24,26 @@ pub fn only_rescues(before: State, after: State) -> Bool {
         and piece.due == was.due
         and piece.checksum == was.checksum
     })
+}
+
+// Why `State.rules` needn't check these of a change that only rescues.
+pub proof fn rescues_keep_rules(before: State, after: State) {
+  require only_rescues(before, after)
+  require after.pieces.has_same_origin(before.pieces)
+  require after.specimens.has_same_origin(before.specimens)
+  require after.cargo.has_same_origin(before.cargo)
+
+  claim keeps_newest_pieces(before, after)
+  claim scans_are_fixed(before, after)
+  claim receipts_are_kept(before, after)
+  claim pieces_are_listed(before, after)
+
+  // So the counts of missing pieces still add up.
+  claim every id: PieceId {
+    is_missing(after.pieces, id) == is_missing(before.pieces, id)
+  }
+
+  claim every name: Name { count_of(after, name) == count_of(before, name) }
 }
 
 pub fn scans_are_fixed(before: State, after: State) -> Bool {

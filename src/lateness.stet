@@ -71,7 +71,7 @@ fn due_before(state: State, drive: Name, arrival: Moment) -> Size {
   late
 }
 
-spec fn is_in_time(state: State, name: Name, due: Moment, now: Moment) -> Bool {
+pub spec fn is_in_time(state: State, name: Name, due: Moment, now: Moment) -> Bool {
   if state.drives.row(name) is some(drive)
       and drive.deadline is some(deadline)
       and now <= deadline {

@@ -137,7 +137,7 @@ spec fn loads_follow_lists(before: State, after: State) -> Bool {
 }
 
 // Whether no piece has changed but for its route.
-spec fn only_moves_pieces(before: State, after: State) -> Bool {
+pub spec fn only_moves_pieces(before: State, after: State) -> Bool {
   (every id: PieceId {
     match (before.pieces.row(id), after.pieces.row(id)) {
       (some(was), some(piece)) => piece.id == was.id

@@ -59,7 +59,8 @@ pub State is saved_state.Stored {
     proved require kept_scans
 
     // Five of the rules each read every piece that was edited. A change that only rescues can't
-    // break them, so one reading does for all five, and that keeps a RESCUE quicker than a PLAN.
+    // break them (`changes.rescues_keep_rules`), so one reading does for all five. That keeps a
+    // RESCUE quicker than a PLAN.
     is_rescue = changes.only_rescues(before, after)
 
     missing_adds_up = is_rescue or changes.missing_adds_up(before, after)
@@ -119,12 +120,12 @@ pub State is saved_state.Stored {
     // tests skip the proofs, as package.stet sees to.
     if not tx.skips_proof {
       proved require if is_valid(before) { is_valid(after) }
-      proved require if is_valid(before) { changes.missing_adds_up(before, after) }
-      proved require if is_valid(before) { changes.keeps_newest_pieces(before, after) }
-      proved require if is_valid(before) { changes.scans_are_fixed(before, after) }
-      proved require if is_valid(before) { changes.receipts_are_kept(before, after) }
+      proved require if is_valid(before) { missing_adds_up }
+      proved require if is_valid(before) { keeps_newest_pieces }
+      proved require if is_valid(before) { scans_are_fixed }
+      proved require if is_valid(before) { receipts_are_kept }
       proved require if is_valid(before) { sizes_are_real }
-      proved require if is_valid(before) { changes.pieces_are_listed(before, after) }
+      proved require if is_valid(before) { pieces_are_listed }
     }
   }
 }
