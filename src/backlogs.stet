@@ -1,9 +1,16 @@
 // What each incomplete specimen is still waiting for, and how far back in the wire's queue that is.
 // One walk of the pieces gives all of it, which is far quicker than listing the queue.
+import ./counting
 import ./lateness { is_in_time }
 import ./pieces { Piece }
+import ./queueing {
+  Mark, backlogs_up_to, bytes_through, can_carry, end_at, end_of, is_in_order, piece_bytes,
+  pieces_up_to, redirected_due,
+}
+import ./routes { needs_wire }
 import ./state { State }
 import ./terms { Name, PieceId, WireRate }
+import ./validity { has_newest_pieces }
 
 // One specimen's missing pieces, in bytes. Those that a drive will bring in time need no total.
 pub data Backlog {
@@ -20,6 +27,17 @@ pub data Backlog {
 
 // Returns the backlogs by due date, and then by name.
 pub fn survey(state: State, now: Moment) -> List<Backlog> {
+  claim if has_newest_pieces(state) { is_in_order(result) }
+  claim if has_newest_pieces(state) {
+    every backlog in result { is_true_to(backlog, state, now) }
+  }
+
+  claim if has_newest_pieces(state) {
+    every backlog in result {
+      backlog.wire_end == pieces_up_to(state, now, end_of(backlog))
+    }
+  }
+
   var backlogs = by_name(state, now)
   backlogs.sort_by_int(backlog => backlog.due.micros())
   line_up(edit backlogs)
@@ -27,8 +45,56 @@ pub fn survey(state: State, now: Moment) -> List<Backlog> {
 }
 
 fn by_name(state: State, now: Moment) -> List<Backlog> {
+  spec is_sound = has_newest_pieces(state)
+  claim if is_sound { is_by_name(result) }
+  claim if is_sound {
+    every backlog in result { is_true_to(backlog, state, now) }
+  }
+
+  claim if is_sound {
+    every mark: Mark {
+      backlogs_up_to(result, mark) == pieces_up_to(state, now, mark)
+    }
+  }
+
   var backlogs = List<Backlog>()
+  spec rows = state.pieces.entries()
+  spec var done = 0
   for row in state.pieces.all() {
+    invariant 0 <= done <= rows.size
+    invariant every at in 0..rows.size { _rest.rows_left().has(rows[at].0) == (at >= done) }
+    invariant if is_sound { is_by_name(backlogs) }
+    invariant if is_sound {
+      every backlog in backlogs {
+        state.specimens.row(backlog.specimen)?.due == backlog.due and every id: PieceId {
+          if _rest.rows_left().has(id) { backlog.specimen <= id.specimen }
+        }
+      }
+    }
+
+    invariant if is_sound {
+      every id: PieceId {
+        if counting.is_missing(state.pieces, id) and not _rest.rows_left().has(id) {
+          backlogs.size > 0 and id.specimen <= backlogs[backlogs.size - 1].specimen
+        }
+      }
+    }
+
+    invariant if is_sound {
+      every backlog in backlogs {
+        every id: PieceId { _rest.rows_left().has(id) or counts(backlog, state, id, now) }
+      }
+    }
+
+    invariant if is_sound {
+      every mark: Mark {
+        backlogs_up_to(backlogs, mark)
+          == rows[..done].sum(((_, piece)) => piece_bytes(state, piece, now, mark))
+      }
+    }
+
+    prove done < rows.size and row.key() == rows[done].0
+    spec done += 1
     piece = row.value()
     if not piece.is_missing() { continue }
     if backlogs.last() is not some(last) or last.specimen != piece.id.specimen {
@@ -53,8 +119,35 @@ fn by_name(state: State, now: Moment) -> List<Backlog> {
 // Follows the order of `Piece.turn`. For each due date, the wire carries every specimen's
 // redirected pieces, and then their planned ones.
 fn line_up(edit backlogs: [Backlog]) {
+  claim backlogs.size == (old backlogs).size
+  claim every at, backlog in backlogs {
+    backlog == Backlog { ..(old backlogs)[at], wire_end: backlog.wire_end }
+  }
+
+  claim if is_in_order(old backlogs) {
+    every backlog in backlogs {
+      backlog.wire_end == backlogs_up_to(old backlogs, end_of(backlog))
+    }
+  }
+
   var redirected_end: Size = 0, planned_end: Size = 0
   for at in 0..backlogs.size {
+    invariant every i, backlog in backlogs {
+      backlog == Backlog { ..(old backlogs)[i], wire_end: backlog.wire_end }
+    }
+
+    invariant if is_in_order(old backlogs) {
+      redirected_end == end_at(old backlogs, at - 1, false)
+        and planned_end == end_at(old backlogs, at - 1, true)
+        and every i in 0..at {
+          backlogs[i].wire_end == backlogs_up_to(old backlogs, end_of(backlogs[i]))
+        }
+    }
+
+    proof {
+      if is_in_order(old backlogs) { queueing.ends_advance(old backlogs, at) }
+    }
+
     due = backlogs[at].due
     if at == 0 or backlogs[at - 1].due != due {
       redirected_end = planned_end
@@ -70,8 +163,14 @@ fn line_up(edit backlogs: [Backlog]) {
 
 // The redirected bytes of the first backlogs, as far as they have this due date.
 fn redirected_on(backlogs: [Backlog], due: Moment) -> Size {
+  claim if is_in_order(backlogs) and backlogs.first()?.due == due {
+    result == redirected_due(backlogs, due)
+  }
+
   var bytes: Size = 0
-  for backlog in backlogs {
+  for at, backlog in backlogs {
+    invariant bytes == redirected_due(backlogs[..at], due)
+
     if backlog.due != due { break }
     bytes += backlog.redirected
   }
@@ -91,6 +190,10 @@ pub fn Backlog.uses_wire(self) -> Bool { @redirected > 0 or @planned > 0 }
 // How many more bytes the wire could carry by the due date. A piece arrives at the end of a whole
 // second.
 pub fn Backlog.slack(self, rate: WireRate, now: Moment) -> i128 {
+  claim every bytes: Size {
+    (bytes <= result) == can_carry(@wire_end + bytes, rate, now, @due)
+  }
+
   i128((@due - now).seconds()) * rate - @wire_end
 }
 
@@ -109,4 +212,24 @@ pub spec fn is_stranded(state: State, id: PieceId, now: Moment) -> Bool {
   state.pieces.row(id) is some(piece)
     and piece.place is :drive(name)
     and not is_in_time(state, name, piece.due, now)
+}
+
+// Whether the backlog has its specimen's due date, and leaves out none of its pieces.
+pub spec fn is_true_to(backlog: Backlog, state: State, now: Moment) -> Bool {
+  state.specimens.row(backlog.specimen)?.due == backlog.due
+    and every id: PieceId { counts(backlog, state, id, now) }
+}
+
+spec fn counts(backlog: Backlog, state: State, id: PieceId, now: Moment) -> Bool {
+  if id.specimen == backlog.specimen and state.pieces.row(id) is some(piece) {
+    (if is_stranded(state, id, now) { backlog.stranded > 0 })
+      and (if needs_wire(state, piece, now) { backlog.uses_wire() })
+      and (if piece.place is :wire(:planned) { backlog.planned > 0 })
+  }
+}
+
+spec fn is_by_name(backlogs: [Backlog]) -> Bool {
+  every later in 0..backlogs.size {
+    every earlier in 0..later { backlogs[earlier].specimen < backlogs[later].specimen }
+  }
 }

@@ -1,7 +1,10 @@
 // When each incomplete specimen is expected, and which route it's waiting for.
-import ./backlogs { Backlog }
+import ./backlogs { Backlog, is_stranded }
+import ./queueing { bytes_through, can_carry }
+import ./routes { needs_wire }
 import ./state { State }
-import ./terms { Name, PageSize, ScanNumber, WireRate }
+import ./terms { Name, PageSize, PieceId, ScanNumber, WireRate }
+import ./validity { has_newest_pieces }
 
 pub data Outlook {
   specimen: Name,
@@ -22,15 +25,32 @@ pub fn page(
   count: PageSize,
   after: Name?,
 ) -> List<Outlook> {
+  // **A specimen isn't shown as on time while one of its pieces is expected after its due date.**
+  claim if succeeds and has_newest_pieces(state) {
+    every outlook in result {
+      outlook.is_late or is_on_time(state, outlook.specimen, rate, now)
+    }
+  }
+
   var start: (Moment, Name)? = none
   if after is some(name) { start = (state.specimen(name).due, name) }
 
   all = backlogs.survey(state, now)
+  prove if has_newest_pieces(state) {
+    every backlog in all {
+      backlog.is_late(rate, now) or is_on_time(state, backlog.specimen, rate, now)
+    }
+  }
+
   first = all.partition_point(backlog => not backlog.comes_after(start))
   all[first..].first_items(count).map(backlog => outlook_of(state, backlog, rate, now))
 }
 
 fn outlook_of(state: State, backlog: Backlog, rate: WireRate, now: Moment) -> Outlook {
+  claim if succeeds {
+    result.specimen == backlog.specimen and result.is_late == backlog.is_late(rate, now)
+  }
+
   var bytes: Size = 0, last: Delivery? = none
   for piece in state.pieces_of(backlog.specimen) {
     if piece.is_missing() { bytes += piece.checksum.size }
@@ -59,3 +79,14 @@ fn outlook_of(state: State, backlog: Backlog, rate: WireRate, now: Moment) -> Ou
 }
 
 data Delivery { drive: Name, at: Moment }
+
+spec fn is_on_time(state: State, name: Name, rate: WireRate, now: Moment) -> Bool {
+  every id: PieceId {
+    if id.specimen == name and state.pieces.row(id) is some(piece) {
+      not is_stranded(state, id, now)
+        and if needs_wire(state, piece, now) {
+          can_carry(bytes_through(state, piece, now), rate, now, piece.due)
+        }
+    }
+  }
+}

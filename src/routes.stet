@@ -87,7 +87,7 @@ fn wire_lanes(state: State, now: Moment) -> List<Text> {
   names
 }
 
-spec fn needs_wire(state: State, piece: Piece, now: Moment) -> Bool {
+pub spec fn needs_wire(state: State, piece: Piece, now: Moment) -> Bool {
   piece.place is :wire(_) or (piece.place is :drive(name) and is_given_up(state, name, now))
 }
 

@@ -2,6 +2,7 @@
 // uses up the slack of every specimen whose last piece is behind them. Rescues are taken in the
 // queue's order, so each is behind all the earlier ones, and one running total is enough.
 import ./backlogs { Backlog }
+import ./queueing { can_carry, end_of, is_in_order }
 import ./terms { Name, WireRate }
 
 // Returns the positions of those to rescue, from among the backlogs that come after `after`. It
@@ -13,6 +14,17 @@ pub fn choose(
   after: (Moment, Name)?,
   enough: Int,
 ) -> List<Size> {
+  claim every at in result { at < backlogs.size and backlogs[at].stranded > 0 }
+
+  // **Each specimen that's rescued, or was on time, is on time with all the rescues in the queue.**
+  claim if is_in_order(backlogs) {
+    every at, backlog in backlogs {
+      if result.has(at) or is_on_time_by_wire(backlog, rate, now) {
+        can_carry(backlog.wire_end + delay_of(backlog, backlogs, result), rate, now, backlog.due)
+      }
+    }
+  }
+
   slack_from = least_slacks(backlogs, rate, now)
   var chosen = List<Size>(), bytes: Size = 0, pieces: Size = 0
 
@@ -20,6 +32,19 @@ pub fn choose(
   // that are due with it.
   var slack_passed = no_limit
   for at, backlog in backlogs {
+    invariant every i in chosen { i < at and backlogs[i].stranded > 0 }
+    invariant every other in backlogs { 0 <= delay_of(other, backlogs, chosen) <= bytes }
+    invariant if is_in_order(backlogs) {
+      every i, other in backlogs {
+        if chosen.has(i) or is_on_time_by_wire(other, rate, now) {
+          delay_of(other, backlogs, chosen) <= other.slack(rate, now)
+            and if i < at and other.planned > 0 and other.due == backlogs[at - 1].due {
+              slack_passed <= other.slack(rate, now)
+            }
+        }
+      }
+    }
+
     if pieces >= enough { break }
     if at > 0 and backlogs[at - 1].due != backlog.due { slack_passed = no_limit }
 
@@ -45,8 +70,23 @@ const no_limit = i128.max_value()
 
 // For each position, the least slack of the on-time specimens from there on that need the wire.
 fn least_slacks(backlogs: [Backlog], rate: WireRate, now: Moment) -> List<i128> {
+  claim result.size == backlogs.size
+  claim every later, backlog in backlogs {
+    if is_on_time_by_wire(backlog, rate, now) {
+      every at in 0..later + 1 { result[at] <= backlog.slack(rate, now) }
+    }
+  }
+
   var slacks = List.filled(backlogs.size, no_limit), least = no_limit
   for at, backlog in reverse backlogs {
+    invariant slacks.size == backlogs.size
+    invariant every later in at..backlogs.size {
+      if is_on_time_by_wire(backlogs[later], rate, now) {
+        least <= backlogs[later].slack(rate, now)
+          and every i in at..later + 1 { slacks[i] <= backlogs[later].slack(rate, now) }
+      }
+    }
+
     if backlog.uses_wire() and not backlog.is_late(rate, now) {
       least = min(least, backlog.slack(rate, now))
     }
@@ -55,4 +95,21 @@ fn least_slacks(backlogs: [Backlog], rate: WireRate, now: Moment) -> List<i128> 
   }
 
   slacks
+}
+
+spec fn is_on_time_by_wire(backlog: Backlog, rate: WireRate, now: Moment) -> Bool {
+  backlog.stranded == 0
+    and backlog.redirected + backlog.planned > 0
+    and can_carry(backlog.wire_end, rate, now, backlog.due)
+}
+
+// The rescued bytes that the wire has to carry to bring this specimen's last piece.
+spec fn delay_of(backlog: Backlog, backlogs: [Backlog], chosen: [Size]) -> Int {
+  chosen.sum(at => {
+    if backlogs.get(at) is some(rescued) {
+      queueing.stranded_bytes(rescued, end_of(backlog))
+    } else {
+      0
+    }
+  })
 }
