@@ -1,13 +1,11 @@
 // What each incomplete specimen is still waiting for, and how far back in the wire's queue that is.
 // One walk of the pieces gives all of it, which is far quicker than listing the queue.
-import ./counting
-import ./lateness { is_in_time }
+import ./counting { is_missing }
 import ./pieces { Piece }
 import ./queueing {
-  Mark, backlogs_up_to, bytes_through, can_carry, end_at, end_of, is_in_order, piece_bytes,
-  pieces_up_to, redirected_due,
+  Lot, Mark, backlogs_up_to, can_carry, end_at, end_of, has_backlog, has_true_totals, is_in_order,
+  is_true_to, lot_total, piece_bytes, pieces_up_to, redirected_due, total_in,
 }
-import ./routes { needs_wire }
 import ./state { State }
 import ./terms { Name, PieceId, WireRate }
 import ./validity { has_newest_pieces }
@@ -27,15 +25,12 @@ pub data Backlog {
 
 // Returns the backlogs by due date, and then by name.
 pub fn survey(state: State, now: Moment) -> List<Backlog> {
-  claim if has_newest_pieces(state) { is_in_order(result) }
   claim if has_newest_pieces(state) {
-    every backlog in result { is_true_to(backlog, state, now) }
-  }
-
-  claim if has_newest_pieces(state) {
-    every backlog in result {
-      backlog.wire_end == pieces_up_to(state, now, end_of(backlog))
-    }
+    is_in_order(result)
+      and (every backlog in result { is_true_to(backlog, state, now) })
+      and every id: PieceId {
+        if is_missing(state.pieces, id) { has_backlog(result, id.specimen) }
+      }
   }
 
   var backlogs = by_name(state, now)
@@ -46,9 +41,12 @@ pub fn survey(state: State, now: Moment) -> List<Backlog> {
 
 fn by_name(state: State, now: Moment) -> List<Backlog> {
   spec is_sound = has_newest_pieces(state)
-  claim if is_sound { is_by_name(result) }
   claim if is_sound {
-    every backlog in result { is_true_to(backlog, state, now) }
+    is_by_name(result)
+      and (every backlog in result { has_true_totals(backlog, state, now) })
+      and every id: PieceId {
+        if is_missing(state.pieces, id) { has_backlog(result, id.specimen) }
+      }
   }
 
   claim if is_sound {
@@ -74,15 +72,17 @@ fn by_name(state: State, now: Moment) -> List<Backlog> {
 
     invariant if is_sound {
       every id: PieceId {
-        if counting.is_missing(state.pieces, id) and not _rest.rows_left().has(id) {
-          backlogs.size > 0 and id.specimen <= backlogs[backlogs.size - 1].specimen
+        if is_missing(state.pieces, id) and not _rest.rows_left().has(id) {
+          has_backlog(backlogs, id.specimen)
         }
       }
     }
 
     invariant if is_sound {
       every backlog in backlogs {
-        every id: PieceId { _rest.rows_left().has(id) or counts(backlog, state, id, now) }
+        every lot: Lot {
+          total_in(backlog, lot) == lot_total(state, rows[..done], backlog.specimen, lot, now)
+        }
       }
     }
 
@@ -205,27 +205,6 @@ pub fn Backlog.is_late(self, rate: WireRate, now: Moment) -> Bool {
 pub fn Backlog.comes_after(self, position: (Moment, Name)?) -> Bool {
   (due, specimen) = position else return true
   @due > due or (@due == due and @specimen > specimen)
-}
-
-// Whether the piece's route is a drive, and it's expected after its due date.
-pub spec fn is_stranded(state: State, id: PieceId, now: Moment) -> Bool {
-  state.pieces.row(id) is some(piece)
-    and piece.place is :drive(name)
-    and not is_in_time(state, name, piece.due, now)
-}
-
-// Whether the backlog has its specimen's due date, and leaves out none of its pieces.
-pub spec fn is_true_to(backlog: Backlog, state: State, now: Moment) -> Bool {
-  state.specimens.row(backlog.specimen)?.due == backlog.due
-    and every id: PieceId { counts(backlog, state, id, now) }
-}
-
-spec fn counts(backlog: Backlog, state: State, id: PieceId, now: Moment) -> Bool {
-  if id.specimen == backlog.specimen and state.pieces.row(id) is some(piece) {
-    (if is_stranded(state, id, now) { backlog.stranded > 0 })
-      and (if needs_wire(state, piece, now) { backlog.uses_wire() })
-      and (if piece.place is :wire(:planned) { backlog.planned > 0 })
-  }
 }
 
 spec fn is_by_name(backlogs: [Backlog]) -> Bool {

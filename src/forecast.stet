@@ -1,7 +1,6 @@
 // When each incomplete specimen is expected, and which route it's waiting for.
-import ./backlogs { Backlog, is_stranded }
-import ./queueing { bytes_through, can_carry }
-import ./routes { needs_wire }
+import ./backlogs { Backlog }
+import ./queueing { is_on_time }
 import ./state { State }
 import ./terms { Name, PageSize, PieceId, ScanNumber, WireRate }
 import ./validity { has_newest_pieces }
@@ -25,10 +24,10 @@ pub fn page(
   count: PageSize,
   after: Name?,
 ) -> List<Outlook> {
-  // **A specimen isn't shown as on time while one of its pieces is expected after its due date.**
+  // **A specimen is shown as late just if one of its pieces is expected after its due date.**
   claim if succeeds and has_newest_pieces(state) {
     every outlook in result {
-      outlook.is_late or is_on_time(state, outlook.specimen, rate, now)
+      outlook.is_late != is_on_time(state, outlook.specimen, rate, now)
     }
   }
 
@@ -38,7 +37,13 @@ pub fn page(
   all = backlogs.survey(state, now)
   prove if has_newest_pieces(state) {
     every backlog in all {
-      backlog.is_late(rate, now) or is_on_time(state, backlog.specimen, rate, now)
+      backlog.is_late(rate, now) != is_on_time(state, backlog.specimen, rate, now)
+    }
+  } by {
+    prove every backlog in all {
+      backlog.is_late(rate, now) != is_on_time(state, backlog.specimen, rate, now)
+    } by {
+      queueing.backlog_shows_lateness(backlog, state, rate, now)
     }
   }
 
@@ -79,14 +84,3 @@ fn outlook_of(state: State, backlog: Backlog, rate: WireRate, now: Moment) -> Ou
 }
 
 data Delivery { drive: Name, at: Moment }
-
-spec fn is_on_time(state: State, name: Name, rate: WireRate, now: Moment) -> Bool {
-  every id: PieceId {
-    if id.specimen == name and state.pieces.row(id) is some(piece) {
-      not is_stranded(state, id, now)
-        and if needs_wire(state, piece, now) {
-          can_carry(bytes_through(state, piece, now), rate, now, piece.due)
-        }
-    }
-  }
-}

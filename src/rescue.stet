@@ -1,9 +1,10 @@
 // Moves stranded pieces to the wire. Each batch is one change, which surveys the records afresh and
 // moves whole specimens. So nothing can come between judging a specimen and moving it, and a crash
 // can't split one.
-import ./backlogs { is_stranded }
+import ./backlogs
 import ./counting
 import ./packing { only_moves_pieces }
+import ./queueing { is_in_lot }
 import ./state { State }
 import ./terms { Name, PieceId, WireRate, max_pieces_per_scan }
 import ./triage
@@ -90,7 +91,7 @@ fn move_stranded(edit state: State, name: Name, now: Moment) {
 // was.
 spec fn has_moved(before: State, after: State, name: Name, count: Int, now: Moment) -> Bool {
   every id: PieceId {
-    if id.specimen == name and id.index < count and is_stranded(before, id, now) {
+    if id.index < count and is_in_lot(before, id, name, :stranded, now) {
       after.pieces.row(id)?.place == :wire(:rescued)
     } else {
       after.pieces.row(id) == before.pieces.row(id)
@@ -107,7 +108,7 @@ spec fn is_untouched(before: State, after: State, name: Name) -> Bool {
 spec fn is_rescued(before: State, after: State, name: Name, now: Moment) -> Bool {
   every id: PieceId {
     if id.specimen == name {
-      if is_stranded(before, id, now) {
+      if is_in_lot(before, id, name, :stranded, now) {
         after.pieces.row(id)?.place == :wire(:rescued)
       } else {
         after.pieces.row(id) == before.pieces.row(id)
