@@ -66,9 +66,15 @@ pub spec fn backlog_bytes(backlog: Backlog, mark: Mark) -> Int {
     + (if mark.covers(backlog.due, true, backlog.specimen) { backlog.planned } else { 0 })
 }
 
-// What a rescue would add to that.
-pub spec fn stranded_bytes(backlog: Backlog, mark: Mark) -> Int {
-  if mark.covers(backlog.due, false, backlog.specimen) { backlog.stranded } else { 0 }
+// What rescuing the backlogs at these positions adds to the queue, up to a mark.
+pub spec fn delay_at(mark: Mark, backlogs: [Backlog], chosen: [Size]) -> Int {
+  chosen.sum(at => {
+    if backlogs.get(at) is some(backlog) and mark.covers(backlog.due, false, backlog.specimen) {
+      backlog.stranded
+    } else {
+      0
+    }
+  })
 }
 
 // The length of the queue up to a mark, from the pieces and from the backlogs.
@@ -232,4 +238,8 @@ pub proof fn backlog_shows_lateness(backlog: Backlog, state: State, rate: WireRa
     lot = if backlog.planned > 0 { Lot.planned } else { Lot.redirected }
     last_piece_reaches_end(backlog, state, lot, max_pieces_per_scan, rate, now)
   }
+}
+
+pub spec fn stranded_total(state: State, name: Name, now: Moment) -> Int {
+  lot_total(state, state.pieces.entries(), name, :stranded, now)
 }

@@ -2,7 +2,7 @@
 // uses up the slack of every specimen whose last piece is behind them. Rescues are taken in the
 // queue's order, so each is behind all the earlier ones, and one running total is enough.
 import ./backlogs { Backlog }
-import ./queueing { can_carry, end_of, is_in_order }
+import ./queueing { can_carry, delay_at, end_of, is_in_order }
 import ./terms { Name, WireRate }
 
 // Returns the positions of those to rescue, from among the backlogs that come after `after`. It
@@ -20,7 +20,12 @@ pub fn choose(
   claim if is_in_order(backlogs) {
     every at, backlog in backlogs {
       if result.has(at) or is_on_time_by_wire(backlog, rate, now) {
-        can_carry(backlog.wire_end + delay_of(backlog, backlogs, result), rate, now, backlog.due)
+        can_carry(
+          backlog.wire_end + delay_at(end_of(backlog), backlogs, result),
+          rate,
+          now,
+          backlog.due,
+        )
       }
     }
   }
@@ -33,11 +38,11 @@ pub fn choose(
   var slack_passed = no_limit
   for at, backlog in backlogs {
     invariant every i in chosen { i < at and backlogs[i].stranded > 0 }
-    invariant every other in backlogs { 0 <= delay_of(other, backlogs, chosen) <= bytes }
+    invariant every other in backlogs { 0 <= delay_at(end_of(other), backlogs, chosen) <= bytes }
     invariant if is_in_order(backlogs) {
       every i, other in backlogs {
         if chosen.has(i) or is_on_time_by_wire(other, rate, now) {
-          delay_of(other, backlogs, chosen) <= other.slack(rate, now)
+          delay_at(end_of(other), backlogs, chosen) <= other.slack(rate, now)
             and if i < at and other.planned > 0 and other.due == backlogs[at - 1].due {
               slack_passed <= other.slack(rate, now)
             }
@@ -101,15 +106,4 @@ spec fn is_on_time_by_wire(backlog: Backlog, rate: WireRate, now: Moment) -> Boo
   backlog.stranded == 0
     and backlog.redirected + backlog.planned > 0
     and can_carry(backlog.wire_end, rate, now, backlog.due)
-}
-
-// The rescued bytes that the wire has to carry to bring this specimen's last piece.
-spec fn delay_of(backlog: Backlog, backlogs: [Backlog], chosen: [Size]) -> Int {
-  chosen.sum(at => {
-    if backlogs.get(at) is some(rescued) {
-      queueing.stranded_bytes(rescued, end_of(backlog))
-    } else {
-      0
-    }
-  })
 }
