@@ -132,10 +132,6 @@ fn line_up(edit backlogs: [Backlog]) {
 
   var redirected_end: Size = 0, planned_end: Size = 0
   for at in 0..backlogs.size {
-    invariant every i, backlog in backlogs {
-      backlog == Backlog { ..(old backlogs)[i], wire_end: backlog.wire_end }
-    }
-
     invariant if is_in_order(old backlogs) {
       redirected_end == end_at(old backlogs, at - 1, false)
         and planned_end == end_at(old backlogs, at - 1, true)
@@ -168,9 +164,7 @@ fn redirected_on(backlogs: [Backlog], due: Moment) -> Size {
   }
 
   var bytes: Size = 0
-  for at, backlog in backlogs {
-    invariant bytes == redirected_due(backlogs[..at], due)
-
+  for backlog in backlogs {
     if backlog.due != due { break }
     bytes += backlog.redirected
   }

@@ -2,7 +2,7 @@
 import ./backlogs { Backlog }
 import ./queueing { is_on_time }
 import ./state { State }
-import ./terms { Name, PageSize, PieceId, ScanNumber, WireRate }
+import ./terms { Name, PageSize, ScanNumber, WireRate }
 import ./validity { has_newest_pieces }
 
 pub data Outlook {
@@ -24,7 +24,7 @@ pub fn page(
   count: PageSize,
   after: Name?,
 ) -> List<Outlook> {
-  // **A specimen is shown as late just if one of its pieces is expected after its due date.**
+  // **A specimen is shown as late exactly when one of its pieces is expected after its due date.**
   claim if succeeds and has_newest_pieces(state) {
     every outlook in result {
       outlook.is_late != is_on_time(state, outlook.specimen, rate, now)

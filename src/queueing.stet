@@ -1,5 +1,5 @@
-// What proofs mean by the length of the wire's queue up to some point, and lemmas on how the
-// backlogs add up to it.
+// What proofs mean by a specimen's being on time, and by the length of the wire's queue up to some
+// point, and lemmas on how the backlogs add up to those. None of it runs.
 import ./backlogs { Backlog }
 import ./lateness { is_in_time }
 import ./pieces { Piece }
@@ -170,7 +170,7 @@ pub spec fn is_in_lot(state: State, id: PieceId, name: Name, lot: Lot, now: Mome
   id.specimen == name and state.pieces.row(id) is some(piece) and lot_of(state, piece, now) == lot
 }
 
-// A backlog's total is 0 just if it has no such piece.
+// A backlog's total is 0 exactly when it has no such piece.
 pub proof fn totals_show_pieces(backlog: Backlog, state: State, lot: Lot, now: Moment) {
   require has_true_totals(backlog, state, now)
 

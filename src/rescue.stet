@@ -35,11 +35,7 @@ pub fn rescue_batch(
 ) -> Tally {
   // **No specimen that was on time becomes late, and one whose pieces move is then on time.**
   claim if is_valid(old state) {
-    every name: Name {
-      if is_on_time(old state, name, rate, now) or not is_untouched(old state, state, name) {
-        is_on_time(state, name, rate, now)
-      }
-    }
+    every name: Name { is_spared(old state, state, name, rate, now) }
   }
 
   // **A specimen's stranded pieces move all together or not at all,** and nothing else changes.
@@ -56,17 +52,9 @@ pub fn rescue_batch(
   move_chosen(edit state, all, chosen, now)
 
   prove if is_valid(old state) {
-    every name: Name {
-      if is_on_time(old state, name, rate, now) or not is_untouched(old state, state, name) {
-        is_on_time(state, name, rate, now)
-      }
-    }
+    every name: Name { is_spared(old state, state, name, rate, now) }
   } by {
-    prove every name: Name {
-      if is_on_time(old state, name, rate, now) or not is_untouched(old state, state, name) {
-        is_on_time(state, name, rate, now)
-      }
-    } by {
+    prove every name: Name { is_spared(old state, state, name, rate, now) } by {
       if all.find_where(backlog => backlog.specimen == name) is some(at) {
         queueing.backlog_shows_lateness(all[at], old state, rate, now)
         ends_on_time(old state, state, all[at], rate, now)
@@ -127,6 +115,12 @@ fn move_stranded(edit state: State, name: Name, now: Moment) {
   }
 }
 
+spec fn is_spared(before: State, after: State, name: Name, rate: WireRate, now: Moment) -> Bool {
+  if is_on_time(before, name, rate, now) or not is_untouched(before, after, name) {
+    is_on_time(after, name, rate, now)
+  }
+}
+
 // Whether the stranded among the specimen's first `count` pieces were moved, and no other piece
 // was.
 spec fn has_moved(before: State, after: State, name: Name, count: Int, now: Moment) -> Bool {
@@ -157,6 +151,7 @@ spec fn is_rescued(before: State, after: State, name: Name, now: Moment) -> Bool
   }
 }
 
+// Whether nothing has changed but some pieces' routes.
 spec fn keeps_records(before: State, after: State) -> Bool {
   identical(after, State { ..before, pieces: after.pieces })
     and if is_valid(before) { is_valid(after) and only_moves_pieces(before, after) }
@@ -199,6 +194,7 @@ spec fn has_rescued(
     }
 }
 
+// A specimen with nothing stranded is on time if the wire still reaches its backlog's end in time.
 proof fn ends_on_time(before: State, after: State, backlog: Backlog, rate: WireRate, now: Moment) {
   require is_valid(before) and keeps_records(before, after) and is_true_to(backlog, before, now)
 

@@ -84,7 +84,6 @@ fn least_slacks(backlogs: [Backlog], rate: WireRate, now: Moment) -> List<i128> 
 
   var slacks = List.filled(backlogs.size, no_limit), least = no_limit
   for at, backlog in reverse backlogs {
-    invariant slacks.size == backlogs.size
     invariant every later in at..backlogs.size {
       if is_on_time_by_wire(backlogs[later], rate, now) {
         least <= backlogs[later].slack(rate, now)
