@@ -35,8 +35,17 @@ say 4 'READ van trex 1 2\ntall'           # SEND 4, ERR corrupt
 
 say 3 'NEXT 10\n'                         # OK 1, trex 1 2 4 wire unreadable
 say 3 'PUT trex 1 2\ntail'                # SEND 4, OK complete
-say 3 'WATCH 0\n'                         # OK, COMPLETE 1 trex 1 on-time …
+say 4 'WATCH 0\n'                         # OK, COMPLETE 1 trex 1 on-time …
 cat archive/trex@1/*                      # skullspinetail
+
+soon=$(date -u -d '+30 seconds' +%FT%TZ)
+say 3 "SCAN moa 1 $soon 1\n$(piece $(printf %0100d 0))\n"  # OK
+say 3 'DRIVE barge 100 60\n'              # OK
+say 3 'PLAN 1\n'                          # OK 1 0 1     the barge is quicker, but too slow
+say 3 'FORECAST 10 5\n'                   # OK 1, moa 1 late … 60 100 drive barge
+say 3 'RESCUE 10\n'                       # OK 1 1 0     one specimen, one piece, none late
+say 3 'FORECAST 10 5\n'                   # OK 1, moa 1 on-time … 10 100 wire
+say 3 'NEXT 10\n'                         # OK 1, moa 1 0 100 wire rescued
 ```
 
 ## How it plans
@@ -47,12 +56,31 @@ it already has, or a spare drive with room. So offer all the drives that you hav
 A drive goes from `spare` through `packing`, `packed`, `shipped` and `delivered` to `closed`. Its
 missing pieces go to the wire if it's closed, and for as long as it's overdue. A later PLAN may put
 them on another drive. The wire takes the earliest due date first, and among equals, the pieces that
-were redirected or rescanned.
+were redirected, rescued or rescanned.
 
 Once the routes are chosen, PLAN counts the missing pieces that will be late. One on the wire is
 expected when the wire has carried it and all that's ahead of it. One on a drive is expected the
 courier's time from now if the drive hasn't been shipped, at its deadline if it has, and now if it has
 been delivered. Exactly at the due date is on time.
+
+## Late specimens
+FORECAST and RESCUE expect each piece just as PLAN's count does. A specimen is expected when its last
+missing piece is, and is late if that's after its due date. **Both commands trust the rate that
+they're given, and allow no margin.** They suppose that the museum uploads NEXT's list in order, at
+that rate, from that moment on. So if the wire may be slower, or may pause, give a lower rate.
+
+FORECAST lists the incomplete specimens by due date and then by name. Each line has the seconds until
+the specimen is expected, rounded up, the size of its missing pieces, and the route that brings the
+last of them. In a tie that's the wire, or else the first drive by name.
+
+A piece is *stranded* if its route is a drive, and it's expected after its due date. RESCUE goes
+through the specimens in the same order, and moves all of one's stranded pieces to the wire if the
+whole specimen is then on time, and no specimen that was on time becomes late. Otherwise it moves none
+of them. A specimen that's late anyway may be delayed further.
+
+A rescued piece stays on its drive's packing list, so the desk can still read it, and the first good
+copy is received. Whatever becomes of that drive, the piece stays on the wire as `rescued`, until a
+later PLAN puts it on a drive.
 
 ## When a scan is complete
 When a scan's last missing piece is received, the server looks for each of its files in the archive.
@@ -75,13 +103,15 @@ n lines. PIECE stands for three words: the specimen, the scan's number and the p
 | `SCAN specimen number due count` | museum | Announces a scan. `count` lines of `size sha256-in-hex` follow, one for each piece. A higher number is a rescan. |
 | `DRIVE name capacity seconds` | museum | Offers a drive for one trip, with its courier's time. A repeat gets `ERR stage` once the drive is shipped, delivered or closed. |
 | `PLAN bytes-per-second` | museum | Fills the spare drives. Replies `OK by-drive by-wire late`. The first two count the pieces that were on the wire, and `late` counts every missing piece that's expected after its due date. |
+| `FORECAST bytes-per-second n [specimen]` | either | Lists n incomplete specimens, after that one, as `specimen scan on-time\|late due seconds bytes` and then `wire` or `drive name`. |
+| `RESCUE bytes-per-second` | museum | Moves stranded pieces to the wire. Replies `OK specimens pieces late`: the specimens rescued, the pieces moved, and all the specimens that are still late. |
 | `PUT PIECE` | museum | Uploads a piece. |
 | `SHIP drive` | museum | Says that the courier has it. |
 | `ARRIVE drive` | desk | Says that it was delivered. |
 | `READ drive PIECE` | desk | Sends a piece that was read from it. A corrupt one goes to the wire. |
 | `UNREADABLE drive PIECE` | desk | Gives a piece up to the wire. |
 | `CLOSE drive` | either | Says that it's finished, lost or withdrawn. |
-| `NEXT n` | either | Lists the next n pieces to upload, as `PIECE size wire reason`. The reason is `planned`, `rescanned`, `unreadable`, `lost`, `overdue` or `unread` (its drive was closed). |
+| `NEXT n` | either | Lists the next n pieces to upload, as `PIECE size wire reason`. The reason is `planned`, `rescanned`, `unreadable`, `lost`, `rescued`, `overdue` or `unread` (its drive was closed). |
 | `ROUTES specimen` | either | Lists all of its pieces, as `PIECE size` and then `wire reason`, `drive name` or `received`. |
 | `STATUS specimen` | either | Replies `OK complete\|incomplete scan missing pieces due`. |
 | `LIST drive n [PIECE]` | either | Lists n lines of its packing list, after PIECE, as `PIECE size missing\|received\|stale`. |
@@ -144,11 +174,20 @@ into a reply, are only tested.
 - **Lateness.** The count of late pieces isn't 0 while a drive that's still expected would bring one
   of its missing pieces after the due date. The exact number is only tested, and so are the wire's
   part of it and PLAN's other two counts.
+- **Forecasts.** A listed specimen is shown as late exactly when one of its missing pieces is expected
+  after its due date, by drive or by wire. Which specimens are listed, and the rest of each line, are
+  only tested.
+- **Rescues.** At its own moment and rate, each change that a RESCUE makes leaves every on-time
+  specimen on time, and any specimen whose pieces it moves is then on time. It moves all of a
+  specimen's stranded pieces or none, and changes no other piece, and no drive or packing list. That
+  it rescues every specimen that it can, in order, is only tested, and so are its three counts, and
+  that a rescued piece then stays on the wire.
 - **Roles.** No request is carried out unless the client has signed in, and its role has passed the
   check for that request. Which tokens and requests are accepted is only tested.
 
 src/validity.stet says what's always true of the records. The rules on a change, in src/state.stet,
-are all proved. They're also checked at every write, and nothing is saved if one is broken.
+are all proved. They're also checked at every write, and nothing is saved if one is broken. For five
+of them, it's enough to check that a change does nothing to the pieces but rescue some.
 
 ## What's only tested
 That includes when each drive's deadline falls, and that what's confirmed survives a crash.
@@ -156,11 +195,21 @@ That includes when each drive's deadline falls, and that what's confirmed surviv
 Random histories of the commands, in which files are also deleted and resized, are compared with a
 plain model, on each reply and on NEXT, ROUTES, STATUS, DRIVES and LIST after each step. They run on
 the logic alone, and through the whole server with crashes and power failures, where WATCH and the
-archive's files are compared too.
+archive's files are compared too. On the logic alone, so is FORECAST. Some of the histories are rushes,
+with tight due dates and slow couriers, and for RESCUE the model tries each move to see what it does.
 
 Small plans with pieces of one size are compared with every other possible plan. Other histories cut
 plans short, and check the next plan's routes and counts. Simulations try races, and faults in the
-middle of a PUT, a READ or a PLAN. test/largest.stet runs the built server with a million pieces and
-10,000 drives, where a plan took about 10 seconds, and the server about 150 MB. It also loses all
-but one of a scan's 10,000 files, which took about a tenth of a second to find and record. With the
-longest names the server takes about 550 MB.
+middle of a PUT, a READ, a PLAN or a RESCUE, and other histories have clients act between a rescue's
+batches. test/largest.stet runs the built server with a million pieces and 10,000 drives, where a plan
+took about 10 seconds, and the server about 150 MB. It also loses all but one of a scan's 10,000
+files, which took about a tenth of a second to find and record. With the longest names the server
+takes about 550 MB.
+
+test/largest_rescue.stet rescues a million pieces, and slow/rescue_times.stet, which the gate
+doesn't run, checks that FORECAST and RESCUE are quicker than the PLAN that packs them. Where that
+plan took 10 seconds, a forecast took about half a second, and rescuing all of them 7 or 8. A rescue
+is saved in batches of about 128,000 pieces, and other clients' writes wait for each, though their
+reads don't. That was about a second, and the rescue took about 200 MB more. With a million
+specimens of the longest names and scattered due dates, it was 5 seconds and 400 MB, and 31 seconds
+in all against the plan's 57.
