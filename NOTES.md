@@ -9,7 +9,8 @@ There are none.
 2. No drive is given more than it holds.
 3. An older scan never replaces a newer one, however late it arrives.
 4. A piece counts as received only after its bytes have been read, checked against the museum's
-   checksum and saved. Shipping or delivering a drive isn't enough.
+   checksum and saved. Shipping or delivering a drive isn't enough. That goes for a kept piece too,
+   whose bytes are read from the older scan's file.
 5. A scan is reported complete once, and only after all of its pieces were received and all of its
    files were found in the archive, even when its last pieces arrive together.
 6. Whatever the server has confirmed is still there after a crash or a power failure.
@@ -24,6 +25,8 @@ There are none.
 12. Nothing is rescued without a RESCUE, and a RESCUE changes no drive and no other piece's route.
 13. With a million pieces, in few specimens or many, neither FORECAST nor RESCUE takes longer than a
     PLAN that packs them all.
+14. A piece whose size or checksum has changed is never kept.
+15. A rescan never alters or removes an older scan's files.
 
 ## Other rules
 - Redirected, rescued and rescanned pieces go first only among equal due dates, and never ahead of a
@@ -70,7 +73,15 @@ There are none.
   absent.
 - If the disk can't say whether a file is there, the last piece gets `ERR down`, and no record
   changes.
-- A rescan starts from nothing, even if some of its pieces are the same as before.
+- An unchanged piece isn't kept if the older scan's file is gone, damaged or unreadable, although it
+  was received. Rule 4 outranks keeping it, so it goes on the wire as `rescanned`.
+- Which pieces can be kept is settled when the rescan is recorded. One of the older scan that's still
+  being sent then is stale.
+- Until a rescan is answered, the pieces that it has yet to keep are missing like any others. NEXT
+  lists them, a PUT of one is accepted, and a PLAN may pack one, which is still kept.
+- One specimen's SCANs take turns. So a repeat, or a newer scan, waits for a rescan that's under way.
+- A rescan that can't save a kept piece gets `ERR down`, and is cut short there. The scan stays
+  announced, and repeating it keeps no more.
 - Repeating a SCAN or a DRIVE changes nothing, and one with different details gets `ERR conflict`,
   whatever the drive's stage. So a due date can only be moved by a rescan. Each trip needs a new
   name for its drive.
