@@ -40,6 +40,36 @@ pub fn save<E>(
   Verified { id, checksum }
 }
 
+// Saves a piece from an older scan's file with the same index, and checks it as if it had been
+// sent. It's a copy and not a link, so nothing that's done to one file can harm the other. It's
+// refused as corrupt if the older file is gone, damaged or unreadable.
+pub fn copy_from(archive: Path, older: ScanNumber, id: PieceId, checksum: Checksum) -> Verified {
+  source = file_in(folder_of(archive, id.specimen, older), id.index)
+  found = read_or_refuse(() => io.stat(source))
+  if found.kind is not :file or found.size != checksum.size { fail Refusal.corrupt }
+
+  var at = 0
+  save(archive, id, checksum, size => {
+    if not tasks.yield_now() { fail io.Error { path: source.display(), reason: :canceled } }
+
+    // It's opened for each chunk, so that a connection still holds only one file while it waits.
+    chunk = read_or_refuse(() => io.open(source).read_exact(at, size))
+    at += size
+    chunk
+  })
+}
+
+// An older file that can't be read only costs its own piece, unlike a failure to save.
+fn read_or_refuse<T: Owned>(read: fn() -> T? fails io.Error) -> T {
+  found = read() catch failure {
+    if failure.reason is :canceled { fail failure }
+    Log.line("can't read an older scan's file: {failure}")
+    none
+  }
+
+  found else fail Refusal.corrupt
+}
+
 fn matches(hash: Sha256, checksum: Checksum) -> Bool {
   claim every bytes: List<u8> {
     if hash.has_input(bytes) { result == (sha256.sha256_of(bytes) == checksum.sha256) }
