@@ -4,7 +4,7 @@ import server/scenarios {
   close, power_loss, read_file, remove_file, set_disk_fault, start, wait, write_file,
 }
 import ./clients {
-  connect, heard, june, listed, museum, offer, reconnect, scan, send, send_bytes, upload,
+  connect, june, listed, museum, offer, reconnect, reports, scan, send, send_bytes, upload,
   with_server,
 }
 
@@ -148,14 +148,6 @@ test "whatever fails, a confirmed piece is kept, and one that's counted is in th
     expect museum("STATUS trex") == "OK complete 1 0 1 {june}"
     expect read_file("archive/trex@1/0000") == "skull"
   })
-}
-
-fn reports() -> List<Text> {
-  connect("watcher")
-  lines = heard("watcher", "WATCH 0\n")
-  close("watcher")
-  expect lines[0] == "OK"
-  copy lines[1..]
 }
 
 test "a scan isn't complete while a file is gone or cut short, and then its files may be moved" {

@@ -137,6 +137,22 @@ spec fn has_added(
     }
 }
 
+// Returns the received pieces that this scan has unchanged, in order. Ask before announcing it,
+// which forgets them. There are none unless it's a rescan.
+pub fn keepable(state: State, name: Name, scan: ScanNumber, checksums: [Checksum]) -> List<Piece> {
+  known = state.specimens.get(name) else return []
+  if scan <= known.scan { return [] }
+
+  var found = List<Piece>()
+  for index in 0..min(known.piece_count, checksums.size) {
+    id = PieceId { specimen: name, scan: known.scan, index }
+    piece = state.pieces.get(id) else panic("a specimen's newest scan has all of its pieces")
+    if not piece.is_missing() and piece.checksum == checksums[index] { found.push(piece) }
+  }
+
+  found
+}
+
 // What a verified piece turned out to be. `complete` is for the one that its scan was waiting for.
 pub type Receipt = received | complete | duplicate
 

@@ -76,3 +76,12 @@ pub fn heard(connection: Str, request: Str = "") -> List<Text> {
   reply = send_bytes(connection, request)
   reply.lines().map(line => "{line.cut_last(' ').0}")
 }
+
+// Every report so far, without its time.
+pub fn reports() -> List<Text> {
+  connect("watcher")
+  lines = heard("watcher", "WATCH 0\n")
+  close("watcher")
+  expect lines[0] == "OK"
+  copy lines[1..]
+}

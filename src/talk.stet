@@ -20,7 +20,7 @@ import ./rescue { Tally }
 import ./roles
 import ./shipments
 import ./state { database }
-import ./terms { Checksum, Name, WireRate }
+import ./terms { Checksum, Name, PieceId, ScanNumber, WireRate }
 
 const max_line_size = 512
 const reports_per_send = 1_000
@@ -96,11 +96,9 @@ fn respond(edit connection: listener.Connection, request: Request, archive_folde
     }
     :scan(specimen, number, due, piece_count) => {
       checksums = read_checksums(edit connection, piece_count)
-      database.change(
-        rules.no_caller(),
-        (state, _) => catalog.announce(edit state, specimen, number, due, checksums),
-      )
-      "OK"
+      connection.flush()
+      announce(specimen, number, due, checksums, archive_folder)
+        else fail listener.EndReason.aborted
     }
     :offer(drive, capacity, courier) => {
       database.change(
@@ -159,6 +157,41 @@ fn read_checksums(edit connection: listener.Connection, count: Int) -> List<Chec
   checksums
 }
 
+// One specimen's scans take turns, or a repeat could be answered before the pieces were kept, and a
+// newer scan would find them missing. The reply is none if the wait for a turn was canceled.
+fn announce(
+  specimen: Name,
+  scan: ScanNumber,
+  due: Moment,
+  checksums: [Checksum],
+  archive_folder: Path,
+) -> Text? {
+  slots.run_when_free("scan {specimen}", () => 1, forever, () => {
+    unchanged = database.change(rules.no_caller(), (state, _) => {
+      keepable = catalog.keepable(state, specimen, scan, checksums)
+      catalog.announce(edit state, specimen, scan, due, checksums)
+      keepable
+    })
+
+    for older in unchanged { keep_piece(older, scan, archive_folder) }
+    "OK"
+  })
+}
+
+// Receives the scan's piece from the older one's file. If that's no good, the piece stays missing.
+fn keep_piece(older: Piece, scan: ScanNumber, archive_folder: Path) {
+  piece = database.state().piece(PieceId { ..older.id, scan })
+  if not piece.is_missing() { return }  // Another client has sent it meanwhile.
+
+  verified = archive.copy_from(
+    archive_folder, older.id.scan, piece.id, piece.checksum,
+  ) catch Refusal(:corrupt) {
+    return
+  }
+
+  _ = finish_piece(verified, none, archive_folder)
+}
+
 // The client waits for SEND, so the network is never spent on a piece that isn't wanted.
 fn receive_piece(
   edit connection: listener.Connection,
@@ -171,8 +204,13 @@ fn receive_piece(
   connection.send("SEND {piece.checksum.size}\n")
   verified =
     archive.save(archive_folder, piece.id, piece.checksum, size => connection.read_exact(size))
+  finish_piece(verified, from_drive, archive_folder)
+}
+
+// Records a piece that has been saved. If it's the last, its scan's files are checked first.
+fn finish_piece(verified: Verified, from_drive: Name?, archive_folder: Path) -> Receipt {
   record_piece(verified, from_drive, none) catch NeedsInventory(needed) {
-    id = piece.id
+    id = verified.id
     inventory = archive.take_inventory(archive_folder, id.specimen, id.scan, needed.piece_count)
     record_piece(verified, from_drive, inventory) catch NeedsInventory(_) {
       panic("it was given one")

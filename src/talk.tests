@@ -49,7 +49,8 @@ test "a watcher that's far behind gets each report once, in order" {
   with_server(() => {
     count = reports_per_send + 2
     for n in 1..=count {
-      expect send_bytes("museum", "{scan("s", n, june, ["bone"])}\nPUT s {n} 0\nbone")
+      bone = n.zero_pad(4)
+      expect send_bytes("museum", "{scan("s", n, june, [bone])}\nPUT s {n} 0\n{bone}")
         == "OK\nSEND 4\nOK complete"
     }
 

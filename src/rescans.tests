@@ -1,0 +1,163 @@
+// Scenes about keeping the unchanged pieces of a rescan.
+import server/scenarios { main_host, power_loss, read_file, remove_file, start, write_file }
+import ./clients { desk, listed, museum, reconnect, reports, scan, unload, upload, with_server }
+
+with scenarios
+
+const due = "2099-01-01T00:00:00.000Z"
+
+// The contents of all that's in a scan's folder, in the order of their names.
+fn files_in(folder: Str) -> List<Text> {
+  paths = main_host().edit_disk((edit disk) => disk.files.keys())
+  paths
+    .filter(path => path.starts_with("archive/{folder}/"))
+    .sorted()
+    .map(path => read_file(path) else panic("it was listed"))
+}
+
+fn upload_trex() {
+  expect museum(scan("trex", 1, due, ["skull", "spine", "tail"])) == "OK"
+  expect upload("trex 1 0", "skull") == "OK received"
+  expect upload("trex 1 1", "spine") == "OK received"
+  expect upload("trex 1 2", "tail") == "OK complete"
+}
+
+fn rescan_trex(number: Int) -> Text { scan("trex", number, due, ["skull", "ribs", "tail"]) }
+
+// The ticket's six cases go on from one another.
+test "a rescan keeps just the received pieces that the scan before it has unchanged" {
+  with_server(() => {
+    keep_all_but_one()
+    outlive_the_older_folder()
+    keep_every_piece()
+    compare_only_the_same_index_of_the_last_scan()
+    leave_missing_pieces_missing()
+    shrink_to_a_kept_piece()
+  })
+}
+
+const routes_of_scan_2: List<Text> = [
+  "trex 2 0 5 received",
+  "trex 2 1 4 wire rescanned",
+  "trex 2 2 4 received",
+]
+
+fn keep_all_but_one() {
+  upload_trex()
+  expect museum(rescan_trex(2)) == "OK"
+  expect museum("STATUS trex") == "OK incomplete 2 1 3 {due}"
+  expect listed("FORECAST 1 10") == ["trex 2 on-time {due} 4 4 wire"]
+  expect museum("PUT trex 2 0") == "OK duplicate"
+  expect museum("PUT trex 1 0") == "ERR stale"
+  expect listed("ROUTES trex") == routes_of_scan_2
+}
+
+fn outlive_the_older_folder() {
+  power_loss()
+  start([])
+  reconnect()
+  expect listed("ROUTES trex") == routes_of_scan_2
+  expect files_in("trex@1") == ["skull", "spine", "tail"]
+
+  for index in 0..3 { remove_file("archive/trex@1/000{index}") }
+  expect upload("trex 2 1", "ribs") == "OK complete"
+  expect files_in("trex@2") == ["skull", "ribs", "tail"]
+}
+
+fn keep_every_piece() {
+  past = "2020-01-01T00:00:00.000Z"
+  request = scan("trex", 5, past, ["skull", "ribs", "tail"])
+  expect museum(request) == "OK"
+  expect museum("STATUS trex") == "OK complete 5 0 3 {past}"
+  expect files_in("trex@5") == ["skull", "ribs", "tail"]
+  expect museum(request) == "OK"
+  expect reports()
+    == ["COMPLETE 1 trex 1 on-time", "COMPLETE 2 trex 2 on-time", "COMPLETE 3 trex 5 late"]
+}
+
+fn compare_only_the_same_index_of_the_last_scan() {
+  expect museum(scan("trex", 6, due, ["skull", "tail", "ribs", "claw"])) == "OK"
+  expect museum("STATUS trex") == "OK incomplete 6 3 4 {due}"
+  expect museum(rescan_trex(7)) == "OK"
+  expect museum("STATUS trex") == "OK incomplete 7 2 3 {due}"
+  expect listed("NEXT 10") == ["trex 7 1 4 wire rescanned", "trex 7 2 4 wire rescanned"]
+}
+
+fn leave_missing_pieces_missing() {
+  (a, b, c) = ("a".repeat(100), "b".repeat(100), "c".repeat(100))
+  expect museum(scan("moa", 1, due, [a, b, c])) == "OK"
+  expect museum("DRIVE van 300 60") == "OK"
+  expect museum("PLAN 1") == "OK 3 2 0"
+  expect museum("SHIP van") == "OK" and desk("ARRIVE van") == "OK"
+  expect unload("van", "moa 1 0", a) == "OK received"
+
+  expect museum(scan("moa", 2, due, [a, b, c])) == "OK"
+  expect desk("READ van moa 1 1") == "ERR stale"
+  expect listed("LIST van 10") == ["moa 1 0 100 stale", "moa 1 1 100 stale", "moa 1 2 100 stale"]
+  expect listed("ROUTES moa")
+    == ["moa 2 0 100 received", "moa 2 1 100 wire rescanned", "moa 2 2 100 wire rescanned"]
+}
+
+fn shrink_to_a_kept_piece() {
+  a = "a".repeat(100)
+  expect museum(scan("moa", 3, due, [a])) == "OK"
+  expect museum("STATUS moa") == "OK complete 3 0 1 {due}"
+  expect files_in("moa@3") == [a] and read_file("archive/moa@3/0000") == a
+  expect reports()[3..] == ["COMPLETE 4 moa 3 on-time"]
+}
+
+test "a piece whose older file is gone or damaged goes on the wire, and the others are kept" {
+  with_server(() => {
+    upload_trex()
+    damaged: Text? = each(none, "skul", "skill", "skulls")
+    path = "archive/trex@1/0000"
+    if damaged is some(bytes) { write_file(path, bytes) } else { remove_file(path) }
+
+    again = scan("trex", 2, due, ["skull", "spine", "tail"])
+    expect museum(again) == "OK"
+    expect listed("NEXT 9") == ["trex 2 0 5 wire rescanned"]
+    expect files_in("trex@2") == ["spine", "tail"] and read_file(path) == damaged
+
+    // It's too late to put the file back.
+    write_file(path, "skull")
+    expect museum(again) == "OK"
+    expect upload("trex 2 0", "skull") == "OK complete"
+  })
+}
+
+test "a changed piece isn't kept, even if the older file has come to match it" {
+  with_server(() => {
+    upload_trex()
+    write_file("archive/trex@1/0001", "ribs")
+    expect museum(rescan_trex(2)) == "OK"
+    expect listed("ROUTES trex") == routes_of_scan_2
+  })
+}
+
+test "a piece with the same hash and another size isn't kept" {
+  with_server(() => {
+    upload_trex()
+    size = each(4, 6)
+    expect museum(scan("trex", 2, due, ["skull"]).replace("\n5 ", "\n{size} ")) == "OK"
+    expect listed("ROUTES trex") == ["trex 2 0 {size} wire rescanned"]
+  })
+}
+
+test "a piece that was never received isn't kept, even if someone put its file there" {
+  with_server(() => {
+    expect museum(scan("trex", 1, due, ["skull"])) == "OK"
+    write_file("archive/trex@1/0000", "skull")
+    expect museum(scan("trex", 2, due, ["skull"])) == "OK"
+    expect listed("ROUTES trex") == ["trex 2 0 5 wire rescanned"]
+  })
+}
+
+test "a kept piece whose own file goes is lost like any other" {
+  with_server(() => {
+    upload_trex()
+    expect museum(rescan_trex(2)) == "OK"
+    remove_file("archive/trex@2/0000")
+    expect upload("trex 2 1", "ribs") == "OK received"
+    expect listed("NEXT 9") == ["trex 2 0 5 wire lost"]
+  })
+}
