@@ -5,10 +5,10 @@ import random
 import sha256
 import system { FakeDisk }
 import server/saved_state
-import ./archive
+import ./archive { Verified }
 import ./catalog
 import ./lateness
-import ./model { Model, Step, moment }
+import ./model { Model, Scan, Step, moment }
 import ./packing { Progress }
 import ./pieces { Piece }
 import ./protocol
@@ -17,32 +17,71 @@ import ./refusal { Refusal }
 import ./rescue { Tally }
 import ./shipments
 import ./state { State }
-import ./terms { Checksum, WireRate }
+import ./terms { Checksum, PieceId, WireRate }
 
 with Fs, Disk, FileInfo, FileControl = FakeDisk.new()
 
-fn contents(size: Size, is_intact: Bool) -> List<u8> {
-  List.filled(size, if is_intact { u8(0) } else { u8(1) })
+// Makes one change, which has to keep the store's rules, and returns its reply.
+fn checked(
+  edit state: State,
+  now: Moment,
+  change: fn(edit State) -> Text fails Refusal | io.Error | catalog.NeedsInventory,
+) -> Text {
+  before = copy state
+  reply = change(edit state) catch Refusal(reason) { "ERR {reason.name}" }
+  var tx = saved_state.fake_tx("", now)
+  saved_state.run_rules(before, state, edit tx)
+  expect tx.broken_rule is none
+  reply
 }
 
-fn receive(edit state: State, piece: Piece, is_intact: Bool, now: Moment) -> Text {
+fn announce(edit state: State, scan: Scan, now: Moment) -> Text {
+  checksums = scan.contents.map(content => {
+    Checksum { size: content.size, sha256: sha256.sha256(content.text()) }
+  })
+
+  unchanged = catalog.keepable(state, scan.specimen, scan.number, checksums)
+  reply = checked(edit state, now, (edit draft) => {
+    catalog.announce(edit draft, scan.specimen, scan.number, moment(scan.due), checksums)
+    "OK"
+  })
+
+  for older in unchanged {
+    id = PieceId { ..older.id, scan: scan.number }
+    verified = archive.copy_from(
+      "archive",
+      older.id.scan,
+      id,
+      older.checksum,
+    ) catch Refusal(:corrupt) {
+      continue
+    }
+
+    _ = checked(edit state, now, (edit draft) => record(edit draft, verified, now))
+  }
+
+  reply
+}
+
+fn receive(edit state: State, piece: Piece, is_intact: Bool, model: Model, now: Moment) -> Text {
   if not piece.is_missing() and not is_intact { return "OK duplicate" }
 
   // The server doesn't ask for a duplicate's bytes, so they mustn't mend a damaged file here.
   folder: Path = if piece.is_missing() { "archive" } else { "duplicates" }
-  verified = archive.save(folder, piece.id, piece.checksum, size => contents(size, is_intact))
-  (id, count) = (piece.id, state.specimen(piece.id.specimen).piece_count)
+  content = model.content(piece.id) else panic("the server has a piece that wasn't announced")
+  sent = if is_intact { content.text() } else { "?".repeat(content.size) }
+  record(edit state, archive.save(folder, piece.id, piece.checksum, _ => copy sent.bytes), now)
+}
+
+fn record(edit state: State, verified: Verified, now: Moment) -> Text {
+  (id, count) = (verified.id, state.specimen(verified.id.specimen).piece_count)
   inventory = archive.take_inventory("archive", id.specimen, id.scan, count)
   "OK {catalog.receive(edit state, verified, inventory, now).name}"
 }
 
-fn apply(edit state: State, step: Step, now: Moment, edit rng: random.Rng) -> Text {
+fn apply(edit state: State, step: Step, model: Model, now: Moment, edit rng: random.Rng) -> Text {
   match step {
-    :scan(scan) => {
-      checksums =
-        scan.sizes.map(size => Checksum { size, sha256: sha256.sha256(contents(size, true)) })
-      catalog.announce(edit state, scan.specimen, scan.number, moment(scan.due), checksums)
-    }
+    :scan(_) => panic("a scan is several changes, which `announce` makes")
     :offer(name, capacity, courier) => packing.offer(edit state, name, capacity, courier)
     :plan => {
       var plan = Progress {}
@@ -71,12 +110,12 @@ fn apply(edit state: State, step: Step, now: Moment, edit rng: random.Rng) -> Te
       if piece.is_missing() { shipments.note_reading(edit state, name, now) }
       if piece.is_missing() and not is_intact { shipments.note_bad_copy(edit state, name, id, now) }
 
-      return receive(edit state, piece, is_intact, now)
+      return receive(edit state, piece, is_intact, model, now)
     }
-    :put(id, is_intact) => return receive(edit state, state.piece(id), is_intact, now)
-    :damage(id, size) => {
+    :put(id, is_intact) => return receive(edit state, state.piece(id), is_intact, model, now)
+    :damage(id, content) => {
       path: Path = "archive/{id.specimen}@{id.scan}/000{id.index}"
-      if size is some(bytes) { io.save(path, contents(bytes, true)) } else { io.remove(path) }
+      if content is some(written) { io.save(path, written.text()) } else { io.remove(path) }
       return ""
     }
   }
@@ -89,13 +128,13 @@ fn check_history(seed: u64, steps: Int, draw: fn(Model, edit random.Rng) -> Step
   for _ in 0..steps {
     expected.pass_time(edit rng)
     (step, now) = (draw(expected, edit rng), moment(expected.now))
-    before = copy state
-    reply = apply(edit state, step, now, edit rng) catch Refusal(reason) { "ERR {reason.name}" }
-    expect reply == expected.reply(step)
+    reply = if step is :scan(scan) {
+      announce(edit state, scan, now)
+    } else {
+      checked(edit state, now, (edit draft) => apply(edit draft, step, expected, now, edit rng))
+    }
 
-    var tx = saved_state.fake_tx("", now)
-    saved_state.run_rules(before, state, edit tx)
-    expect tx.broken_rule is none
+    expect reply == expected.reply(step)
 
     for (request, view) in expected.views() + expected.forecasts(1 + rng.below(7)) {
       :query(query) = protocol.parse_request(request) else panic("a view is a query")

@@ -9,7 +9,12 @@ pub fn moment(second: Int) -> Moment { Moment.from_seconds(1_900_000_000 + secon
 
 const hour = 3600
 
-pub data Scan { specimen: Name, number: Int, due: Int, sizes: List<Int> }
+// A piece's bytes are its label, padded or cut to its size.
+pub data Content { label: Text, size: Int }
+
+pub fn Content.text(self) -> Text { @label.pad_end(@size, '.').first_bytes(@size) }
+
+pub data Scan { specimen: Name, number: Int, due: Int, contents: List<Content> }
 
 pub type Step =
   | scan(Scan)
@@ -22,7 +27,7 @@ pub type Step =
   | unreadable(Name, PieceId)
   | read(Name, PieceId, is_intact: Bool)
   | put(PieceId, is_intact: Bool)
-  | damage(PieceId, size: Int?)  // Someone resizes the piece's file, or with none, deletes it.
+  | damage(PieceId, Content?)  // Someone overwrites the piece's file, or with none, deletes it.
 
 data Piece {
   id: PieceId,
@@ -50,7 +55,7 @@ pub type Model {
   scans: List<Scan> = [],  // Every one that was accepted, oldest first.
   pieces: List<Piece> = [],
   drives: List<Drive> = [],
-  files: Map<PieceId, Int> = Map(),  // The sizes in the archive, which has older scans too.
+  files: Map<PieceId, Content> = Map(),  // The archive, which has older scans too.
 }
 
 pub fn Model.new() -> Model { Model {} }
@@ -68,8 +73,8 @@ pub fn Model.reply(edit self, step: Step) -> Text {
     :unreadable(name, id) => @refusal_at_desk(name, id) else @give_up(name, id)
     :read(name, id, is_intact) => @refusal_at_desk(name, id) else @unload(name, id, is_intact)
     :put(id, is_intact) => @refusal(id) else @receive(id, is_intact)
-    :damage(id, size) => {
-      if size is some(bytes) { @files[id] = bytes } else { _ = @files.swap_remove(id) }
+    :damage(id, content) => {
+      if content is some(written) { @files[id] = written } else { _ = @files.swap_remove(id) }
       ""
     }
   }
@@ -77,6 +82,12 @@ pub fn Model.reply(edit self, step: Step) -> Text {
 
 fn Model.newest(self, specimen: Str) -> Scan? {
   @scans.last_where(scan => scan.specimen == specimen)
+}
+
+// What was announced for a piece, of any scan.
+pub fn Model.content(self, id: PieceId) -> Content? {
+  scan = try @scans.first_where(scan => scan.specimen == id.specimen and scan.number == id.scan)
+  scan.contents.get(id.index)
 }
 
 fn Model.announce(edit self, scan: Scan) -> Text {
@@ -90,14 +101,33 @@ fn Model.announce(edit self, scan: Scan) -> Text {
     why = "rescanned"
   }
 
+  kept = @unchanged(scan).filter(piece => piece.is_here and @has_intact_file(piece.id))
   @scans.push(scan)
   @pieces.retain(piece => piece.id.specimen != scan.specimen)
-  for index, size in scan.sizes {
+  for index, content in scan.contents {
     id = PieceId { specimen: scan.specimen, scan: scan.number, index }
-    @pieces.push(Piece { id, size, due: scan.due, why })
+    is_here = kept.any(older => older.id.index == index)
+    if is_here { @files[id] = content }
+    @pieces.push(Piece { id, size: content.size, due: scan.due, why, is_here })
   }
 
+  if @has_all_of(scan.specimen) { @report(scan.specimen) }
   "OK"
+}
+
+// The pieces on record that this scan has too, at the same index.
+fn Model.unchanged(self, scan: Scan) -> List<Piece> {
+  @pieces.filter(piece => {
+    piece.id.specimen == scan.specimen and scan.contents.get(piece.id.index) == @content(piece.id)
+  })
+}
+
+fn Model.has_intact_file(self, id: PieceId) -> Bool { @files.get(id) == @content(id) }
+
+fn Model.report(edit self, specimen: Name) {
+  scan = @newest(specimen) else panic("it was announced")
+  timing = if @now > scan.due { "late" } else { "on-time" }
+  @reports.push("COMPLETE {@reports.size + 1} {specimen} {scan.number} {timing} {stamp(@now)}")
 }
 
 fn Model.offer(edit self, drive: Drive) -> Text {
@@ -254,12 +284,11 @@ fn Model.receive(edit self, id: PieceId, is_intact: Bool) -> Text {
   if piece.is_here { return "OK duplicate" }
   if not is_intact { return "ERR corrupt" }
   piece.is_here = true
-  @files[id] = piece.size
-  timing = if @now > piece.due { "late" } else { "on-time" }
+  @files[id] = @content(id) else panic("it was announced")
   if not @has_all_of(id.specimen) { return "OK received" }
 
   for edit other in @pieces {
-    if other.id.specimen == id.specimen and @files.get(other.id) != other.size {
+    if other.id.specimen == id.specimen and @files.get(other.id)?.size != other.size {
       other.is_here = false
       other.drive = none
       other.why = "lost"
@@ -267,7 +296,7 @@ fn Model.receive(edit self, id: PieceId, is_intact: Bool) -> Text {
   }
 
   if not @has_all_of(id.specimen) { return "OK received" }
-  @reports.push("COMPLETE {@reports.size + 1} {id.specimen} {id.scan} {timing} {stamp(@now)}")
+  @report(id.specimen)
   "OK complete"
 }
 
@@ -376,11 +405,11 @@ pub fn Model.forecasts(self, rate: Int) -> List<(Text, Text)> {
   views
 }
 
-// Every piece that was ever announced, with the size of its file if it should have one.
-pub fn Model.archive(self) -> List<(PieceId, Int?)> {
-  var files = List<(PieceId, Int?)>()
+// Every piece that was ever announced, with what's in its file if it should have one.
+pub fn Model.archive(self) -> List<(PieceId, Content?)> {
+  var files = List<(PieceId, Content?)>()
   for scan in @scans {
-    for index in 0..scan.sizes.size {
+    for index in 0..scan.contents.size {
       id = PieceId { specimen: scan.specimen, scan: scan.number, index }
       files.push((id, @files.get(id)))
     }
@@ -398,8 +427,11 @@ pub fn Model.draw_step(self, edit rng: random.Rng) -> Step {
   if rng.below(5) == 0 and @queue().first() is some(next) { return :put(next.id, is_intact: true) }
 
   if rng.below(8) == 0 and rng.choice(@files.keys().last_items(3)) is some(id) {
+    content = @content(id) else panic("only an announced piece has a file")
+    if rng.below(5) == 0 { return :damage(id, Content { ..content, label: "garbled" }) }
+
     sizes: List<Int?> = [none, none, 0, 1799, 1800, 3601]
-    return :damage(id, sizes[rng.below(sizes.size)])
+    return :damage(id, sizes[rng.below(sizes.size)].map(size => Content { ..content, size }))
   }
 
   any_drive: Name = "d{rng.below(12)}"
@@ -438,14 +470,33 @@ fn Model.draw_scan(self, edit rng: random.Rng) -> Scan {
   number = (@newest(specimen)?.number else 0) + 1 + rng.below(2)
   due = hour * [0, 2, 10][rng.below(3)]
   sizes = List.filled_by(1 + rng.below(4), _ => 1800 * (1 + rng.below(2)))
-  earlier = rng.choice(@scans) else return Scan { specimen, number, due, sizes }
+  contents = @draw_contents(specimen, sizes, edit rng)
+  earlier = rng.choice(@scans) else return Scan { specimen, number, due, contents }
   match rng.below(10) {
     0 => earlier
     1 => Scan { ..earlier, due }
-    2 => Scan { ..earlier, sizes }
+    2 => Scan { ..earlier, contents }
     3 => Scan { ..earlier, number: max(earlier.number - 1, 1) }
-    else => Scan { specimen, number, due, sizes }
+    else => Scan { specimen, number, due, contents }
   }
+}
+
+// A new piece is like no other, so a file can't pass for another's. But half of the rescans mostly
+// repeat one of the specimen's last two scans.
+fn Model.draw_contents(self, specimen: Name, sizes: [Int], edit rng: random.Rng) -> List<Content> {
+  var contents = List.filled_by(sizes.size, index => {
+    Content { label: "{@scans.size} {index}", size: sizes[index] }
+  })
+
+  if rng.below(2) == 0 { return contents }
+
+  recent = @scans.filter(scan => scan.specimen == specimen).reversed()
+  earlier = recent.get(if rng.below(4) == 0 { 1 } else { 0 }) else return contents
+  for index in 0..min(contents.size, earlier.contents.size) {
+    if rng.below(5) > 0 { contents[index] = earlier.contents[index] }
+  }
+
+  contents
 }
 
 // Makes up a step in a rush, where many scans are due within hours and the couriers are too slow.
@@ -453,11 +504,12 @@ pub fn Model.draw_rushed_step(self, edit rng: random.Rng) -> Step {
   match rng.below(16) {
     0..=4 => {
       specimen: Name = "s{rng.below(8)}"
+      sizes = List.filled_by(1 + rng.below(3), _ => hour * (1 + rng.below(3)))
       :scan(Scan {
         specimen,
         number: (@newest(specimen)?.number else 0) + 1,
         due: hour * (@now / hour + 2 + rng.below(3)),
-        sizes: List.filled_by(1 + rng.below(3), _ => hour * (1 + rng.below(3))),
+        contents: @draw_contents(specimen, sizes, edit rng),
       })
     }
     5..=6 => :offer("d{@drives.size}", hour * (1 + rng.below(8)), hour * (2 + rng.below(4)))
@@ -474,7 +526,7 @@ pub fn Model.pass_time(edit self, edit rng: random.Rng) {
 
 test "a few histories are enough to reach every outcome of a SCAN, a DRIVE, a READ and a PUT" {
   var scans = Set<Text>(), offers = Set<Text>(), reads = Set<Text>(), puts = Set<Text>()
-  for seed in 0..20 {
+  for seed in 0..100 {
     var rng = random.new(u64(seed)), model = Model()
     for _ in 0..60 {
       model.pass_time(edit rng)
@@ -510,6 +562,32 @@ test "a few histories are enough to lose pieces, and to plan, read and upload th
   }
 
   expect cures.keys().sorted() == ["plan", "put", "read"]
+}
+
+test "a few histories are enough to keep some pieces and all, and to meet each that can't be kept" {
+  var outcomes = Set<Text>()
+  for seed in 0..40 {
+    var rng = random.new(u64(seed)), model = Model()
+    for _ in 0..80 {
+      model.pass_time(edit rng)
+      (step, before) = (model.draw_step(edit rng), copy model)
+      _ = model.reply(step)
+      :scan(scan) = step else continue
+      if model.scans.size == before.scans.size { continue }
+
+      for older in before.unchanged(scan) {
+        outcomes.add(match before.files.get(older.id) {
+          _ if not older.is_here => "missing"
+          none => "gone"
+          some(file) if file.size != older.size => "resized"
+          some(_) if not before.has_intact_file(older.id) => "garbled"
+          some(_) => if model.has_all_of(scan.specimen) { "complete" } else { "kept" }
+        })
+      }
+    }
+  }
+
+  expect outcomes.keys().sorted() == ["complete", "garbled", "gone", "kept", "missing", "resized"]
 }
 
 test "a few rushed histories are enough to rescue some specimens, and to leave others" {

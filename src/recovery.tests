@@ -1,7 +1,5 @@
 // Runs the model's histories through the real main, with crashes and power failures between steps.
-import codec
 import random
-import sha256
 import time
 import server/scenarios { kill, move_clock, power_loss, read_file, remove_file, start, write_file }
 import ./clients { connect, desk, listed, museum, reconnect, send, send_bytes, with_server }
@@ -10,28 +8,21 @@ import ./terms { PieceId }
 
 with scenarios
 
-// No two pieces have the same contents, so a file can't pass for another.
-fn contents(id: PieceId, size: Int) -> Text { words(id).pad_end(size, '.').first_bytes(size) }
-
 fn path_of(id: PieceId) -> Text { "archive/{id.specimen}@{id.scan}/000{id.index}" }
 
-fn send_piece(role: Str, request: Str, id: PieceId, is_intact: Bool) -> Text {
+fn send_piece(role: Str, request: Str, id: PieceId, is_intact: Bool, model: Model) -> Text {
   reply = send(role, "{request} {words(id)}")
   size = reply.strip_prefix("SEND ")?.to_int() else return reply
-  send_bytes(role, if is_intact { contents(id, size) } else { "?".repeat(size) })
+  content = model.content(id) else panic("the server wants a piece that wasn't announced")
+  expect size == content.size
+  send_bytes(role, if is_intact { content.text() } else { "?".repeat(size) })
 }
 
-fn send_step(step: Step) -> Text {
+fn send_step(step: Step, model: Model) -> Text {
   match step {
     :scan(scan) => {
-      var request =
-        "SCAN {scan.specimen} {scan.number} {time.format(moment(scan.due))} {scan.sizes.size}"
-      for index, size in scan.sizes {
-        id = PieceId { specimen: scan.specimen, scan: scan.number, index }
-        request.add("\n{size} {codec.hex(sha256.sha256(contents(id, size)))}")
-      }
-
-      museum(request)
+      (due, pieces) = (time.format(moment(scan.due)), scan.contents.map(content => content.text()))
+      museum(clients.scan(scan.specimen, scan.number, due, pieces.map(piece => piece[..])))
     }
     :offer(name, capacity, courier) => museum("DRIVE {name} {capacity} {courier}")
     :plan => museum("PLAN 1")
@@ -40,11 +31,11 @@ fn send_step(step: Step) -> Text {
     :arrive(name) => desk("ARRIVE {name}")
     :close(name) => desk("CLOSE {name}")
     :unreadable(name, id) => desk("UNREADABLE {name} {words(id)}")
-    :read(name, id, is_intact) => send_piece("desk", "READ {name}", id, is_intact)
-    :put(id, is_intact) => send_piece("museum", "PUT", id, is_intact)
-    :damage(id, size) => {
-      if size is some(bytes) {
-        write_file(path_of(id), contents(id, bytes))
+    :read(name, id, is_intact) => send_piece("desk", "READ {name}", id, is_intact, model)
+    :put(id, is_intact) => send_piece("museum", "PUT", id, is_intact, model)
+    :damage(id, content) => {
+      if content is some(written) {
+        write_file(path_of(id), written.text())
       } else {
         remove_file(path_of(id))
       }
@@ -76,7 +67,7 @@ fn check_history(seed: u64, steps: Int, draw: fn(Model, edit random.Rng) -> Step
       expected.pass_time(edit rng)
       move_clock(moment(expected.now) - Clock.now())
       step = draw(expected, edit rng)
-      reply = send_step(step)
+      reply = send_step(step, expected)
       if reply == "OK complete" { expect_whole_files(step) }
       expect reply == expected.reply(step)
 
@@ -95,8 +86,8 @@ fn check_history(seed: u64, steps: Int, draw: fn(Model, edit random.Rng) -> Step
     expect without_fractions(send("watcher", "WATCH 0"))
       == without_fractions("OK\n{expected.reports.join("\n")}")
 
-    for (id, size) in expected.archive() {
-      expect read_file(path_of(id)) == size.map(bytes => contents(id, bytes))
+    for (id, content) in expected.archive() {
+      expect read_file(path_of(id)) == content.map(saved => saved.text())
     }
   })
 }
