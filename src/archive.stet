@@ -45,22 +45,23 @@ pub fn save<E>(
 // refused as corrupt if the older file is gone, damaged or unreadable.
 pub fn copy_from(archive: Path, older: ScanNumber, id: PieceId, checksum: Checksum) -> Verified {
   source = file_in(folder_of(archive, id.specimen, older), id.index)
-  found = read_or_refuse(() => io.stat(source))
+  found = read_older(source, () => io.stat(source))
   if found.kind is not :file or found.size != checksum.size { fail Refusal.corrupt }
 
   var at = 0
   save(archive, id, checksum, size => {
-    if not tasks.yield_now() { fail io.Error { path: source.display(), reason: :canceled } }
-
     // It's opened for each chunk, so that a connection still holds only one file while it waits.
-    chunk = read_or_refuse(() => io.open(source).read_exact(at, size))
+    chunk = read_older(source, () => io.open(source).read_exact(at, size))
     at += size
     chunk
   })
 }
 
-// An older file that can't be read only costs its own piece, unlike a failure to save.
-fn read_or_refuse<T: Owned>(read: fn() -> T? fails io.Error) -> T {
+// Reading blocks the core, so other clients get a turn first. A file that can't be read only costs
+// its own piece, unlike a failure to save.
+fn read_older<T: Owned>(source: Path, read: fn() -> T? fails io.Error) -> T {
+  if not tasks.yield_now() { fail io.Error { path: source.display(), reason: :canceled } }
+
   found = read() catch failure {
     if failure.reason is :canceled { fail failure }
     Log.line("can't read an older scan's file: {failure}")

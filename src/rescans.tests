@@ -1,6 +1,13 @@
 // Scenes about keeping the unchanged pieces of a rescan.
-import server/scenarios { main_host, power_loss, read_file, remove_file, start, write_file }
-import ./clients { desk, listed, museum, reconnect, reports, scan, unload, upload, with_server }
+import tasks
+import server/scenarios {
+  checkpoint, main_host, power_loss, read_file, remove_file, send_sigterm, set_disk_fault, start,
+  wait, write_bytes, write_file,
+}
+import ./clients {
+  connect, desk, listed, museum, offer, reconnect, reports, scan, send, send_bytes, unload, upload,
+  with_server,
+}
 
 with scenarios
 
@@ -159,5 +166,136 @@ test "a kept piece whose own file goes is lost like any other" {
     remove_file("archive/trex@2/0000")
     expect upload("trex 2 1", "ribs") == "OK received"
     expect listed("NEXT 9") == ["trex 2 0 5 wire lost"]
+  })
+}
+
+const bones: List<Text> = ["skull", "spine", "tail"]
+
+fn same_trex(number: Int) -> Text { scan("trex", number, due, bones.map(bone => bone[..])) }
+
+test "a piece of the older scan that races with a rescan is kept just if it was confirmed" {
+  with_server(() => {
+    expect museum(scan("trex", 1, due, ["skull"])) == "OK"
+    connect("slow")
+    expect send("slow", "PUT trex 1 0") == "SEND 5"
+    (sent, rescan) = simulate(only: [], () => {
+      tasks.all(() => send_bytes("slow", "skull"), () => museum(scan("trex", 2, due, ["skull"])))
+    })
+
+    expect rescan == "OK"
+    expect (sent, museum("ROUTES trex")) == ("OK complete", "OK 1\ntrex 2 0 5 received")
+      or (sent, museum("ROUTES trex")) == ("ERR stale", "OK 1\ntrex 2 0 5 wire rescanned")
+  })
+}
+
+test "when uploads race with a rescan that keeps the same pieces, it's reported once" {
+  with_server(() => {
+    upload_trex()
+    for i in 0..3 { connect("client-{i}") }
+    (rescan, uploads) = simulate(
+      only: [],
+      () => tasks.all(
+        () => museum(same_trex(2)),
+        () => tasks.map_index(3, i => offer("client-{i}", "PUT trex 2 {i}", bones[i])),
+      ),
+    )
+
+    expect rescan == "OK" and uploads.count(reply => reply == "OK complete") <= 1
+    expect reports() == ["COMPLETE 1 trex 1 on-time", "COMPLETE 2 trex 2 on-time"]
+    expect files_in("trex@1") == bones and files_in("trex@2") == bones
+  })
+}
+
+const long_count = 40
+
+fn long_scan(number: Int) -> Text { scan("moa", number, due, List.filled(long_count, "bone")) }
+
+// Leaves "museum" waiting for the reply to a rescan that keeps every piece, and has kept a few.
+fn begin_long_rescan() {
+  expect museum(long_scan(1)) == "OK"
+  for index in 0..long_count { expect upload("moa 1 {index}", "bone").starts_with("OK") }
+  connect("other")
+  set_disk_fault(:slow(20ms))
+  expect write_bytes("museum", "{long_scan(2)}\n", 500ms).bytes().is_empty()
+  expect 0 < kept_so_far() < long_count
+}
+
+fn kept_so_far() -> Int { send("other", "ROUTES moa").count(" received") }
+
+test "other clients are served during a rescan, and a piece that's packed meanwhile is still kept" {
+  with_server(() => {
+    begin_long_rescan()
+    expect send("other", scan("dodo", 1, due, ["beak"])) == "OK"
+    expect offer("other", "PUT moa 2 {long_count - 2}", "bone") == "OK received"
+    expect send("other", "DRIVE van 999 1") == "OK" and send("other", "PLAN 1").starts_with("OK")
+    expect send("other", "ROUTES moa").ends_with(" drive van")
+
+    expect send_bytes("museum", "") == "OK"
+    expect museum("STATUS moa") == "OK complete 2 0 {long_count} {due}"
+  })
+}
+
+test "a repeat, or a newer scan, waits for a rescan that's under way" {
+  with_server(() => {
+    begin_long_rescan()
+    number = each(2, 3)
+    expect send("other", long_scan(number)) == "OK"
+    expect send("other", "STATUS moa") == "OK complete {number} 0 {long_count} {due}"
+    expect send_bytes("museum", "") == "OK"
+    expect reports() == List.filled_by(number, n => "COMPLETE {n + 1} moa {n + 1} on-time")
+  })
+}
+
+test "a shutdown doesn't wait for a rescan, and what it had kept stays" {
+  with_server(() => {
+    begin_long_rescan()
+    set_disk_fault(:slow(200ms))
+    (kept, since) = (kept_so_far(), checkpoint())
+    send_sigterm()
+    expect since.exit_codes() == [0]
+
+    set_disk_fault(:ok)
+    start([])
+    reconnect()
+    expect kept <= long_count - listed("NEXT 99").size < long_count
+  })
+}
+
+test "a rescan that can't save a copy says so, and leaves the piece on the wire" {
+  with_server(() => {
+    upload_trex()
+    write_file("archive/trex@2/0001/in-the-way", "")
+    expect museum(same_trex(2)) == "ERR down"
+
+    reconnect()
+    expect museum(same_trex(2)) == "OK"
+    expect listed("NEXT 9") == ["trex 2 1 5 wire rescanned", "trex 2 2 4 wire rescanned"]
+  })
+}
+
+test "whatever fails during a rescan, each kept piece has its file, and the older files are whole" {
+  with_server(() => {
+    upload_trex()
+    since = checkpoint()
+    reply = simulate(() => museum(same_trex(2)))
+
+    wait(5s)  // The server may still be saving a rescan whose connection was cut.
+    power_loss()
+    start([])
+    reconnect()
+
+    // Once it's answered, a piece is only missing if the disk failed to read its older file.
+    unread = since.log_lines().count(line => line.contains("can't read an older scan's file"))
+    if reply == "OK" { expect listed("NEXT 9").size == unread }
+
+    expect museum(same_trex(2)) == "OK"
+    for index, line in listed("ROUTES trex") {
+      if line.ends_with(" received") { continue }
+      expect line.ends_with(" wire rescanned")
+      expect upload("trex 2 {index}", bones[index]) is "OK received" | "OK complete"
+    }
+
+    expect files_in("trex@1") == bones and files_in("trex@2") == bones
+    expect reports() == ["COMPLETE 1 trex 1 on-time", "COMPLETE 2 trex 2 on-time"]
   })
 }
