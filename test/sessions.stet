@@ -7,7 +7,7 @@ import server/listener { Connection }
 
 const token: Literal = "0123456789abcdef"
 
-fn reply_line(edit client: Connection) -> Text { client.read_line(512).utf8_lossy() }
+pub fn reply_line(edit client: Connection) -> Text { client.read_line(512).utf8_lossy() }
 
 pub fn check_reply(edit client: Connection, expected: Str) {
   reply = reply_line(edit client)
