@@ -216,7 +216,10 @@ fn begin_long_rescan() {
   for index in 0..long_count { expect upload("moa 1 {index}", "bone").starts_with("OK") }
   connect("other")
   set_disk_fault(:slow(20ms))
-  expect write_bytes("museum", "{long_scan(2)}\n", 500ms).bytes().is_empty()
+
+  // The reply to an earlier request isn't held back.
+  expect museum("NEXT 1\n{long_scan(2)}") == "OK 0"
+  expect write_bytes("museum", "", 400ms).bytes().is_empty()
   expect 0 < kept_so_far() < long_count
 }
 

@@ -96,7 +96,7 @@ fn respond(edit connection: listener.Connection, request: Request, archive_folde
     }
     :scan(specimen, number, due, piece_count) => {
       checksums = read_checksums(edit connection, piece_count)
-      connection.flush()
+      if database.state().specimens.has(specimen) { connection.flush() }  // A rescan can be slow.
       announce(specimen, number, due, checksums, archive_folder)
         else fail listener.EndReason.aborted
     }
