@@ -24,6 +24,12 @@ pub fn save<E>(
   claim if succeeds { last matches(_, checksum) returned true }
   claim if succeeds { result.id == id and result.checksum == checksum }
 
+  // It writes this piece's file and no other.
+  claim never uses files except [io.make_folders, io.save_with, read]
+  claim before io.save_with(path, _, _) {
+    path == file_in(folder_of(archive, id.specimen, id.scan), id.index)
+  }
+
   folder = folder_of(archive, id.specimen, id.scan)
   io.make_folders(folder)
   io.save_with(file_in(folder, id.index), add => {
@@ -44,6 +50,11 @@ pub fn save<E>(
 // sent. It's a copy and not a link, so nothing that's done to one file can harm the other. It's
 // refused as corrupt if the older file is gone, damaged or unreadable.
 pub fn copy_from(archive: Path, older: ScanNumber, id: PieceId, checksum: Checksum) -> Verified {
+  // **An older scan's files are only read.** All that's written is the newer piece.
+  claim never uses files except [files.read, save]
+  claim before save(folder, saved, _, _) { folder == archive and saved == id }
+  claim if succeeds { result.id == id and result.checksum == checksum }
+
   source = file_in(folder_of(archive, id.specimen, older), id.index)
   found = read_older(source, () => io.stat(source))
   if found.kind is not :file or found.size != checksum.size { fail Refusal.corrupt }

@@ -140,6 +140,22 @@ spec fn has_added(
 // Returns the received pieces that this scan has unchanged, in order. Ask before announcing it,
 // which forgets them. There are none unless it's a rescan.
 pub fn keepable(state: State, name: Name, scan: ScanNumber, checksums: [Checksum]) -> List<Piece> {
+  // **A piece whose size or checksum has changed is never kept,** nor one that wasn't received.
+  claim if has_newest_pieces(state) {
+    every piece in result {
+      state.pieces.row(piece.id) == piece and is_keepable(piece, name, scan, checksums)
+    }
+  }
+
+  // No other piece is left out.
+  claim if has_newest_pieces(state) {
+    every id: PieceId {
+      if state.pieces.row(id) is some(piece) and is_keepable(piece, name, scan, checksums) {
+        result.has(piece)
+      }
+    }
+  }
+
   known = state.specimens.get(name) else return []
   if scan <= known.scan { return [] }
 
@@ -151,6 +167,15 @@ pub fn keepable(state: State, name: Name, scan: ScanNumber, checksums: [Checksum
   }
 
   found
+}
+
+spec fn is_keepable(piece: Piece, name: Name, scan: ScanNumber, checksums: [Checksum]) -> Bool {
+  piece.id.specimen == name
+    and piece.id.scan < scan
+    and piece.place is :received
+    and checksums.get(piece.id.index) is some(announced)
+    and announced.size == piece.checksum.size
+    and announced.sha256 == piece.checksum.sha256
 }
 
 // What a verified piece turned out to be. `complete` is for the one that its scan was waiting for.

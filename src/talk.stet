@@ -7,6 +7,7 @@ import tasks
 import server/config
 import server/listener
 import server/rules
+import server/saved_state
 import server/slots
 import ./archive { Inventory, Verified }
 import ./catalog { NeedsInventory, Receipt }
@@ -166,6 +167,10 @@ fn announce(
   checksums: [Checksum],
   archive_folder: Path,
 ) -> Text? {
+  // **A rescan never alters or removes an older scan's files.** It only saves pieces of its own.
+  claim never uses files except [files.read, archive.save, saved_state.Database.change]
+  claim before archive.save(_, id, _, _) { id.scan == scan }
+
   slots.run_when_free("scan {specimen}", () => 1, forever, () => {
     unchanged = database.change(rules.no_caller(), (state, _) => {
       keepable = catalog.keepable(state, specimen, scan, checksums)
@@ -180,11 +185,11 @@ fn announce(
 
 // Receives the scan's piece from the older one's file. If that's no good, the piece stays missing.
 fn keep_piece(older: Piece, scan: ScanNumber, archive_folder: Path) {
-  piece = database.state().piece(PieceId { ..older.id, scan })
-  if not piece.is_missing() { return }  // Another client has sent it meanwhile.
+  id = PieceId { ..older.id, scan }
+  if not database.state().piece(id).is_missing() { return }  // A client has sent it meanwhile.
 
   verified = archive.copy_from(
-    archive_folder, older.id.scan, piece.id, piece.checksum,
+    archive_folder, older.id.scan, id, older.checksum,
   ) catch Refusal(:corrupt) {
     return
   }
