@@ -10,7 +10,7 @@ There are none.
 3. An older scan never replaces a newer one, however late it arrives.
 4. A piece counts as received only after its bytes have been read, checked against the museum's
    checksum and saved. Shipping or delivering a drive isn't enough. That goes for a kept piece too,
-   whose bytes are read from the older scan's file.
+   so one whose older file is gone or damaged isn't kept.
 5. A scan is reported complete once, and only after all of its pieces were received and all of its
    files were found in the archive, even when its last pieces arrive together.
 6. Whatever the server has confirmed is still there after a crash or a power failure.
@@ -73,15 +73,13 @@ There are none.
   absent.
 - If the disk can't say whether a file is there, the last piece gets `ERR down`, and no record
   changes.
-- An unchanged piece isn't kept if the older scan's file is gone, damaged or unreadable, although it
-  was received. Rule 4 outranks keeping it, so it goes on the wire as `rescanned`.
 - Which pieces can be kept is settled when the rescan is recorded. One of the older scan that's still
   being sent then is stale.
-- Until a rescan is answered, the pieces that it has yet to keep are missing like any others. NEXT
-  lists them, a PUT of one is accepted, and a PLAN may pack one, which is still kept.
+- A piece that a rescan has yet to keep may be sent by a PUT, or packed by a PLAN. A packed one is
+  still kept, and stays on its drive's list.
 - One specimen's SCANs take turns. So a repeat, or a newer scan, waits for a rescan that's under way.
 - A rescan that can't save a kept piece gets `ERR down`, and is cut short there. The scan stays
-  announced, and repeating it keeps no more.
+  announced. An older file that can't be read only costs its own piece, and the reply is `OK`.
 - Repeating a SCAN or a DRIVE changes nothing, and one with different details gets `ERR conflict`,
   whatever the drive's stage. So a due date can only be moved by a rescan. Each trip needs a new
   name for its drive.

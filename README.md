@@ -38,6 +38,13 @@ say 3 'PUT trex 1 2\ntail'                # SEND 4, OK complete
 say 4 'WATCH 0\n'                         # OK, COMPLETE 1 trex 1 on-time …
 cat archive/trex@1/*                      # skullspinetail
 
+say 3 "SCAN trex 2 2099-01-01T00:00:00Z 3\n$(piece skull)\n$(piece ribs)\n$(piece tail)\n"  # OK
+say 3 'NEXT 10\n'                         # OK 1, trex 2 1 4 wire rescanned     two were kept
+say 3 'PUT trex 2 0\n'                    # OK duplicate
+rm -r archive/trex@1
+say 3 'PUT trex 2 1\nribs'                # SEND 4, OK complete
+cat archive/trex@2/*                      # skullribstail
+
 soon=$(date -u -d '+30 seconds' +%FT%TZ)
 say 3 "SCAN moa 1 $soon 1\n$(piece $(printf %0100d 0))\n"  # OK
 say 3 'DRIVE barge 100 60\n'              # OK
@@ -89,8 +96,23 @@ as `lost`. The reply is then `OK received`, there's no report, and the check is 
 last of them comes back.
 
 The bytes aren't read again, so **damage that keeps a file's size isn't noticed.** And that's the
-only check: **once a scan is reported complete, the server never looks at its files again.** They
+only check: **once a scan is reported complete, the server never checks its files again.** They
 may be moved away, and the scan stays complete, so only a rescan lets them be sent again.
+
+## Rescans
+A rescan *keeps* each piece that the scan it replaces had received with the same index, size and
+checksum. No earlier scan is compared. A kept piece is received without a PUT or a READ, and every
+other piece goes on the wire as `rescanned`. If all of them are kept, the scan is complete at once,
+and is reported as on time or late by its own due date.
+
+The server copies each one's file to the new scan's folder, and checks the bytes against the checksum
+as it does. So the archive needs room for both scans, and **the older folder has to stay until the
+SCAN is answered.** After that it may be deleted. A piece whose older file is gone, damaged or
+unreadable isn't kept, and the last of those is logged.
+
+Other clients are served during the copying, and see the pieces that are yet to be kept as missing.
+So wait for the `OK` before you upload or plan. If a rescan is cut short, those pieces stay missing,
+even if the SCAN is repeated.
 
 ## The protocol
 A request is a line of words. The reply is `OK …` or `ERR word`, and a listing is `OK n` followed by
@@ -100,7 +122,7 @@ n lines. PIECE stands for three words: the specimen, the scan's number and the p
 | Request | From | What it does |
 |-|-|-|
 | `HELLO token` | either | Signs in. It has to come first. |
-| `SCAN specimen number due count` | museum | Announces a scan. `count` lines of `size sha256-in-hex` follow, one for each piece. A higher number is a rescan. |
+| `SCAN specimen number due count` | museum | Announces a scan. `count` lines of `size sha256-in-hex` follow, one for each piece. A higher number is a rescan, which keeps the unchanged pieces. |
 | `DRIVE name capacity seconds` | museum | Offers a drive for one trip, with its courier's time. A repeat gets `ERR stage` once the drive is shipped, delivered or closed. |
 | `PLAN bytes-per-second` | museum | Fills the spare drives. Replies `OK by-drive by-wire late`. The first two count the pieces that were on the wire, and `late` counts every missing piece that's expected after its due date. |
 | `FORECAST bytes-per-second n [specimen]` | either | Lists n incomplete specimens, after that one, as `specimen scan on-time\|late due seconds bytes` and then `wire` or `drive name`. |
@@ -154,6 +176,10 @@ into a reply, are only tested.
   no others, and their checksums and due date stay as they were announced. A newer scan is only
   refused if its pieces and those on record come to over a million. That its files are left alone is
   only tested.
+- **Rescans.** The pieces chosen for keeping are exactly the received ones of the scan that's replaced
+  whose index, size and checksum are unchanged. Apart from its records, a SCAN removes no file, and
+  saves only pieces with its own scan number. That just the chosen pieces are then copied and received
+  is only tested, and so is that two scans' files never share a path.
 - **Verification.** A piece starts out missing. The one operation that marks it received needs the
   evidence of a check, and there's no evidence unless the SHA-256 matched and the file was saved.
   Evidence for a piece of the newest scan is never refused, though the last also needs an inventory of
@@ -192,7 +218,7 @@ of them, it's enough to check that a change does nothing to the pieces but rescu
 ## What's only tested
 That includes when each drive's deadline falls, and that what's confirmed survives a crash.
 
-Random histories of the commands, in which files are also deleted and resized, are compared with a
+Random histories of the commands, in which files are also deleted, resized and garbled, are compared with a
 plain model, on each reply and on NEXT, ROUTES, STATUS, DRIVES and LIST after each step. They run on
 the logic alone, and through the whole server with crashes and power failures, where WATCH and the
 archive's files are compared too. On the logic alone, so is FORECAST. Some of the histories are rushes,
@@ -200,11 +226,15 @@ with tight due dates and slow couriers, and for RESCUE the model tries each move
 
 Small plans with pieces of one size are compared with every other possible plan. Other histories cut
 plans short, and check the next plan's routes and counts. Simulations try races, and faults in the
-middle of a PUT, a READ, a PLAN or a RESCUE, and other histories have clients act between a rescue's
-batches. test/largest.stet runs the built server with a million pieces and 10,000 drives, where a plan
-took about 10 seconds, and the server about 150 MB. It also loses all but one of a scan's 10,000
-files, which took about a tenth of a second to find and record. With the longest names the server
-takes about 550 MB.
+middle of a PUT, a READ, a rescan, a PLAN or a RESCUE, and other histories have clients act between a
+rescue's batches. test/largest.stet runs the built server with a million pieces and 10,000 drives,
+where a plan took about 10 seconds, and the server about 150 MB. It also loses all but one of a scan's
+10,000 files, which took about a tenth of a second to find and record. With the longest names the
+server takes about 550 MB.
+
+test/largest_rescan.stet keeps 10,000 pieces, one of them of 1 GiB. That took 7 to 21 seconds, a
+little less than uploading them from the same machine, and another client's STATUS never waited for
+more than about 15 ms.
 
 test/largest_rescue.stet rescues a million pieces, and slow/rescue_times.stet, which the gate
 doesn't run, checks that FORECAST and RESCUE are quicker than the PLAN that packs them. Where that
