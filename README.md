@@ -66,9 +66,10 @@ them on another drive. The wire takes the earliest due date first, and among equ
 were redirected, rescued or rescanned.
 
 Once the routes are chosen, PLAN counts the missing pieces that will be late. One on the wire is
-expected when the wire has carried it and all that's ahead of it. One on a drive is expected the
-courier's time from now if the drive hasn't been shipped, at its deadline if it has, and now if it has
-been delivered. Exactly at the due date is on time.
+expected when the wire has carried it and all that's ahead of it, rounded up to a whole number of
+seconds from now. One on a drive is expected the courier's time from now if the drive hasn't been
+shipped, at its deadline if it has, and now if it has been delivered. Exactly at the due date is on
+time.
 
 ## Late specimens
 FORECAST and RESCUE expect each piece just as PLAN's count does. A specimen is expected when its last
@@ -155,8 +156,8 @@ name is up to 64 of `a-z 0-9 - _ .`, and can't start with a dot.
 
 ## What's proved
 These are about the server's records. They hold for a store that started empty, after any series of
-commands, given that the store's library works as it says. Parsing a request, and turning the records
-into a reply, are only tested.
+commands, given that the store's library works as it says. Parsing a request, turning the records into
+a reply, and when each drive's deadline falls are only tested.
 
 - **Routes.** A missing piece's route is the wire, unless it's on the packing list of a drive that's
   neither closed nor past its deadline. The queue behind NEXT is never empty while a piece needs the
@@ -165,35 +166,35 @@ into a reply, are only tested.
   if it's full of more urgent ones. That proof takes it as given that the store's index finds the
   piece after a given one, which is only tested. So is that no piece is listed twice.
 - **Capacity.** The sizes on a packing list are the ones that were announced for its pieces. Their
-  total is the drive's load, which is within its capacity, and that stays as it was offered. A packed
-  drive's list never changes. The load's limit is checked whenever a drive is added to or loaded, and
-  the planner is proved to choose only a drive with room.
+  total is the drive's load, and the capacity stays as it was offered. A packed drive's list never
+  changes. The planner chooses only a drive with room. That the load is within the capacity is checked
+  whenever a piece is packed, and whenever the drive's record is read from disk.
 - **Offers.** A DRIVE is accepted only if that drive is then on record with those details, and isn't
   shipped, delivered or closed. Offering a name that's on record changes nothing. Which offers are
   refused, and with what error, is otherwise only tested.
 - **Older scans.** No change takes a specimen back to an older scan. Announcing one, or receiving a
   piece of one, is refused and changes no record. A specimen has all of its newest scan's pieces and
   no others, and their checksums and due date stay as they were announced. A newer scan is only
-  refused if its pieces and those on record come to over a million. That its files are left alone is
-  only tested.
-- **Rescans.** The pieces chosen for keeping are exactly the received ones of the scan that's replaced
-  whose index, size and checksum are unchanged. Apart from its records, a SCAN removes no file, and
-  saves only pieces with its own scan number. That just the chosen pieces are then copied and received
-  is only tested, and so is that two scans' files never share a path.
-- **Verification.** A piece starts out missing. The one operation that marks it received needs the
-  evidence of a check, and there's no evidence unless the SHA-256 matched and the file was saved.
-  Evidence for a piece of the newest scan is never refused, though the last also needs an inventory of
-  the scan's files. That it's for the same piece and checksum is checked on every call. That the bytes
-  which are hashed are the ones sent and saved is only tested.
-- **Lost files.** Receiving a piece completes its scan only if the inventory has each file at its
-  announced size. Just the pieces whose files it lacks go back to the wire, as `lost`. No
-  change makes a received piece missing unless it's as `lost`, and its scan lacked exactly one piece.
-  That the inventory is of the right scan is checked on every call. That it's true to the disk is
-  only tested.
+  refused if its pieces and those on record come to over a million. That an older piece never
+  overwrites a newer one's file is only tested.
+- **Rescans.** A rescan chooses to keep exactly those pieces that the scan before it had received with
+  the same index, size and checksum. In the archive, a SCAN removes no file, and saves only pieces with
+  its own scan number. That just the chosen pieces are then received is only tested, and so is that two
+  scans' files never share a path.
+- **Verification.** A piece starts out missing, and is received only once it has passed a check. A
+  piece that's sent by PUT or READ passes only if its SHA-256 matched and its file was saved. **That a
+  kept piece is hashed and saved too is only tested,** and so is that the bytes which are hashed are
+  the ones sent and saved. A piece of the newest scan that has passed is never refused. That it passed
+  under its own name and checksum is checked on every call.
+- **Lost files.** Before it receives a scan's last piece, the server lists the scan's files. The scan
+  becomes complete only if that list has each file at its announced size. Just the pieces whose files
+  are absent or of another size go back to the wire, as `lost`. A received piece becomes missing only
+  as `lost`, and only when its scan lacks exactly one piece. That the list is of the right scan is
+  checked on every call. That it's true to the disk is only tested.
 - **Reports.** A specimen's count of missing pieces is exact. Its newest scan has a report if all of
   its pieces have been received, and otherwise has none. No scan has two. A report is added in the
-  change that receives the last piece, gets the next number, and is never altered. That WATCH sends
-  each one once is only tested.
+  change that receives the last piece, gets the next number, and is never altered. Its time, and so
+  whether it says `on-time` or `late`, is only tested. So is that WATCH sends each one once.
 - **Planning.** Given the pieces before it, no route would bring a piece sooner than the one that the
   planner chooses. That doesn't make it the best plan for all of them. Feeding it the right pieces
   and drives is only tested, and so is finishing a plan that was cut short.
@@ -212,11 +213,10 @@ into a reply, are only tested.
   check for that request. Which tokens and requests are accepted is only tested.
 
 src/validity.stet says what's always true of the records. The rules on a change, in src/state.stet,
-are all proved. They're also checked at every write, and nothing is saved if one is broken. For five
-of them, it's enough to check that a change does nothing to the pieces but rescue some.
+are all proved. They're also checked at every write, and nothing is saved if one is broken.
 
 ## What's only tested
-That includes when each drive's deadline falls, and that what's confirmed survives a crash.
+Besides the gaps above, it's only tested that what's confirmed survives a crash.
 
 Random histories of the commands, in which files are also deleted, resized and garbled, are compared with a
 plain model, on each reply and on NEXT, ROUTES, STATUS, DRIVES and LIST after each step. They run on
