@@ -4,7 +4,7 @@ import server/scenarios {
   close, power_loss, read_file, remove_file, set_disk_fault, start, wait, write_file,
 }
 import ./clients {
-  connect, june, listed, museum, offer, reconnect, reports, scan, send, send_bytes, upload,
+  connect, due, june, listed, museum, offer, reconnect, reports, scan, send, send_bytes, upload,
   with_server,
 }
 
@@ -152,7 +152,6 @@ test "whatever fails, a confirmed piece is kept, and one that's counted is in th
 
 test "a scan isn't complete while a file is gone or cut short, and then its files may be moved" {
   with_server(() => {
-    due = "2099-01-01T00:00:00.000Z"
     expect museum(scan("trex", 1, due, ["skull", "spine", "tail"])) == "OK"
     expect upload("trex 1 0", "skull") == "OK received"
     expect upload("trex 1 1", "spine") == "OK received"

@@ -2,11 +2,12 @@
 // A scene starts on 2027-03-01, just after 09:00 UTC.
 import codec
 import sha256
-import server/scenarios { close, write_bytes }
+import server/scenarios { close, main_host, read_file, write_bytes }
 import ./main
 
 pub const april = "2027-04-01T00:00:00.000Z"
 pub const june = "2027-06-01T00:00:00.000Z"
+pub const due = "2099-01-01T00:00:00.000Z"
 
 const tokens = "TOKENS=museum:museum-0123456789abcdef,desk:desk-0123456789abcdef"
 
@@ -41,8 +42,8 @@ pub fn museum(request: Str) -> Text { send("museum", request) }
 pub fn desk(request: Str) -> Text { send("desk", request) }
 
 // The request that announces a scan whose pieces have these contents.
-pub fn scan(specimen: Str, number: Int, due: Str, pieces: [Str]) -> Text {
-  var request = "SCAN {specimen} {number} {due} {pieces.size}"
+pub fn scan(specimen: Str, number: Int, due_date: Str, pieces: [Str]) -> Text {
+  var request = "SCAN {specimen} {number} {due_date} {pieces.size}"
   for piece in pieces {
     request.add("\n{piece.size} {codec.hex(sha256.sha256(piece))}")
   }
@@ -84,4 +85,23 @@ pub fn reports() -> List<Text> {
   close("watcher")
   expect lines[0] == "OK"
   copy lines[1..]
+}
+
+// Scan 1 of trex is `skull`, `spine` and `tail`. This announces it, and uploads the first `count`.
+pub fn upload_trex(count: Int = 3) {
+  bones = ["skull", "spine", "tail"]
+  expect museum(scan("trex", 1, due, bones)) == "OK"
+  for index in 0..count {
+    expect upload("trex 1 {index}", bones[index])
+      == if index == 2 { "OK complete" } else { "OK received" }
+  }
+}
+
+// The contents of all that's in a scan's folder, in the order of their names.
+pub fn files_in(folder: Str) -> List<Text> {
+  paths = main_host().edit_disk((edit disk) => disk.files.keys())
+  paths
+    .filter(path => path.starts_with("archive/{folder}/"))
+    .sorted()
+    .map(path => read_file(path) else panic("it was listed"))
 }

@@ -1,33 +1,15 @@
 // Scenes about keeping the unchanged pieces of a rescan.
 import tasks
 import server/scenarios {
-  checkpoint, main_host, power_loss, read_file, remove_file, send_sigterm, set_disk_fault, start,
-  wait, write_bytes, write_file,
+  checkpoint, power_loss, read_file, remove_file, send_sigterm, set_disk_fault, start, wait,
+  write_bytes, write_file,
 }
 import ./clients {
-  connect, desk, listed, museum, offer, reconnect, reports, scan, send, send_bytes, unload, upload,
-  with_server,
+  connect, desk, due, files_in, listed, museum, offer, reconnect, reports, scan, send, send_bytes,
+  unload, upload, upload_trex, with_server,
 }
 
 with scenarios
-
-const due = "2099-01-01T00:00:00.000Z"
-
-// The contents of all that's in a scan's folder, in the order of their names.
-fn files_in(folder: Str) -> List<Text> {
-  paths = main_host().edit_disk((edit disk) => disk.files.keys())
-  paths
-    .filter(path => path.starts_with("archive/{folder}/"))
-    .sorted()
-    .map(path => read_file(path) else panic("it was listed"))
-}
-
-fn upload_trex() {
-  expect museum(scan("trex", 1, due, ["skull", "spine", "tail"])) == "OK"
-  expect upload("trex 1 0", "skull") == "OK received"
-  expect upload("trex 1 1", "spine") == "OK received"
-  expect upload("trex 1 2", "tail") == "OK complete"
-}
 
 fn rescan_trex(number: Int) -> Text { scan("trex", number, due, ["skull", "ribs", "tail"]) }
 
