@@ -1,11 +1,18 @@
 // Scenes about starting with records and an archive that may not belong together.
-import server/scenarios { send_sigterm, start, start_command, write_file }
-import ./clients { due, files_in, museum, reconnect, upload_trex, with_server }
+import random
+import server/scenarios { main_host, send_sigterm, start, start_command, write_file }
+import ./clients { due, files_in, museum, reconnect, scan, upload, upload_trex, with_server }
 
 with scenarios
 
+fn archive_contents() -> List<(Text, List<u8>)> {
+  files = main_host().edit_disk((edit disk) => disk.files.map((path, bytes) => (path, bytes)))
+  files.filter(((path, _)) => path.starts_with("archive"))
+}
+
 // Starts the server with these records, and returns whether it refused, in the way that it should.
 fn is_refused(data: Str) -> Bool {
+  before = archive_contents()
   server = start_command("DATA={data} --listen 127.0.0.1:8090")
   exit_code = server.wait_for_exit(10s) else {
     expect server.stdout().contains("listening")
@@ -16,6 +23,7 @@ fn is_refused(data: Str) -> Bool {
 
   expect exit_code == 2 and server.stdout() == ""
   expect server.stderr().contains("DATA") and server.stderr().contains("ARCHIVE")
+  expect archive_contents() == before
   true
 }
 
@@ -37,5 +45,57 @@ test "a server with no records starts on an archive that has no scans" {
     send_sigterm()
     for path in ["lost+found/1", "notes.txt"] { write_file("archive/{path}", "") }
     expect not is_refused("new")
+  })
+}
+
+fn draw_specimen(edit rng: random.Rng) -> Text {
+  letters = "az09-_."
+  var name = ""
+  for at in 0..[1, 2, 5, 64][rng.below(4)] {
+    name.push(letters[rng.below(if at == 0 { 6 } else { 7 })])
+  }
+
+  name
+}
+
+// No scan's folder could have one of these names.
+const strays: List<Text> = [
+  "trex", "trex@", "@1", "trex@0", "trex@-1", "trex@+1", "trex@home", "trex@1.tar", ".trex@1",
+  "a@b@1", "café",
+]
+
+test "records with no scan are refused just if the archive has a scan, whatever its name" (
+  seed: u64,
+) {
+  with_server(() => {
+    var rng = random.new(seed)
+    (specimen, number) = (draw_specimen(edit rng), [1, 10, 999_999_999_999_999_999][rng.below(3)])
+    expect museum(scan(specimen, number, due, ["skull"])) == "OK"
+
+    // These records aren't new, or empty, but they have no scan.
+    start(["DATA=other"])
+    reconnect()
+    expect museum("DRIVE van 100 1") == "OK"
+
+    start(["DATA=data"])
+    reconnect()
+    for stray in strays {
+      if rng.below(2) == 0 { write_file("archive/{stray}/0000", "") }
+    }
+
+    entry = ["nothing", "a scan", "an empty folder", "a file"][rng.below(4)]
+    if entry == "a scan" {
+      expect upload("{specimen} {number} 0", "skull") == "OK complete"
+    }
+
+    if entry == "an empty folder" {
+      expect upload("{specimen} {number} 0", "skill") == "ERR corrupt"
+    }
+
+    if entry == "a file" { write_file("archive/{specimen}@{number}", "") }
+
+    send_sigterm()
+    for data in ["new", "other"] { expect is_refused(data) == (entry != "nothing") }
+    expect not is_refused("data")
   })
 }
