@@ -27,6 +27,7 @@ There are none.
     PLAN that packs them all.
 14. A piece whose size or checksum has changed is never kept.
 15. A rescan never alters or removes an older scan's files.
+16. A server with no scan on record never starts on an archive that has scans.
 
 ## Other rules
 - Redirected, rescued and rescanned pieces go first only among equal due dates, and never ahead of a

@@ -121,6 +121,14 @@ pub fn Inventory.has_whole(self, id: PieceId, checksum: Checksum) -> Bool {
   @sizes[id.index] == checksum.size
 }
 
+// Returns the name of something in the archive that's named like a scan's folder.
+pub fn find_scan(archive: Path) -> Text? {
+  io.list_names(archive).first_where(name => {
+    (specimen, number) = name.cut('@')
+    Name.of(specimen) is not none and number?.parse_digits(10) is some(scan) and scan >= 1
+  })
+}
+
 fn folder_of(archive: Path, specimen: Name, scan: ScanNumber) -> Path {
   "{archive}/{specimen}@{scan}"
 }

@@ -11,6 +11,7 @@ import tasks
 import server/config
 import server/listener
 import server/saved_state
+import ./archive
 import ./roles
 import ./state { database }
 import ./talk
@@ -19,13 +20,24 @@ data Options is cli.Cli {
   listen: net.Address,  // where clients connect
 }
 
-fn run_listener(address: net.Address, tokens: config.Tokens, archive: Path) {
+// Refuses an archive that can't be the one that the records describe.
+fn prepare_archive(folder: Path) {
+  io.make_folders(folder)
+  if database.state().specimens.size() == 0 and archive.find_scan(folder) is some(name) {
+    fail settings.invalid(
+      "DATA",
+      "no scan is on record, but {folder} holds {name}. Check DATA and ARCHIVE.",
+    )
+  }
+}
+
+fn run_listener(address: net.Address, tokens: config.Tokens, archive_folder: Path) {
   has_listened = listener.serve(
     address.host,
     address.port,
     talk.options,
     port => Console.line("listening on {address.line_with_port(port)}"),
-    connection => talk.handle_connection(edit connection, tokens, archive),
+    connection => talk.handle_connection(edit connection, tokens, archive_folder),
     talk.send_goodbye,
   )
   if not has_listened { tasks.quit(1) }
@@ -37,9 +49,9 @@ fn main() {
   system.private_file_modes()  // so that this machine's other users can't read what it saves
   options = cli.read<Options>("courier")
   tokens = roles.read_tokens()
-  archive: Path = settings.path("ARCHIVE") else "archive"
-  io.make_folders(archive)
+  archive_folder: Path = settings.path("ARCHIVE") else "archive"
   with saved_state.Store = database.open() {
-    database.upkeep().run(() => run_listener(options.listen, tokens, archive))
+    prepare_archive(archive_folder)
+    database.upkeep().run(() => run_listener(options.listen, tokens, archive_folder))
   }
 }
