@@ -1,7 +1,7 @@
 // Scenes about keeping the unchanged pieces of a rescan.
 import tasks
 import server/scenarios {
-  checkpoint, power_loss, read_file, remove_file, send_sigterm, set_disk_fault, start, wait,
+  checkpoint, kill, power_loss, read_file, remove_file, send_sigterm, set_disk_fault, start, wait,
   write_bytes, write_file,
 }
 import ./clients {
@@ -255,6 +255,50 @@ test "a rescan that can't save a copy says so, and leaves the piece on the wire"
     reconnect()
     expect museum(same_trex(2)) == "OK"
     expect listed("NEXT 9") == ["trex 2 1 5 wire rescanned", "trex 2 2 4 wire rescanned"]
+  })
+}
+
+test "a repeat finishes a rescan that got ERR down, with the same checks, and then changes nothing" {
+  with_server(() => {
+    older = ["skull", "spine", "tail", "claw"]
+    expect museum(scan("trex", 1, due, older)) == "OK"
+    for index, bone in older { expect upload("trex 1 {index}", bone).starts_with("OK") }
+    write_file("archive/trex@2", "")
+    request = scan("trex", 2, due, ["skull", "ribs", "tail", "claw"])
+    expect museum(request) == "ERR down"
+
+    remove_file("archive/trex@2")
+    write_file("archive/trex@1/0003", "clam")
+    start([])
+    reconnect()
+    routes = routes_of_scan_2 + ["trex 2 3 4 wire rescanned"]
+    expect museum(request) == "OK"
+    expect listed("ROUTES trex") == routes
+
+    write_file("archive/trex@1/0003", "claw")
+    expect museum(request) == "OK"
+    expect listed("ROUTES trex") == routes
+  })
+}
+
+test "a repeat finishes a rescan that a crash, a power failure or a shutdown cut short" {
+  with_server(() => {
+    begin_long_rescan()
+    set_disk_fault(:slow(200ms))
+    match each("crash", "power failure", "shutdown") {
+      "crash" => kill()
+      "power failure" => power_loss()
+      else => send_sigterm()
+    }
+
+    set_disk_fault(:ok)
+    start([])
+    reconnect()
+    expect 0 < listed("NEXT 99").size < long_count
+    expect museum(long_scan(2)) == "OK"
+    expect museum("STATUS moa") == "OK complete 2 0 {long_count} {due}"
+    expect files_in("moa@2") == List.filled(long_count, "bone")
+    expect reports() == ["COMPLETE 1 moa 1 on-time", "COMPLETE 2 moa 2 on-time"]
   })
 }
 
