@@ -1,7 +1,9 @@
 // What the scenes share: the real main on a simulated network, disk and clock, and its clients.
 // A scene starts on 2027-03-01, just after 09:00 UTC.
 import codec
+import io
 import sha256
+import system
 import server/scenarios { close, main_host, read_file, write_bytes }
 import ./main
 
@@ -104,4 +106,9 @@ pub fn files_in(folder: Str) -> List<Text> {
     .filter(path => path.starts_with("archive/{folder}/"))
     .sorted()
     .map(path => read_file(path) else panic("it was listed"))
+}
+
+// Deletes a folder on the server's disk, with all that's in it.
+pub fn remove_tree(folder: Str) {
+  main_host().run_function(() => io.remove_tree(system.any_path(folder)) catch e { panic("{e}") })
 }

@@ -18,6 +18,7 @@ pub data Scan { specimen: Name, number: Int, due: Int, contents: List<Content> }
 
 pub type Step =
   | scan(Scan)
+  | blocked_scan(Scan, PieceId)  // That piece's file can't be saved during this request.
   | offer(drive: Name, capacity: Int, courier: Int)
   | plan
   | rescue(rate: Int)
@@ -56,6 +57,8 @@ pub type Model {
   pieces: List<Piece> = [],
   drives: List<Drive> = [],
   files: Map<PieceId, Content> = Map(),  // The archive, which has older scans too.
+  // The older scan's pieces that each rescan may keep, until it has been answered OK.
+  unfinished: Map<Name, List<PieceId>> = Map(),
 }
 
 pub fn Model.new() -> Model { Model {} }
@@ -65,7 +68,8 @@ pub fn words(id: PieceId) -> Text { "{id.specimen} {id.scan} {id.index}" }
 // Takes the step, and returns the server's last reply to it.
 pub fn Model.reply(edit self, step: Step) -> Text {
   match step {
-    :scan(scan) => @announce(scan)
+    :scan(scan) => @announce(scan, none)
+    :blocked_scan(scan, blocked) => @announce(scan, blocked)
     :offer(name, capacity, courier) => @offer(Drive { name, capacity, courier })
     :plan => @plan()
     :rescue(rate) => @rescue(rate)
@@ -90,28 +94,48 @@ pub fn Model.content(self, id: PieceId) -> Content? {
   scan.contents.get(id.index)
 }
 
-fn Model.announce(edit self, scan: Scan) -> Text {
+fn Model.announce(edit self, scan: Scan, blocked: PieceId?) -> Text {
   var why = "planned"
   if @newest(scan.specimen) is some(known) {
     if scan.number < known.number { return "ERR stale" }
     if scan.number == known.number {
-      return if scan == known { "OK" } else { "ERR conflict" }
+      return if scan == known { @keep(scan, blocked) } else { "ERR conflict" }
     }
 
     why = "rescanned"
   }
 
-  kept = @unchanged(scan).filter(piece => piece.is_here and @has_intact_file(piece.id))
+  @unfinished[scan.specimen] = @keepable(scan)
   @scans.push(scan)
   @pieces.retain(piece => piece.id.specimen != scan.specimen)
   for index, content in scan.contents {
     id = PieceId { specimen: scan.specimen, scan: scan.number, index }
-    is_here = kept.any(older => older.id.index == index)
-    if is_here { @files[id] = content }
-    @pieces.push(Piece { id, size: content.size, due: scan.due, why, is_here })
+    @pieces.push(Piece { id, size: content.size, due: scan.due, why })
   }
 
-  if @has_all_of(scan.specimen) { @report(scan.specimen) }
+  @keep(scan, blocked)
+}
+
+fn Model.keepable(self, scan: Scan) -> List<PieceId> {
+  if @newest(scan.specimen) == scan { return @unfinished.get(scan.specimen) else [] }
+  @unchanged(scan).filter(piece => piece.is_here).map(piece => piece.id)
+}
+
+fn Model.keep(edit self, scan: Scan, blocked: PieceId?) -> Text {
+  for older in @keepable(scan) {
+    if @has_all_of(scan.specimen) { break }
+
+    (id, content) = (PieceId { ..older, scan: scan.number }, scan.contents[older.index])
+    is_here = @pieces.any(piece => piece.id == id and piece.is_here)
+    if is_here and @files.get(id)?.size == content.size { continue }
+    if not @has_intact_file(older) { continue }
+    if id == blocked { return "ERR down" }
+
+    @files[id] = content
+    _ = @receive(id, true)
+  }
+
+  _ = @unfinished.swap_remove(scan.specimen)
   "OK"
 }
 
@@ -519,6 +543,39 @@ pub fn Model.draw_rushed_step(self, edit rng: random.Rng) -> Step {
   }
 }
 
+// Makes up a step in a troubled time, when rescans are cut short, and much happens before they're
+// repeated.
+pub fn Model.draw_troubled_step(self, edit rng: random.Rng) -> Step {
+  known = @newest("a") else {
+    contents = @draw_contents("a", [1800; 4], edit rng)
+    return :scan(Scan { specimen: "a", number: 1, due: hour, contents })
+  }
+
+  match rng.below(12) {
+    0..=3 if rng.choice(@queue()) is some(piece) => :put(piece.id, is_intact: true)
+    4..=5 => @draw_block(known, edit rng)
+    6 if rng.choice(@keepable(known)) is some(older) =>
+      :damage(if rng.below(3) == 0 { older } else { PieceId { ..older, scan: known.number } }, none)
+    0..=8 if @keepable(known).is_empty() => {
+      var newer = Scan { ..known, number: known.number + 1 }
+      if rng.below(2) == 0 and newer.contents.size > 1 {
+        newer.contents[1] = Content { label: "{@scans.size} 1", size: 1800 }
+      }
+
+      @draw_block(newer, edit rng)
+    }
+    else => @draw_step(edit rng)
+  }
+}
+
+// Usually puts something in the way of a file that this SCAN would save.
+fn Model.draw_block(self, scan: Scan, edit rng: random.Rng) -> Step {
+  older = rng.choice(@keepable(scan)) else return :scan(scan)
+  id = PieceId { ..older, scan: scan.number }
+  if rng.below(4) == 0 or @files.has(id) or not @has_intact_file(older) { return :scan(scan) }
+  :blocked_scan(scan, id)
+}
+
 // Now and then, lets some whole hours go by.
 pub fn Model.pass_time(edit self, edit rng: random.Rng) {
   if rng.below(8) == 0 { @now += hour * [1, 1, 2, 24][rng.below(4)] }
@@ -607,4 +664,29 @@ test "a few rushed histories are enough to rescue some specimens, and to leave o
   }
 
   expect outcomes.size == 6
+}
+
+test "a few troubled histories are enough to meet all that can befall an unfinished rescan" {
+  var outcomes = Set<Text>()
+  for seed in 0..20 {
+    var rng = random.new(u64(seed)), model = Model()
+    for _ in 0..60 {
+      (step, before) = (model.draw_troubled_step(edit rng), copy model)
+      reply = model.reply(step)
+      :scan(scan) | :blocked_scan(scan, _) = step else continue
+      for older in before.unfinished.get(scan.specimen) else [] {
+        id = PieceId { ..older, scan: scan.number }
+        outcomes.add(match before.pieces.first_where(piece => piece.id == id) {
+          _ if reply != "OK" => if reply == "ERR down" { "cut short again" } else { "refused" }
+          none => "replaced"
+          _ if before.has_all_of(scan.specimen) => "complete"
+          some(piece) if piece.is_here => if before.files.has(id) { "kept" } else { "deleted" }
+          _ => if before.has_intact_file(older) { "missing" } else { "gone" }
+        })
+      }
+    }
+  }
+
+  expect outcomes.keys().sorted()
+    == ["complete", "cut short again", "deleted", "gone", "kept", "missing", "refused", "replaced"]
 }

@@ -2,7 +2,9 @@
 import random
 import time
 import server/scenarios { kill, move_clock, power_loss, read_file, remove_file, start, write_file }
-import ./clients { connect, desk, listed, museum, reconnect, send, send_bytes, with_server }
+import ./clients {
+  connect, desk, listed, museum, reconnect, remove_tree, send, send_bytes, with_server,
+}
 import ./model { Model, Step, moment, words }
 import ./terms { PieceId }
 
@@ -23,6 +25,12 @@ fn send_step(step: Step, model: Model) -> Text {
     :scan(scan) => {
       (due, pieces) = (time.format(moment(scan.due)), scan.contents.map(content => content.text()))
       museum(clients.scan(scan.specimen, scan.number, due, pieces.map(piece => piece[..])))
+    }
+    :blocked_scan(scan, blocked) => {
+      write_file("{path_of(blocked)}/in-the-way", "")
+      reply = send_step(:scan(scan), model)
+      remove_tree(path_of(blocked))
+      reply
     }
     :offer(name, capacity, courier) => museum("DRIVE {name} {capacity} {courier}")
     :plan => museum("PLAN 1")
@@ -70,6 +78,7 @@ fn check_history(seed: u64, steps: Int, draw: fn(Model, edit random.Rng) -> Step
       reply = send_step(step, expected)
       if reply == "OK complete" { expect_whole_files(step) }
       expect reply == expected.reply(step)
+      if reply == "ERR down" { reconnect() }
 
       if rng.below(6) == 0 {
         if rng.below(3) == 0 { kill() } else { power_loss() }
@@ -102,4 +111,9 @@ test "the server gives the model's replies, and keeps all that it confirmed" (se
 test "the same goes for a rush, with many specimens to rescue" (seed: u64) {
   set_time_limit(120s)
   check_history(seed, 40, (model, edit rng) => model.draw_rushed_step(edit rng))
+}
+
+test "the same goes for a troubled time, when rescans are cut short and repeated" (seed: u64) {
+  set_time_limit(120s)
+  check_history(seed, 60, (model, edit rng) => model.draw_troubled_step(edit rng))
 }

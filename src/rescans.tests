@@ -5,8 +5,8 @@ import server/scenarios {
   write_bytes, write_file,
 }
 import ./clients {
-  connect, desk, due, files_in, listed, museum, offer, reconnect, reports, scan, send, send_bytes,
-  unload, upload, upload_trex, with_server,
+  connect, desk, due, files_in, listed, museum, offer, reconnect, remove_tree, reports, scan, send,
+  send_bytes, unload, upload, upload_trex, with_server,
 }
 
 with scenarios
@@ -317,14 +317,19 @@ test "whatever fails during a rescan, each kept piece has its file, and the olde
     unread = since.log_lines().count(line => line.contains("can't read an older scan's file"))
     if reply == "OK" { expect listed("NEXT 9").size == unread }
 
+    // However far it got, an OK is leave to delete the older folder.
     expect museum(same_trex(2)) == "OK"
+    expect files_in("trex@1") == bones
+    remove_tree("archive/trex@1")
+    expect listed("NEXT 9").size <= unread
+
     for index, line in listed("ROUTES trex") {
       if line.ends_with(" received") { continue }
       expect line.ends_with(" wire rescanned")
       expect upload("trex 2 {index}", bones[index]) is "OK received" | "OK complete"
     }
 
-    expect files_in("trex@1") == bones and files_in("trex@2") == bones
+    expect files_in("trex@2") == bones
     expect reports() == ["COMPLETE 1 trex 1 on-time", "COMPLETE 2 trex 2 on-time"]
   })
 }
