@@ -28,6 +28,7 @@ There are none.
 14. A piece whose size or checksum has changed is never kept.
 15. A rescan never alters or removes an older scan's files.
 16. A server with no scan on record never starts on an archive that has scans.
+17. Once a rescan is answered `OK`, deleting the older folder loses no piece that it could have kept.
 
 ## Other rules
 - Redirected, rescued and rescanned pieces go first only among equal due dates, and never ahead of a
@@ -81,8 +82,10 @@ There are none.
 - One specimen's SCANs take turns. So a repeat, or a newer scan, waits for a rescan that's under way.
 - A rescan that can't save a kept piece gets `ERR down`, and is cut short there. The scan stays
   announced. An older file that can't be read only costs its own piece, and the reply is `OK`.
-- Repeating a SCAN or a DRIVE changes nothing, and one with different details gets `ERR conflict`,
-  whatever the drive's stage. So a due date can only be moved by a rescan. Each trip needs a new
-  name for its drive.
+- A repeat of an unfinished rescan also copies a received piece again if its new file is absent or
+  has another size, unless the scan is complete.
+- Repeating a DRIVE, or a SCAN that's finished, changes nothing. One with different details gets
+  `ERR conflict`, whatever the drive's stage. So a due date can only be moved by a rescan. Each trip
+  needs a new name for its drive.
 - NEXT reserves nothing, so several uploaders have to divide its list among themselves.
 - A client has 30 seconds to sign in, and may then be silent for 10 minutes, or forever in a WATCH.

@@ -93,22 +93,27 @@ fn matches(hash: Sha256, checksum: Checksum) -> Bool {
 // Evidence of what was in a scan's folder: the size of each piece's file, or none if it had none.
 pub check Inventory { pub specimen: Name, pub scan: ScanNumber, pub sizes: List<Int?> }
 
-// Fails if the disk can't say whether a file is there, since that doesn't make it lost.
 pub fn take_inventory(
   archive: Path,
   specimen: Name,
   scan: ScanNumber,
   count: PieceCount,
 ) -> Inventory {
-  folder = folder_of(archive, specimen, scan)
   var sizes = List<Int?>()
   for index in 0..count {
-    if not tasks.yield_now() { fail io.Error { path: folder.display(), reason: :canceled } }
-    found = io.stat(file_in(folder, index))
-    sizes.push(if found is some(file) and file.kind is :file { file.size } else { none })
+    sizes.push(file_size(archive, PieceId { specimen, scan, index }))
   }
 
   Inventory { specimen, scan, sizes }
+}
+
+// It's none if the piece has no file. Fails if the disk can't say, since that doesn't make it lost.
+pub fn file_size(archive: Path, id: PieceId) -> Int? {
+  folder = folder_of(archive, id.specimen, id.scan)
+  if not tasks.yield_now() { fail io.Error { path: folder.display(), reason: :canceled } }
+
+  found = try io.stat(file_in(folder, id.index))
+  if found.kind is :file { found.size } else { none }
 }
 
 pub fn Inventory.covers(self, id: PieceId) -> Bool {

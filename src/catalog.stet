@@ -5,8 +5,8 @@ import ./counting {
 }
 import ./pieces { Piece }
 import ./refusal { Refusal }
-import ./state { Completion, Specimen, State, max_pieces }
-import ./terms { Checksum, Name, PieceCount, PieceId, ScanNumber }
+import ./state { Completion, Rescan, Specimen, State, max_pieces }
+import ./terms { Checksum, Name, PieceCount, PieceId, PieceIndex, ScanNumber }
 import ./validity { has_newest_pieces, is_valid }
 
 // Records a specimen's first scan, or a newer one. Announcing the same scan again changes nothing.
@@ -41,6 +41,27 @@ pub fn announce(
     }
   }
 
+  // **A piece whose size or checksum has changed is never kept,** nor one that wasn't received.
+  // Every other piece of the scan that it replaces is put on record, to be kept.
+  claim if succeeds
+      and has_newest_pieces(old state)
+      and (old state).specimens.row(name) is some(known)
+      and known.scan < scan {
+    every id: PieceId {
+      if id.specimen == name {
+        is_to_be_kept(state, id) == is_keepable(old state, id, checksums)
+      }
+    }
+  }
+
+  // A repeat leaves that as it is, and so does any other specimen's scan.
+  claim if (old state).specimens.row(name)?.scan == scan { identical(state, old state) }
+  claim every other: Name {
+    if other != name {
+      state.unfinished_rescans.row(other) == (old state).unfinished_rescans.row(other)
+    }
+  }
+
   claim if succeeds and is_valid(old state) { is_valid(state) }
   claim if succeeds and is_valid(old state) { counts_follow_pieces(old state, state) }
 
@@ -53,6 +74,13 @@ pub fn announce(
       is_repeat = due == known.due and known_pieces.map(piece => piece.checksum) == checksums
       if not is_repeat { fail Refusal.conflict }
       return
+    }
+
+    unchanged = keepable(state, name, known, checksums)
+    if unchanged.is_empty() {
+      state.unfinished_rescans.remove(name)
+    } else {
+      state.unfinished_rescans.put(name, Rescan { older: known.scan, unchanged })
     }
 
     remove_pieces(edit state, name, known)
@@ -137,45 +165,36 @@ spec fn has_added(
     }
 }
 
-// Returns the received pieces that this scan has unchanged, in order. Ask before announcing it,
-// which forgets them. There are none unless it's a rescan.
-pub fn keepable(state: State, name: Name, scan: ScanNumber, checksums: [Checksum]) -> List<Piece> {
-  // **A piece whose size or checksum has changed is never kept,** nor one that wasn't received.
-  claim if has_newest_pieces(state) {
-    every piece in result {
-      state.pieces.row(piece.id) == piece and is_keepable(piece, name, scan, checksums)
-    }
+// Returns the indexes of the known scan's received pieces that have these checksums, in order.
+fn keepable(state: State, name: Name, known: Specimen, checksums: [Checksum]) -> List<PieceIndex> {
+  claim every index: PieceIndex {
+    result.has(index)
+      == (index < known.piece_count
+        and is_keepable(state, PieceId { specimen: name, scan: known.scan, index }, checksums))
   }
 
-  // No other piece is left out.
-  claim if has_newest_pieces(state) {
-    every id: PieceId {
-      if state.pieces.row(id) is some(piece) and is_keepable(piece, name, scan, checksums) {
-        result.has(piece)
-      }
-    }
-  }
-
-  known = state.specimens.get(name) else return []
-  if scan <= known.scan { return [] }
-
-  var found = List<Piece>()
+  var found = List<PieceIndex>()
   for index in 0..min(known.piece_count, checksums.size) {
     id = PieceId { specimen: name, scan: known.scan, index }
     piece = state.pieces.get(id) else panic("a specimen's newest scan has all of its pieces")
-    if not piece.is_missing() and piece.checksum == checksums[index] { found.push(piece) }
+    if not piece.is_missing() and piece.checksum == checksums[index] { found.push(index) }
   }
 
   found
 }
 
-spec fn is_keepable(piece: Piece, name: Name, scan: ScanNumber, checksums: [Checksum]) -> Bool {
-  piece.id.specimen == name
-    and piece.id.scan < scan
+spec fn is_keepable(state: State, id: PieceId, checksums: [Checksum]) -> Bool {
+  state.pieces.row(id) is some(piece)
     and piece.place is :received
-    and checksums.get(piece.id.index) is some(announced)
+    and checksums.get(id.index) is some(announced)
     and announced.size == piece.checksum.size
     and announced.sha256 == piece.checksum.sha256
+}
+
+spec fn is_to_be_kept(state: State, older: PieceId) -> Bool {
+  state.unfinished_rescans.row(older.specimen) is some(rescan)
+    and rescan.older == older.scan
+    and rescan.unchanged.has(older.index)
 }
 
 // What a verified piece turned out to be. `complete` is for the one that its scan was waiting for.

@@ -40,19 +40,19 @@ fn announce(edit state: State, scan: Scan, now: Moment) -> Text {
     Checksum { size: content.size, sha256: sha256.sha256(content.text()) }
   })
 
-  unchanged = catalog.keepable(state, scan.specimen, scan.number, checksums)
   reply = checked(edit state, now, (edit draft) => {
     catalog.announce(edit draft, scan.specimen, scan.number, moment(scan.due), checksums)
     "OK"
   })
 
-  for older in unchanged {
-    id = PieceId { ..older.id, scan: scan.number }
+  rescan = state.unfinished_rescans.get(scan.specimen) else return reply
+  for index in rescan.unchanged {
+    id = PieceId { specimen: scan.specimen, scan: scan.number, index }
     verified = archive.copy_from(
       "archive",
-      older.id.scan,
+      rescan.older,
       id,
-      older.checksum,
+      checksums[index],
     ) catch Refusal(:corrupt) {
       continue
     }
@@ -60,6 +60,7 @@ fn announce(edit state: State, scan: Scan, now: Moment) -> Text {
     _ = checked(edit state, now, (edit draft) => record(edit draft, verified, now))
   }
 
+  state.unfinished_rescans.remove(scan.specimen)
   reply
 }
 

@@ -253,8 +253,54 @@ test "a rescan that can't save a copy says so, and leaves the piece on the wire"
     expect museum(same_trex(2)) == "ERR down"
 
     reconnect()
-    expect museum(same_trex(2)) == "OK"
+    expect museum(same_trex(2)) == "ERR down"
+    reconnect()
     expect listed("NEXT 9") == ["trex 2 1 5 wire rescanned", "trex 2 2 4 wire rescanned"]
+  })
+}
+
+// Leaves a rescan of trex unfinished, with just `skull` kept.
+fn cut_short(request: Str) {
+  upload_trex()
+  write_file("archive/trex@2/0002/in-the-way", "")
+  expect museum(request) == "ERR down"
+  remove_tree("archive/trex@2/0002")
+  reconnect()
+  expect files_in("trex@2") == ["skull"]
+}
+
+test "a repeat copies a kept piece again if its file has gone, as when a full disk was cleared" {
+  with_server(() => {
+    cut_short(rescan_trex(2))
+    remove_tree("archive/trex@2")
+    expect museum(rescan_trex(2)) == "OK"
+    remove_tree("archive/trex@1")
+    expect upload("trex 2 1", "ribs") == "OK complete"
+    expect files_in("trex@2") == ["skull", "ribs", "tail"]
+  })
+}
+
+test "a repeat doesn't bring back a scan that uploads completed, and that was then moved away" {
+  with_server(() => {
+    cut_short(rescan_trex(2))
+    expect upload("trex 2 1", "ribs") == "OK received"
+      and upload("trex 2 2", "tail") == "OK complete"
+    remove_tree("archive/trex@2")
+    expect museum(rescan_trex(2)) == "OK"
+    expect files_in("trex@2") == []
+  })
+}
+
+test "a newer scan keeps only what an unfinished rescan had kept, and ends that rescan" {
+  with_server(() => {
+    cut_short(rescan_trex(2))
+    first = each("skull", "beak")
+    for _ in 0..2 {
+      expect museum(scan("trex", 3, due, [first, "ribs", "tail"])) == "OK"
+    }
+
+    expect museum(rescan_trex(2)) == "ERR stale"
+    expect files_in("trex@3") == if first == "skull" { ["skull"] } else { [] }
   })
 }
 
@@ -284,11 +330,13 @@ test "a repeat finishes a rescan that got ERR down, with the same checks, and th
 test "a repeat finishes a rescan that a crash, a power failure or a shutdown cut short" {
   with_server(() => {
     begin_long_rescan()
-    set_disk_fault(:slow(200ms))
     match each("crash", "power failure", "shutdown") {
       "crash" => kill()
       "power failure" => power_loss()
-      else => send_sigterm()
+      else => {
+        set_disk_fault(:slow(200ms))  // or it would finish while the server was stopping
+        send_sigterm()
+      }
     }
 
     set_disk_fault(:ok)

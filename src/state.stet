@@ -5,7 +5,7 @@ import ./changes
 import ./drives { Drive }
 import ./pieces { Piece, Turn }
 import ./refusal { Refusal }
-import ./terms { Name, PieceCount, PieceId, PieceSize, ScanNumber }
+import ./terms { Name, PieceCount, PieceId, PieceIndex, PieceSize, ScanNumber }
 import ./validity { is_valid }
 
 // With pieces of the largest size, that's nearly a pebibyte.
@@ -14,6 +14,9 @@ pub const max_drives = 10_000
 
 // A specimen's newest scan.
 pub data Specimen { scan: ScanNumber, due: Moment, piece_count: PieceCount, missing_count: Size }
+
+// The pieces that a specimen's newest scan may keep from the scan that it replaced.
+pub data Rescan { older: ScanNumber, unchanged: List<PieceIndex> }
 
 // One line of a drive's packing list. It stays there whatever becomes of the piece.
 pub data Cargo { drive: Name, size: PieceSize }
@@ -39,6 +42,8 @@ pub type State {
   pub specimens: store.Table<Name, Specimen> = store.Table(),
   // Only the pieces of each specimen's newest scan.
   pub pieces: store.Table<PieceId, Piece, store.InMemory, PieceIndexes> = store.Table(),
+  // Only those that have pieces to keep, and haven't been through them all.
+  pub unfinished_rescans: store.Table<Name, Rescan> = store.Table(),
   pub drives: store.Table<Name, Drive> = store.Table(),
   pub cargo: store.Table<(Name, PieceId), Cargo> = store.Table(),
   // These are numbered from 1, with no gaps.

@@ -20,7 +20,7 @@ import ./refusal { Refusal }
 import ./rescue { Tally }
 import ./roles
 import ./shipments
-import ./state { database }
+import ./state { Rescan, database }
 import ./terms { Checksum, Name, PieceId, ScanNumber, WireRate }
 
 const max_line_size = 512
@@ -172,29 +172,44 @@ fn announce(
   claim before archive.save(_, id, _, _) { id.scan == scan }
 
   slots.run_when_free("scan {specimen}", () => 1, forever, () => {
-    unchanged = database.change(rules.no_caller(), (state, _) => {
-      keepable = catalog.keepable(state, specimen, scan, checksums)
+    unfinished = database.change(rules.no_caller(), (state, _) => {
       catalog.announce(edit state, specimen, scan, due, checksums)
-      keepable
+      state.unfinished_rescans.get(specimen)
     })
 
-    for older in unchanged { keep_piece(older, scan, archive_folder) }
+    if unfinished is some(rescan) { finish_rescan(specimen, scan, rescan, archive_folder) }
     "OK"
   })
 }
 
-// Receives the scan's piece from the older one's file. If that's no good, the piece stays missing.
-fn keep_piece(older: Piece, scan: ScanNumber, archive_folder: Path) {
-  id = PieceId { ..older.id, scan }
-  if not database.state().piece(id).is_missing() { return }  // A client has sent it meanwhile.
+// If this is cut short, the rescan stays on record, and a repeat goes through it again.
+fn finish_rescan(specimen: Name, scan: ScanNumber, rescan: Rescan, archive_folder: Path) {
+  for index in rescan.unchanged {
+    keep_piece(PieceId { specimen, scan, index }, rescan.older, archive_folder)
+  }
 
-  verified = archive.copy_from(
-    archive_folder, older.id.scan, id, older.checksum,
-  ) catch Refusal(:corrupt) {
+  database.change(rules.no_caller(), (state, _) => state.unfinished_rescans.remove(specimen))
+}
+
+// Receives a piece from the older scan's file. If that's no good, the piece stays as it was.
+fn keep_piece(id: PieceId, older: ScanNumber, archive_folder: Path) {
+  if not needs_copy(id, archive_folder) { return }
+
+  checksum = database.state().piece(id).checksum
+  verified = archive.copy_from(archive_folder, older, id, checksum) catch Refusal(:corrupt) {
     return
   }
 
   _ = finish_piece(verified, none, archive_folder)
+}
+
+// A client may have sent the piece, or an earlier try kept it. But if that file has gone since, the
+// older one is the last copy. A complete scan's files may be moved away.
+fn needs_copy(id: PieceId, archive_folder: Path) -> Bool {
+  piece = database.state().piece(id)
+  if piece.is_missing() { return true }
+  if database.state().is_complete(id.specimen, id.scan) { return false }
+  archive.file_size(archive_folder, id) != piece.checksum.size
 }
 
 // The client waits for SEND, so the network is never spent on a piece that isn't wanted.
