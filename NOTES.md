@@ -81,7 +81,8 @@ There are none.
   still kept, and stays on its drive's list.
 - One specimen's SCANs take turns. So a repeat, or a newer scan, waits for a rescan that's under way.
 - A rescan that can't save a kept piece gets `ERR down`, and is cut short there. The scan stays
-  announced. An older file that can't be read only costs its own piece, and the reply is `OK`.
+  announced. An older file that can't be read only costs its own piece, and the reply is `OK`. But
+  if another try might read it, as when the server has too many files open, that's `ERR down` too.
 - A repeat of an unfinished rescan also copies a received piece again if its new file is absent or
   has another size, unless the scan is complete.
 - Repeating a DRIVE, or a SCAN that's finished, changes nothing. One with different details gets

@@ -69,12 +69,12 @@ pub fn copy_from(archive: Path, older: ScanNumber, id: PieceId, checksum: Checks
 }
 
 // Reading blocks the core, so other clients get a turn first. A file that can't be read only costs
-// its own piece, unlike a failure to save.
+// its own piece, unless another try might read it.
 fn read_older<T: Owned>(source: Path, read: fn() -> T? fails io.Error) -> T {
   if not tasks.yield_now() { fail io.Error { path: source.display(), reason: :canceled } }
 
   found = read() catch failure {
-    if failure.reason is :canceled { fail failure }
+    if failure.reason is :canceled or failure.reason.is_transient() { fail failure }
     Log.line("can't read an older scan's file: {failure}")
     none
   }

@@ -62,3 +62,10 @@ test "a copy that can't be saved is a failure" {
   expect is_copied("skull") fails io.Error { reason: :full, .. }
   expect not io.exists(newer)
 }
+
+test "a file that could be read on another try isn't given up" {
+  save_older("skull")
+  Disk.read_at.answer_next(:failed(each(:too_many, :busy)))
+  expect is_copied("skull") fails io.Error { .. }
+  expect is_copied("skull")
+}
