@@ -36,16 +36,20 @@ pub fn sign_in(role: Str) -> Connection {
 
 // Starts the server, runs `session` as the museum and the desk, and stops it.
 pub fn with_server<E>(session: fn(edit Connection, edit Connection) fails E) {
+  server = start_server()
+  var museum = sign_in("museum"), desk = sign_in("desk")
+  session(edit museum, edit desk)
+  if exec.stop(server, :term, 60s) is not :exited(0) { panic("the server didn't stop cleanly") }
+}
+
+pub fn start_server() -> exec.Child {
   program = Env.get("PROGRAM") else panic("PROGRAM isn't set")
   command = exec.any_program(program, ["--listen", "127.0.0.1:{server_port()}"])
   tokens = exec.EnvVar { name: "TOKENS", value: "museum:museum-{token},desk:desk-{token}" }
   options = exec.Start { output: :pipe, error: :inherit, settings: [tokens] }
   :started(server) = exec.start(command, options) else panic("the server didn't start")
   if Exec.stream(server, :output)?.next() is none { panic("the server didn't start") }
-
-  var museum = sign_in("museum"), desk = sign_in("desk")
-  session(edit museum, edit desk)
-  if exec.stop(server, :term, 60s) is not :exited(0) { panic("the server didn't stop cleanly") }
+  server
 }
 
 pub fn timed<E>(what: Str, work: fn() fails E) { _ = time_of(what, work) }

@@ -1,0 +1,58 @@
+// Kills the built server partway through a rescan of 3,000 pieces, and has a repeat finish it.
+import codec
+import exec
+import io
+import sha256
+import server/listener { Connection }
+import ./sessions { ask, check_reply, reply_line, sign_in, start_server, with_server }
+
+const count = 3_000
+const due = "2099-01-01T00:00:00.000Z"
+
+fn scan(number: Int) -> Text {
+  lines = List.filled_by(count, index => "\n4 {codec.hex(sha256.sha256(index.zero_pad(4)))}")
+  "SCAN trex {number} {due} {count}{lines.join("")}"
+}
+
+fn is_partly_kept(edit desk: Connection) -> Bool {
+  desk.send("STATUS trex\n")
+  status = reply_line(edit desk)
+  if status.starts_with("OK complete 2 ") { panic("the rescan finished before it was killed") }
+  status.starts_with("OK incomplete 2 ") and not status.starts_with("OK incomplete 2 {count} ")
+}
+
+fn kill_during_rescan() {
+  server = start_server()
+  var museum = sign_in("museum"), desk = sign_in("desk")
+  ask(edit museum, scan(1), "OK")
+  for index in 0..count {
+    ask(edit museum, "PUT trex 1 {index}", "SEND 4")
+    museum.send(index.zero_pad(4))
+    check_reply(edit museum, if index < count - 1 { "OK received" } else { "OK complete" })
+  }
+
+  museum.send("{scan(2)}\n")
+  while not is_partly_kept(edit desk) {}
+  _ = exec.stop(server, :kill, 60s)
+}
+
+fn main() {
+  kill_during_rescan()
+  with_server((edit museum, edit desk) => {
+    if not is_partly_kept(edit desk) { panic("what had been kept was forgotten") }
+    ask(edit museum, scan(2), "OK")
+    ask(edit museum, "STATUS trex", "OK complete 2 0 {count} {due}")
+
+    io.remove_tree("archive/trex@1")
+    for index in 0..count {
+      name = index.zero_pad(4)
+      if io.read_text("archive/trex@2/{name}") != name { panic("piece {index} is wrong") }
+    }
+
+    ask(edit museum, "WATCH 3", "ERR unknown")
+    ask(edit desk, "WATCH 0", "OK")
+    for n in 1..=2 {
+      if not reply_line(edit desk).starts_with("COMPLETE {n} trex {n} ") { panic("wrong report") }
+    }
+  })
+}
