@@ -112,3 +112,11 @@ pub fn files_in(folder: Str) -> List<Text> {
 pub fn remove_tree(folder: Str) {
   main_host().run_function(() => io.remove_tree(system.any_path(folder)) catch e { panic("{e}") })
 }
+
+pub fn rename(from: Str, to: Str) {
+  main_host().run_function(() => {
+    io.rename(system.any_path(from), system.any_path(to)) catch e { panic("{e}") }
+  })
+}
+
+pub fn has_folder(path: Str) -> Bool { main_host().edit_disk((edit disk) => disk.is_folder(path)) }

@@ -1,7 +1,9 @@
 // Scenes about starting with records and an archive that may not belong together.
 import random
 import server/scenarios { main_host, send_sigterm, start, start_command, write_file }
-import ./clients { due, files_in, museum, reconnect, scan, upload, upload_trex, with_server }
+import ./clients {
+  due, files_in, has_folder, museum, reconnect, rename, scan, upload, upload_trex, with_server,
+}
 
 with scenarios
 
@@ -45,6 +47,26 @@ test "a server with no records starts on an archive that has no scans" {
     send_sigterm()
     for path in ["lost+found/1", "notes.txt"] { write_file("archive/{path}", "") }
     expect not is_refused("new")
+  })
+}
+
+test "a missing archive is refused and isn't made again, but an empty one is accepted" {
+  with_server(() => {
+    upload_trex(2)
+    send_sigterm()
+    rename("archive", "aside")
+    expect is_refused("data") and not has_folder("archive")
+
+    rename("aside", "archive")
+    start([])
+    reconnect()
+    expect upload("trex 1 2", "tail") == "OK complete"
+
+    send_sigterm()
+    rename("archive/trex@1", "trex@1")
+    start([])
+    reconnect()
+    expect museum("STATUS trex") == "OK complete 1 0 3 {due}"
   })
 }
 
