@@ -1,7 +1,9 @@
 // Scenes about folders that go while the server is running.
-import server/scenarios
+import tasks
+import server/scenarios { set_disk_fault, wait }
 import ./clients {
-  due, has_folder, listed, museum, reconnect, rename, scan, upload, upload_trex, with_server,
+  desk, due, files_in, has_folder, listed, museum, offer, reconnect, remove_tree, rename, scan,
+  send, send_bytes, upload, upload_trex, with_server,
 }
 
 with scenarios
@@ -23,5 +25,62 @@ test "while the archive is away, an upload and a rescan get ERR down, and nothin
     reconnect()
     expect museum(rescan) == "OK"
     expect listed("NEXT 10") == ["trex 2 2 4 wire rescanned"]
+  })
+}
+
+// Puts trex's missing pieces on a drive that the desk has.
+fn deliver_van() {
+  expect museum("DRIVE van 100 1") == "OK" and museum("PLAN 1").starts_with("OK")
+  expect desk("ARRIVE van") == "OK"
+}
+
+test "a piece isn't received if the archive goes while it's being sent" {
+  with_server(() => {
+    index = each(1, 2)  // The last piece is checked differently.
+    upload_trex(index)
+    deliver_van()
+    (role, verb) = each(("museum", "PUT"), ("desk", "READ van"))
+    (routes, bone) = (listed("ROUTES trex"), ["skull", "spine", "tail"][index])
+    expect send(role, "{verb} trex 1 {index}") == "SEND {bone.size}"
+
+    if each(true, false) { rename("archive", "aside") } else { remove_tree("archive") }
+    expect send_bytes(role, bone) == "ERR down" and not has_folder("archive")
+    reconnect()
+    expect listed("ROUTES trex") == routes
+  })
+}
+
+// Each sync takes 20 ms, so the archive goes between every two of them.
+test "whenever the archive goes during a request, none is made, and another try loses nothing" {
+  with_server(() => {
+    upload_trex(2)
+    is_rescan = each(false, true)
+    if is_rescan { expect upload("trex 1 2", "tail") == "OK complete" }
+    request: Text = if is_rescan {
+      scan("trex", 2, due, ["skull", "spine", "tail"])
+    } else {
+      "PUT trex 1 2"
+    }
+
+    set_disk_fault(:slow(20ms))
+    delay = 20ms * each(0..20) + 10ms
+    (reply, _) = tasks.all(
+      () => offer("museum", request, "tail"),
+      () => {
+        _ = tasks.sleep(delay)
+        rename("archive", "aside")
+      },
+    )
+
+    wait(1s)
+    expect not has_folder("archive")
+    rename("aside", "archive")
+    reconnect()
+    expect not museum("ROUTES trex").contains("lost")
+
+    if is_down(reply) { expect offer("museum", request, "tail").starts_with("OK") }
+    number = if is_rescan { 2 } else { 1 }
+    expect museum("STATUS trex") == "OK complete {number} 0 3 {due}"
+    expect files_in("trex@{number}") == ["skull", "spine", "tail"]
   })
 }

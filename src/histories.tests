@@ -83,7 +83,7 @@ fn record(edit state: State, verified: Verified, now: Moment) -> Text {
 fn apply(edit state: State, step: Step, model: Model, now: Moment, edit rng: random.Rng) -> Text {
   match step {
     :scan(_) => panic("a scan is several changes, which `announce` makes")
-    :blocked_scan(..) => panic("only the whole server goes through troubled times")
+    :blocked_scan(..) | :move_archive => panic("only the whole server goes through troubled times")
     :offer(name, capacity, courier) => packing.offer(edit state, name, capacity, courier)
     :plan => {
       var plan = Progress {}

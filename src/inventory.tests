@@ -33,3 +33,8 @@ test "a file that can't be looked up is neither found nor lost" {
   Fs.denied.push("archive/trex@1/0000")
   expect archive.take_inventory("archive", "trex", 1, 2) fails io.Error { reason: :denied, .. }
 }
+
+test "files aren't lost because the whole archive has gone" {
+  if each(false, true) { io.save("archive", "not a folder") }
+  expect archive.take_inventory("archive", "trex", 1, 2) fails io.Error { .. }
+}

@@ -16,6 +16,10 @@ import ./roles
 import ./state { database }
 import ./talk
 
+// **A running server never makes the archive's folder.** This call makes every folder on its path,
+// so it's only for starting up.
+claim never uses io.make_folders except [prepare_archive, saved_state.Database.open]
+
 data Options is cli.Cli {
   listen: net.Address,  // where clients connect
 }

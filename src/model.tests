@@ -29,6 +29,7 @@ pub type Step =
   | read(Name, PieceId, is_intact: Bool)
   | put(PieceId, is_intact: Bool)
   | damage(PieceId, Content?)  // Someone overwrites the piece's file, or with none, deletes it.
+  | move_archive               // Someone moves it aside, or back again.
 
 data Piece {
   id: PieceId,
@@ -53,6 +54,7 @@ fn Drive.load(self) -> Int { @list.sum(((_, size)) => size) }
 pub type Model {
   pub now: Int = 0,
   pub readonly reports: List<Text> = [],
+  pub readonly is_archive_away: Bool = false,
   scans: List<Scan> = [],  // Every one that was accepted, oldest first.
   pieces: List<Piece> = [],
   drives: List<Drive> = [],
@@ -79,6 +81,10 @@ pub fn Model.reply(edit self, step: Step) -> Text {
     :put(id, is_intact) => @refusal(id) else @receive(id, is_intact)
     :damage(id, content) => {
       if content is some(written) { @files[id] = written } else { _ = @files.swap_remove(id) }
+      ""
+    }
+    :move_archive => {
+      @is_archive_away = not @is_archive_away
       ""
     }
   }
@@ -124,6 +130,7 @@ fn Model.keepable(self, scan: Scan) -> List<PieceId> {
 fn Model.keep(edit self, scan: Scan, blocked: PieceId?) -> Text {
   for older in @keepable(scan) {
     if @has_all_of(scan.specimen) { break }
+    if @is_archive_away { return "ERR down" }
 
     (id, content) = (PieceId { ..older, scan: scan.number }, scan.contents[older.index])
     is_here = @pieces.any(piece => piece.id == id and piece.is_here)
@@ -299,13 +306,14 @@ fn Model.give_up(edit self, name: Name, id: PieceId) -> Text {
 fn Model.unload(edit self, name: Name, id: PieceId, is_intact: Bool) -> Text {
   reply = @receive(id, is_intact)
   if reply == "ERR corrupt" { _ = @give_up(name, id) }
-  if reply != "OK duplicate" { @allow_another_day(name) }
+  if reply is not "OK duplicate" | "ERR down" { @allow_another_day(name) }
   reply
 }
 
 fn Model.receive(edit self, id: PieceId, is_intact: Bool) -> Text {
   edit piece = @pieces.first_where(piece => piece.id == id) else panic("it wasn't refused")
   if piece.is_here { return "OK duplicate" }
+  if @is_archive_away { return "ERR down" }
   if not is_intact { return "ERR corrupt" }
   piece.is_here = true
   @files[id] = @content(id) else panic("it was announced")
@@ -543,9 +551,20 @@ pub fn Model.draw_rushed_step(self, edit rng: random.Rng) -> Step {
   }
 }
 
-// Makes up a step in a troubled time, when rescans are cut short, and much happens before they're
-// repeated.
+// Makes up a step in a troubled time, when the archive comes and goes, and rescans are cut short.
 pub fn Model.draw_troubled_step(self, edit rng: random.Rng) -> Step {
+  if rng.below(if @is_archive_away { 4 } else { 12 }) == 0 { return :move_archive }
+
+  step = @draw_around_rescan(edit rng)
+  match step {
+    :damage(..) if @is_archive_away => :move_archive
+    :blocked_scan(scan, _) if @is_archive_away => :scan(scan)
+    else => step
+  }
+}
+
+// Most steps are about one specimen, so that much happens to a rescan before it's repeated.
+fn Model.draw_around_rescan(self, edit rng: random.Rng) -> Step {
   known = @newest("a") else {
     contents = @draw_contents("a", [1800; 4], edit rng)
     return :scan(Scan { specimen: "a", number: 1, due: hour, contents })

@@ -3,7 +3,8 @@ import random
 import time
 import server/scenarios { kill, move_clock, power_loss, read_file, remove_file, start, write_file }
 import ./clients {
-  connect, desk, listed, museum, reconnect, remove_tree, send, send_bytes, with_server,
+  connect, desk, has_folder, listed, museum, reconnect, remove_tree, rename, send, send_bytes,
+  with_server,
 }
 import ./model { Model, Step, moment, words }
 import ./terms { PieceId }
@@ -14,6 +15,8 @@ fn path_of(id: PieceId) -> Text { "archive/{id.specimen}@{id.scan}/000{id.index}
 
 fn send_piece(role: Str, request: Str, id: PieceId, is_intact: Bool, model: Model) -> Text {
   reply = send(role, "{request} {words(id)}")
+  if reply.ends_with("\nERR down") { return "ERR down" }  // It came right behind SEND.
+
   size = reply.strip_prefix("SEND ")?.to_int() else return reply
   content = model.content(id) else panic("the server wants a piece that wasn't announced")
   expect size == content.size
@@ -50,6 +53,10 @@ fn send_step(step: Step, model: Model) -> Text {
 
       ""
     }
+    :move_archive => {
+      if model.is_archive_away { rename("aside", "archive") } else { rename("archive", "aside") }
+      ""
+    }
   }
 }
 
@@ -79,8 +86,9 @@ fn check_history(seed: u64, steps: Int, draw: fn(Model, edit random.Rng) -> Step
       if reply == "OK complete" { expect_whole_files(step) }
       expect reply == expected.reply(step)
       if reply == "ERR down" { reconnect() }
+      expect has_folder("archive") == not expected.is_archive_away
 
-      if rng.below(6) == 0 {
+      if rng.below(6) == 0 and not expected.is_archive_away {
         if rng.below(3) == 0 { kill() } else { power_loss() }
         start([])
         reconnect()
@@ -95,6 +103,7 @@ fn check_history(seed: u64, steps: Int, draw: fn(Model, edit random.Rng) -> Step
     expect without_fractions(send("watcher", "WATCH 0"))
       == without_fractions("OK\n{expected.reports.join("\n")}")
 
+    if expected.is_archive_away { rename("aside", "archive") }
     for (id, content) in expected.archive() {
       expect read_file(path_of(id)) == content.map(saved => saved.text())
     }
@@ -113,7 +122,9 @@ test "the same goes for a rush, with many specimens to rescue" (seed: u64) {
   check_history(seed, 40, (model, edit rng) => model.draw_rushed_step(edit rng))
 }
 
-test "the same goes for a troubled time, when rescans are cut short and repeated" (seed: u64) {
+test "the same goes for a troubled time, when the archive goes and rescans are cut short" (
+  seed: u64,
+) {
   set_time_limit(120s)
   check_history(seed, 60, (model, edit rng) => model.draw_troubled_step(edit rng))
 }
