@@ -29,6 +29,8 @@ There are none.
 15. A rescan never alters or removes an older scan's files.
 16. A server with no scan on record never starts on an archive that has scans.
 17. Once a rescan is answered `OK`, deleting the older folder loses no piece that it could have kept.
+18. While the archive's folder is absent, no piece is received or lost. That folder is never made
+    once a scan is on record.
 
 ## Other rules
 - Redirected, rescued and rescanned pieces go first only among equal due dates, and never ahead of a
@@ -75,6 +77,8 @@ There are none.
   absent.
 - If the disk can't say whether a file is there, the last piece gets `ERR down`, and no record
   changes.
+- While the archive is absent, a request that doesn't need it is carried out as usual. That includes a
+  first scan, a rescan with nothing to keep, and a PUT of a piece that isn't wanted.
 - Which pieces can be kept is settled when the rescan is recorded. One of the older scan that's still
   being sent then is stale.
 - A piece that a rescan has yet to keep may be sent by a PUT, or packed by a PLAN. A packed one is

@@ -1,5 +1,6 @@
 // The folder of pieces that have been received. Each scan has a folder of its own in it, so a piece
 // of an older scan can't be written over one of a newer scan.
+import file_details
 import io
 import sha256 { Sha256 }
 import tasks
@@ -7,6 +8,7 @@ import ./refusal { Refusal }
 import ./terms { Checksum, Name, PieceCount, PieceId, PieceIndex, ScanNumber }
 
 const chunk_size = 64 << 10
+const owner_only = 0x1c0  // mode 0700
 
 // Evidence that bytes with this checksum were read, and are on disk under this piece's name.
 pub check Verified { pub id: PieceId, pub checksum: Checksum }
@@ -24,14 +26,19 @@ pub fn save<E>(
   claim if succeeds { last matches(_, checksum) returned true }
   claim if succeeds { result.id == id and result.checksum == checksum }
 
+  // Nor is there any unless the archive was still there afterward.
+  claim if succeeds {
+    after io.save_with returned _ { check_present(archive) returned _ }
+  }
+
   // It writes this piece's file and no other.
-  claim never uses files except [io.make_folders, io.save_with, read]
+  claim never uses files except [files.read, make_scan_folder, io.save_with, read]
   claim before io.save_with(path, _, _) {
     path == file_in(folder_of(archive, id.specimen, id.scan), id.index)
   }
 
   folder = folder_of(archive, id.specimen, id.scan)
-  io.make_folders(folder)
+  make_scan_folder(folder)
   io.save_with(file_in(folder, id.index), add => {
     var hash = Sha256.new()
     for start in 0..checksum.size by chunk_size {
@@ -43,7 +50,21 @@ pub fn save<E>(
     if not matches(hash, checksum) { fail Refusal.corrupt }
   })
 
+  check_present(archive)  // A save goes on in its folder, even if that's moved away.
   Verified { id, checksum }
+}
+
+// It fails if the archive is absent. Whoever made the folder may not have synced its name yet.
+fn make_scan_folder(folder: Path) {
+  file_details.make_folder(folder, owner_only) catch io.Error { reason: :exists, .. } {
+    io.sync_parent(folder)
+  }
+}
+
+pub fn is_present(archive: Path) -> Bool { io.stat(archive)?.kind is some(:folder) }
+
+fn check_present(archive: Path) {
+  if not is_present(archive) { fail io.Error { path: archive.display(), reason: :missing } }
 }
 
 // Saves a piece from an older scan's file with the same index, and checks it as if it had been
@@ -56,13 +77,13 @@ pub fn copy_from(archive: Path, older: ScanNumber, id: PieceId, checksum: Checks
   claim if succeeds { result.id == id and result.checksum == checksum }
 
   source = file_in(folder_of(archive, id.specimen, older), id.index)
-  found = read_older(source, () => io.stat(source))
+  found = read_older(archive, source, () => io.stat(source))
   if found.kind is not :file or found.size != checksum.size { fail Refusal.corrupt }
 
   var at = 0
   save(archive, id, checksum, size => {
     // It's opened for each chunk, so that a connection still holds only one file while it waits.
-    chunk = read_older(source, () => io.open(source).read_exact(at, size))
+    chunk = read_older(archive, source, () => io.open(source).read_exact(at, size))
     at += size
     chunk
   })
@@ -70,16 +91,20 @@ pub fn copy_from(archive: Path, older: ScanNumber, id: PieceId, checksum: Checks
 
 // Reading blocks the core, so other clients get a turn first. A file that can't be read only costs
 // its own piece, unless another try might read it.
-fn read_older<T: Owned>(source: Path, read: fn() -> T? fails io.Error) -> T {
+fn read_older<T: Owned>(archive: Path, source: Path, read: fn() -> T? fails io.Error) -> T {
   if not tasks.yield_now() { fail io.Error { path: source.display(), reason: :canceled } }
 
   found = read() catch failure {
     if failure.reason is :canceled or failure.reason.is_transient() { fail failure }
+    check_present(archive)
     Log.line("can't read an older scan's file: {failure}")
-    none
+    fail Refusal.corrupt
   }
 
-  found else fail Refusal.corrupt
+  found else {
+    check_present(archive)
+    fail Refusal.corrupt
+  }
 }
 
 fn matches(hash: Sha256, checksum: Checksum) -> Bool {
@@ -107,12 +132,17 @@ pub fn take_inventory(
   Inventory { specimen, scan, sizes }
 }
 
-// It's none if the piece has no file. Fails if the disk can't say, since that doesn't make it lost.
+// It's none if the piece has no file. Fails if the disk can't say, or the whole archive is absent,
+// since neither makes it lost.
 pub fn file_size(archive: Path, id: PieceId) -> Int? {
   folder = folder_of(archive, id.specimen, id.scan)
   if not tasks.yield_now() { fail io.Error { path: folder.display(), reason: :canceled } }
 
-  found = try io.stat(file_in(folder, id.index))
+  found = io.stat(file_in(folder, id.index)) else {
+    check_present(archive)
+    return none
+  }
+
   if found.kind is :file { found.size } else { none }
 }
 

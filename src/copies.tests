@@ -1,12 +1,12 @@
 // Copying a piece from an older scan's folder, on a disk that the test can tamper with.
 import io
 import sha256
-import system { FakeDisk }
 import ./archive
+import ./disks
 import ./refusal { Refusal }
 import ./terms { Checksum, PieceId }
 
-with Fs, Disk, FileInfo, FileControl = FakeDisk.new()
+with Fs, Disk, FileInfo, FileControl = disks.with_empty_archive()
 
 const older: Path = "archive/trex@1/0003"
 const newer: Path = "archive/trex@2/0003"

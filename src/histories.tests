@@ -3,10 +3,10 @@
 import io
 import random
 import sha256
-import system { FakeDisk }
 import server/saved_state
 import ./archive { Verified }
 import ./catalog
+import ./disks
 import ./lateness
 import ./model { Model, Scan, Step, moment }
 import ./packing { Progress }
@@ -19,7 +19,7 @@ import ./shipments
 import ./state { State }
 import ./terms { Checksum, PieceId, WireRate }
 
-with Fs, Disk, FileInfo, FileControl = FakeDisk.new()
+with Fs, Disk, FileInfo, FileControl = disks.with_empty_archive()
 
 // Makes one change, which has to keep the store's rules, and returns its reply.
 fn checked(
@@ -69,6 +69,7 @@ fn receive(edit state: State, piece: Piece, is_intact: Bool, model: Model, now: 
 
   // The server doesn't ask for a duplicate's bytes, so they mustn't mend a damaged file here.
   folder: Path = if piece.is_missing() { "archive" } else { "duplicates" }
+  io.make_folders(folder)
   content = model.content(piece.id) else panic("the server has a piece that wasn't announced")
   sent = if is_intact { content.text() } else { "?".repeat(content.size) }
   record(edit state, archive.save(folder, piece.id, piece.checksum, _ => copy sent.bytes), now)

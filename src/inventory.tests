@@ -1,13 +1,13 @@
 // What no client can time: changes to the archive between saving a piece and recording it.
 import io
 import sha256
-import system { FakeDisk }
 import ./archive
 import ./catalog
+import ./disks
 import ./state { State }
 import ./terms { Checksum, PieceId }
 
-with Fs, Disk, FileInfo, FileControl = FakeDisk.new()
+with Fs, Disk, FileInfo, FileControl = disks.with_empty_archive()
 
 test "a last piece whose own file is gone by the time of the check is lost too" {
   (id, now) = (PieceId { specimen: "trex", scan: 1, index: 0 }, Moment.epoch())
@@ -35,6 +35,7 @@ test "a file that can't be looked up is neither found nor lost" {
 }
 
 test "files aren't lost because the whole archive has gone" {
+  io.remove("archive")
   if each(false, true) { io.save("archive", "not a folder") }
   expect archive.take_inventory("archive", "trex", 1, 2) fails io.Error { .. }
 }

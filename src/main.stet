@@ -24,10 +24,19 @@ data Options is cli.Cli {
   listen: net.Address,  // where clients connect
 }
 
-// Refuses an archive that can't be the one that the records describe.
+// Refuses an archive that can't be the one that the records describe. It's only ever made while no
+// scan is on record.
 fn prepare_archive(folder: Path) {
+  if database.state().specimens.size() > 0 {
+    if archive.is_present(folder) { return }
+    fail settings.invalid(
+      "ARCHIVE",
+      "scans are on record, but there's no folder {folder}. Check ARCHIVE and DATA, and that the archive's disk is mounted.",
+    )
+  }
+
   io.make_folders(folder)
-  if database.state().specimens.size() == 0 and archive.find_scan(folder) is some(name) {
+  if archive.find_scan(folder) is some(name) {
     fail settings.invalid(
       "DATA",
       "no scan is on record, but {folder} holds {name}. Check DATA and ARCHIVE.",

@@ -2,16 +2,16 @@
 // Lateness comes from the queue that NEXT lists, and not from the backlogs.
 import random
 import sha256
-import system { FakeDisk }
 import ./archive
 import ./catalog
+import ./disks
 import ./forecast
 import ./packing { Progress }
 import ./routes
 import ./shipments
 import ./terms { Checksum }
 
-with Fs, Disk, FileInfo, FileControl = FakeDisk.new()
+with Fs, Disk, FileInfo, FileControl = disks.with_empty_archive()
 
 fn zeros(size: Size) -> List<u8> { List.filled(size, u8(0)) }
 

@@ -70,6 +70,17 @@ test "a missing archive is refused and isn't made again, but an empty one is acc
   })
 }
 
+test "any scan on record needs the archive's folder, even one with no piece, but a drive doesn't" {
+  with_server(() => {
+    has_scan = each(true, false)
+    expect museum(if has_scan { scan("trex", 1, due, ["skull"]) } else { "DRIVE van 1 1" }) == "OK"
+    send_sigterm()
+    rename("archive", "aside")
+    if has_scan and each(false, true) { write_file("archive", "not a folder") }
+    expect is_refused("data") == has_scan and has_folder("archive") != has_scan
+  })
+}
+
 fn draw_specimen(edit rng: random.Rng) -> Text {
   letters = "az09-_."
   var name = ""

@@ -1,12 +1,13 @@
 // These tests break each rule in `State.rules` on purpose, which the commands never do.
+import io
 import sha256
-import system { FakeDisk }
 import ./archive
 import ./catalog
+import ./disks
 import ./packing
 import ./terms { Checksum }
 
-with Fs, Disk, FileInfo, FileControl = FakeDisk.new()
+with Fs, Disk, FileInfo, FileControl = disks.with_empty_archive()
 
 const now = Moment.epoch()
 
@@ -111,6 +112,7 @@ test "a piece can't be lost while its scan lacks several, or once it's complete"
   catalog.announce(edit before, "trex", 2, now, [bones(), bones(), bones()])
   for index in 0..received { receive(edit before, PieceId { ..skull(), index }) }
 
+  io.make_folders("empty")
   nothing = archive.take_inventory("empty", "trex", 2, 3)
   expect rule_broken_from(before, state => {
     _ = state.pieces.update(skull(), piece => piece.lose(nothing))
