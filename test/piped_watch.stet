@@ -1,0 +1,47 @@
+// Watches the built server's 2,500 reports as a piped script does, which closes its sending side
+// as soon as it has asked.
+import codec
+import sha256
+import server/listener { Connection }
+import ./sessions { ask, check_reply, reply_line, sign_in, with_server }
+
+const count = 2_500
+
+fn complete_specimens(edit museum: Connection) {
+  for n in 1..=count {
+    ask(edit museum, "SCAN s{n} 1 2099-01-01T00:00:00Z 1\n1 {codec.hex(sha256.sha256("x"))}", "OK")
+    ask(edit museum, "PUT s{n} 1 0", "SEND 1")
+    museum.send("x")
+    check_reply(edit museum, "OK complete")
+  }
+}
+
+// Sends the requests, closes the sending side, and returns every line until the server closes.
+fn pipe(requests: Str) -> List<Text> {
+  var client = sign_in("desk"), lines = List<Text>()
+  client.send(requests)
+  client.flush()
+  Net.shutdown(client.socket)
+  loop {
+    lines.push(reply_line(edit client) catch :closed { return lines })
+  }
+}
+
+fn check_watch(after: Int) {
+  lines = pipe("WATCH {after}\n")
+  if lines.size != 1 + count - after { panic("WATCH {after} got {lines.size - 1} reports") }
+  if lines[0] != "OK" { panic("WATCH {after} got {lines[0]}") }
+
+  for n in after + 1..=count {
+    if not lines[n - after].starts_with("COMPLETE {n} s{n} 1 on-time ") {
+      panic("WATCH {after} got {lines[n - after]} for report {n}")
+    }
+  }
+}
+
+fn main() {
+  with_server((edit museum, edit _desk) => {
+    complete_specimens(edit museum)
+    for after in [0, 1_499] { check_watch(after) }
+  })
+}
