@@ -27,8 +27,14 @@ fn pipe(requests: Str) -> List<Text> {
   }
 }
 
-fn check_watch(after: Int) {
-  lines = pipe("WATCH {after}\n")
+// Every request gets its whole reply, and that goes for the `earlier` ones too.
+fn check_watch(after: Int, earlier: Int = 0) {
+  replies = pipe("STATUS s1\n".repeat(earlier) + "WATCH {after}\n")
+  if replies.count(reply => reply.starts_with("OK complete 1 0 1 ")) != earlier {
+    panic("an earlier request wasn't answered")
+  }
+
+  lines = replies[earlier..]
   if lines.size != 1 + count - after { panic("WATCH {after} got {lines.size - 1} reports") }
   if lines[0] != "OK" { panic("WATCH {after} got {lines[0]}") }
 
@@ -42,6 +48,12 @@ fn check_watch(after: Int) {
 fn main() {
   with_server((edit museum, edit _desk) => {
     complete_specimens(edit museum)
+
+    // However the server divides its work, these are on each side of a round number.
+    for behind in 0..=count {
+      if behind % 100 is 99 | 0 | 1 { check_watch(count - behind, earlier: behind % 3 * 1_000) }
+    }
+
     for after in [0, 1_499] { check_watch(after) }
   })
 }
