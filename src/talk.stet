@@ -306,6 +306,12 @@ fn watch(edit connection: listener.Connection, after: Int) -> never {
       last_sent = number
     }
 
+    // A read ends the connection if the client has closed its sending side, so catch up first.
+    if reports.size == reports_per_send {
+      if not tasks.yield_now() { fail listener.EndReason.aborted }
+      continue
+    }
+
     news = database.watch(state => state.completions.has(last_sent + 1))
     connection.mark_idle()
     _ = connection.read_line_or(max_line_size, news.key, () => news.is_due()) else continue
