@@ -1,9 +1,9 @@
 // Scenes about folders that go while the server is running.
 import tasks
-import server/scenarios { set_disk_fault, wait }
+import server/scenarios { checkpoint, set_disk_fault, wait }
 import ./clients {
-  desk, due, files_in, has_folder, listed, museum, offer, reconnect, remove_tree, rename, scan,
-  send, send_bytes, upload, upload_trex, with_server,
+  connect, desk, due, files_in, has_folder, listed, museum, offer, reconnect, remove_tree, rename,
+  scan, send, send_bytes, unload, upload, upload_trex, with_server,
 }
 
 with scenarios
@@ -82,5 +82,35 @@ test "whenever the archive goes during a request, none is made, and another try 
     number = if is_rescan { 2 } else { 1 }
     expect museum("STATUS trex") == "OK complete {number} 0 3 {due}"
     expect files_in("trex@{number}") == ["skull", "spine", "tail"]
+  })
+}
+
+test "a piece is stale if its scan is replaced, and its folder deleted, while it's being sent" {
+  with_server(() => {
+    upload_trex(1)
+    connect("slow")
+    expect send("slow", "PUT trex 1 1") == "SEND 5" and send_bytes("slow", "sp") == ""
+    expect museum(scan("trex", 2, due, ["skull", "ribs", "tail"])) == "OK"
+    remove_tree("archive/trex@1")
+
+    since = checkpoint()
+    expect send_bytes("slow", "ine") == "ERR stale"
+    expect send("slow", "STATUS trex") == "OK incomplete 2 2 3 {due}"
+    expect not has_folder("archive/trex@1") and since.log_lines() == []
+  })
+}
+
+test "a piece is a duplicate if its scan is completed, and moved away, while it's being sent" {
+  with_server(() => {
+    expect museum(scan("trex", 1, due, ["skull"])) == "OK"
+    deliver_van()
+    expect museum("PUT trex 1 0") == "SEND 5" and send_bytes("museum", "sk") == ""
+    expect unload("van", "trex 1 0", "skull") == "OK complete"
+    remove_tree("archive/trex@1")
+
+    since = checkpoint()
+    expect send_bytes("museum", "ull") == "OK duplicate"
+    expect museum("STATUS trex") == "OK complete 1 0 1 {due}"
+    expect not has_folder("archive/trex@1") and since.log_lines() == []
   })
 }
