@@ -7,7 +7,7 @@ import tasks
 import ./refusal { Refusal }
 import ./terms { Checksum, Name, PieceCount, PieceId, PieceIndex, ScanNumber }
 
-const chunk_size = 64 << 10
+pub const chunk_size = 64 << 10
 const owner_only = 0x1c0  // mode 0700
 
 // Evidence that bytes with this checksum were read, and are on disk under this piece's name.

@@ -196,11 +196,16 @@ fn keep_piece(id: PieceId, older: ScanNumber, archive_folder: Path) {
   if not needs_copy(id, archive_folder) { return }
 
   checksum = database.state().piece(id).checksum
-  verified = archive.copy_from(archive_folder, older, id, checksum) catch Refusal(:corrupt) {
-    return
+  {
+    verified = archive.copy_from(archive_folder, older, id, checksum)
+    _ = finish_piece(verified, none, archive_folder)
+  } catch e {
+    match e {
+      Refusal(:corrupt) => {}
+      io.Error(_) if not needs_copy(id, archive_folder) => {}  // A client has sent it meanwhile.
+      else => fail e
+    }
   }
-
-  _ = finish_piece(verified, none, archive_folder)
 }
 
 // A client may have sent the piece, or an earlier try kept it. But if that file has gone since, the
@@ -222,9 +227,41 @@ fn receive_piece(
   if not piece.is_missing() { return :duplicate }
 
   connection.send("SEND {piece.checksum.size}\n")
-  verified =
-    archive.save(archive_folder, piece.id, piece.checksum, size => connection.read_exact(size))
-  finish_piece(verified, from_drive, archive_folder)
+  var unread: Int = piece.checksum.size
+
+  // Once the piece isn't wanted, its folder may go at any time, and mustn't be made again.
+  if is_wanted(piece.id) {
+    {
+      verified = archive.save(archive_folder, piece.id, piece.checksum, size => {
+        unread -= size
+        connection.read_exact(size)
+      })
+
+      return finish_piece(verified, from_drive, archive_folder)
+    } catch io.Error(failure) {
+      if is_wanted(piece.id) { fail failure }
+    }
+  }
+
+  while unread > 0 {
+    unread -= connection.read_exact(min(unread, archive.chunk_size)).size
+  }
+
+  record_unwanted(piece.id, from_drive)
+}
+
+fn is_wanted(id: PieceId) -> Bool {
+  database.state().pieces.get(id) is some(piece) and piece.is_missing()
+}
+
+// Answers for a piece that was replaced or received while it was being sent, and wasn't saved.
+fn record_unwanted(id: PieceId, from_drive: Name?) -> Receipt {
+  database.change(rules.no_caller(), (state, tx) => {
+    _ = state.piece(id)  // This refuses a stale one.
+    if from_drive is some(drive) { shipments.note_reading(edit state, drive, tx.now) }
+  })
+
+  :duplicate
 }
 
 // Records a piece that has been saved. If it's the last, its scan's files are checked first.
