@@ -174,18 +174,22 @@ test "a corrupt copy is still called that, and a piece that's wanted still needs
   })
 }
 
-// With the right number of listings unread, SEND is the reply that has to wait.
+// The server waits once 64 KB is unread. Each listing is 26 KB, and FORECAST sends those before it.
 test "a folder isn't made again for a client that was slow to read its SEND" {
   with_server(() => {
     upload_trex(1)
     expect museum(scan("moa", 1, due, List.filled(1_000, "bone"))) == "OK"
     connect("slow")
-    _ = write_bytes("slow", "ROUTES moa\n".repeat(each(1..9)) + "PUT trex 1 1\n", 0s)
+    set_disk_fault(:slow(1s))  // The client has stopped reading by the time that DRIVE is saved.
+    requests = "DRIVE van 1 1\nROUTES moa\nROUTES moa\nFORECAST 1 1\nROUTES moa\nPUT trex 1 1\n"
+    expect write_bytes("slow", requests, 0s).bytes().is_empty()
+    set_disk_fault(:ok)
+    wait(5s)
+
     expect museum(scan("trex", 2, due, ["claw"])) == "OK"
     remove_tree("archive/trex@1")
 
-    last = send_bytes("slow", "").lines().last()
-    expect last == "ERR stale" or (last == "SEND 5" and send_bytes("slow", "spine") == "ERR stale")
+    expect send_bytes("slow", "").ends_with("SEND 5") and send_bytes("slow", "spine") == "ERR stale"
     expect not has_folder("archive/trex@1")
   })
 }
