@@ -42,11 +42,11 @@ pub fn with_server<E>(session: fn(edit Connection, edit Connection) fails E) {
   if exec.stop(server, :term, 60s) is not :exited(0) { panic("the server didn't stop cleanly") }
 }
 
-pub fn start_server() -> exec.Child {
+pub fn start_server(log: exec.Stdio = :inherit) -> exec.Child {
   program = Env.get("PROGRAM") else panic("PROGRAM isn't set")
   command = exec.any_program(program, ["--listen", "127.0.0.1:{server_port()}"])
   tokens = exec.EnvVar { name: "TOKENS", value: "museum:museum-{token},desk:desk-{token}" }
-  options = exec.Start { output: :pipe, error: :inherit, settings: [tokens] }
+  options = exec.Start { output: :pipe, error: log, settings: [tokens] }
   :started(server) = exec.start(command, options) else panic("the server didn't start")
   if Exec.stream(server, :output)?.next() is none { panic("the server didn't start") }
   server
