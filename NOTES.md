@@ -71,9 +71,9 @@ There are none.
   stay, and another RESCUE goes on from there. Its count of late specimens is of the last batch's
   moment.
 - A good copy of a missing piece is accepted from the wire, or from any drive that it was packed on.
-- A piece that's replaced or received while it's being sent gets `ERR stale` or `OK duplicate`, even if
-  its file can't be saved, for whatever reason. If the save failed before its last byte, the rest is
-  read but not checked.
+- A piece that's replaced or received while it's being sent isn't saved, and gets `ERR stale` or
+  `OK duplicate`, whatever has happened to the archive. If it couldn't be written as far as its last
+  byte, it isn't checked either.
 - A lost piece is treated as an unreadable one: it counts as redirected, and a plan may pack it.
 - The check of a scan's files includes the piece that was just sent. If that file is already gone,
   the reply is still `OK received`, and the piece is lost. A folder in a file's place counts as

@@ -14,12 +14,13 @@ const owner_only = 0x1c0  // mode 0700
 pub check Verified { pub id: PieceId, pub checksum: Checksum }
 
 // Reads a piece through `read`, which returns exactly as many bytes as it's asked for. The piece's
-// file appears only if all of them arrive and match the checksum.
+// file appears only if all of them arrive and match the checksum, and `confirm` doesn't fail then.
 pub fn save<E>(
   archive: Path,
   id: PieceId,
   checksum: Checksum,
   read: fn(Size) -> List<u8> fails E,
+  confirm: fn() fails E = go_ahead,
 ) -> Verified {
   // There's no evidence unless the file was saved, and the hash came out as the museum said.
   claim if succeeds { io.save_with returned _ }
@@ -32,7 +33,7 @@ pub fn save<E>(
   }
 
   // It writes this piece's file and no other.
-  claim never uses files except [files.read, make_scan_folder, io.save_with, read]
+  claim never uses files except [files.read, make_scan_folder, io.save_with, read, confirm]
   claim before io.save_with(path, _, _) {
     path == file_in(folder_of(archive, id.specimen, id.scan), id.index)
   }
@@ -48,11 +49,15 @@ pub fn save<E>(
     }
 
     if not matches(hash, checksum) { fail Refusal.corrupt }
+    confirm()
   })
 
   check_present(archive)  // A save goes on in its folder, even if that's moved away.
   Verified { id, checksum }
 }
+
+// The `confirm` of a caller that never changes its mind.
+pub fn go_ahead() {}
 
 // It fails if the archive is absent. Whoever made the folder may not have synced its name yet.
 fn make_scan_folder(folder: Path) {

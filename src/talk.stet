@@ -230,16 +230,19 @@ fn receive_piece(
   var unread: Int = piece.checksum.size
 
   // Once the piece isn't wanted, its folder may go at any time, and mustn't be made again.
-  if is_wanted(piece.id) {
-    {
-      verified = archive.save(archive_folder, piece.id, piece.checksum, size => {
-        unread -= size
-        connection.read_exact(size)
-      })
+  {
+    check_wanted(piece.id)
+    verified = archive.save(archive_folder, piece.id, piece.checksum, size => {
+      unread -= size
+      connection.read_exact(size)
+    }, confirm: () => check_wanted(piece.id))
 
-      return finish_piece(verified, from_drive, archive_folder)
-    } catch io.Error(failure) {
-      if is_wanted(piece.id) { fail failure }
+    return finish_piece(verified, from_drive, archive_folder)
+  } catch e {
+    match e {
+      Unwanted(_) => {}
+      io.Error(_) if not is_wanted(piece.id) => {}
+      else => fail e
     }
   }
 
@@ -248,6 +251,12 @@ fn receive_piece(
   }
 
   record_unwanted(piece.id, from_drive)
+}
+
+data Unwanted {}
+
+fn check_wanted(id: PieceId) {
+  if not is_wanted(id) { fail Unwanted {} }
 }
 
 fn is_wanted(id: PieceId) -> Bool {
