@@ -59,8 +59,8 @@ There are none.
   first piece. That PLAN then routes its pieces afresh, and all of them stay on its list.
 - PLAN's count of late pieces is of one moment, just after it has chosen the routes. So it includes a
   piece that was announced or redirected during a long plan, even if the other two numbers don't.
-- FORECAST compares exact times to find a specimen's last piece, and rounds only to print them. So
-  two drives that are a fraction of a second apart aren't tied.
+- FORECAST rounds the wire's time up to a whole second before it compares it. Drives' times are
+  compared exactly, so two drives that are a fraction of a second apart aren't tied.
 - Each page of a FORECAST is of its own moment, and goes on from the named specimen's newest scan.
   FORECASTs take turns with one another.
 - An overdue or closed drive's pieces are already on the wire, so they aren't stranded, and RESCUE
@@ -80,8 +80,14 @@ There are none.
   absent.
 - If the disk can't say whether a file is there, the last piece gets `ERR down`, and no record
   changes.
+- A name is like a scan's folder if it's a valid specimen's name, `@`, and a number from 1, even if
+  it's a file's or an empty folder's.
+- The archive's folder is looked for just before a piece is recorded. So a piece that was already safe
+  in it may still be received in the moment after it goes.
 - While the archive is absent, a request that doesn't need it is carried out as usual. That includes a
   first scan, a rescan with nothing to keep, and a PUT of a piece that isn't wanted.
+- A rescan that was cut short by a build from before unfinished rescans were recorded counts as
+  finished.
 - Which pieces can be kept is settled when the rescan is recorded. One of the older scan that's still
   being sent then is stale.
 - A piece that a rescan has yet to keep may be sent by a PUT, or packed by a PLAN. A packed one is

@@ -55,6 +55,31 @@ say 3 'FORECAST 10 5\n'                   # OK 1, moa 1 on-time … 10 100 wire
 say 3 'NEXT 10\n'                         # OK 1, moa 1 0 100 wire rescued
 ```
 
+## The records and the archive
+`DATA` and `ARCHIVE` belong together. The server exits with 2 before it listens, and changes no record
+and nothing in the archive, if:
+- no scan is on record, but the archive holds anything named like `SPECIMEN@SCAN`, or
+- a scan is on record, but the archive's folder is absent. It's only made while there's none.
+
+If that folder goes while the server runs, a PUT, READ or rescan that needs it gets `ERR down`, and no
+piece is received or lost. Put it back, and send the request again.
+
+**Any existing folder is taken as the archive, even an empty one,** since complete scans may be moved
+away. A disk that isn't mounted leaves just such a folder at its mount point. So make `ARCHIVE` a folder
+inside the disk, such as /mnt/fossils/archive, and not the mount point itself. Mount the disk before
+the first start, too, or that folder is made under the mount point.
+
+After the first start, set `DATA_THERE=1`. The server then exits with 2 if `DATA` has no store, instead
+of making an empty one. That catches a mistyped or unmounted `DATA` even when the archive has no scans.
+A start without it leaves an empty store in the mistyped folder, even if it's refused, so delete that.
+
+**The archive mustn't contain links,** though `ARCHIVE` itself may be one. A link in place of a scan's
+folder or file can stop the scan from completing, or a rescan from keeping its pieces.
+
+A crash can leave a hidden partial file in a scan's folder, whose name starts with a dot and ends in
+`.saving~`. It's never part of the scan. It's safe to delete while the server is stopped, or once that
+scan is complete or replaced. At other times it may be a piece that's still being saved.
+
 ## How it plans
 The museum cuts each scan into pieces, and they all start out on the wire. PLAN goes through the
 wire's pieces by due date, and gives each the route that would bring it first: the wire, behind what
@@ -79,7 +104,9 @@ that rate, from that moment on. So if the wire may be slower, or may pause, give
 
 FORECAST lists the incomplete specimens by due date and then by name. Each line has the seconds until
 the specimen is expected, rounded up, the size of its missing pieces, and the route that brings the
-last of them. In a tie that's the wire, or else the first drive by name.
+last of them. In a tie that's the wire, or else the first drive by name. The wire's time is rounded up
+to a whole second before it's compared, with the due date or with a drive's time. So a piece that's
+due in less than a second is late by wire at any rate.
 
 A piece is *stranded* if its route is a drive, and it's expected after its due date. RESCUE goes
 through the specimens in the same order, and moves all of one's stranded pieces to the wire if the
@@ -89,6 +116,13 @@ of them. A specimen that's late anyway may be delayed further.
 A rescued piece stays on its drive's packing list, so the desk can still read it, and the first good
 copy is received. Whatever becomes of that drive, the piece stays on the wire as `rescued`, until a
 later PLAN puts it on a drive.
+
+**A mistaken ARRIVE can hide lateness for a day.** A delivered drive's pieces are expected now, so
+FORECAST shows them on time and RESCUE leaves them, until the drive is overdue. ARRIVE can't be taken
+back, but CLOSE sends that drive's missing pieces to the wire.
+
+**Deadlines and reports trust the clock.** A deadline that was set, or a report that was made, while
+the server's clock was wrong stays as it is once the clock is put right.
 
 ## When a scan is complete
 When a scan's last missing piece is received, the server looks for each of its files in the archive.
@@ -108,12 +142,16 @@ and is reported as on time or late by its own due date.
 
 The server copies each one's file to the new scan's folder, and checks the bytes against the checksum
 as it does. So the archive needs room for both scans, and **the older folder has to stay until the
-SCAN is answered.** After that it may be deleted. A piece whose older file is gone, damaged or
+SCAN is answered `OK`.** After that it may be deleted. A piece whose older file is gone, damaged or
 unreadable isn't kept, and the last of those is logged.
 
 Other clients are served during the copying, and see the pieces that are yet to be kept as missing.
-So wait for the `OK` before you upload or plan. If a rescan is cut short, those pieces stay missing,
-even if the SCAN is repeated.
+So wait for the `OK` before you upload or plan.
+
+If a rescan is cut short, by a crash, a shutdown or `ERR down`, repeat the SCAN. By its `OK`, it has
+kept each piece that's still missing and that the first would have kept, with the same checks.
+Repeating a finished one changes nothing. **Repeat it before you announce a newer scan,** which is only
+compared with the unfinished one, and so keeps only what that had received.
 
 ## The protocol
 A request is a line of words. The reply is `OK …` or `ERR word`, and a listing is `OK n` followed by
@@ -139,12 +177,13 @@ n lines. PIECE stands for three words: the specimen, the scan's number and the p
 | `STATUS specimen` | either | Replies `OK complete\|incomplete scan missing pieces due`. |
 | `LIST drive n [PIECE]` | either | Lists n lines of its packing list, after PIECE, as `PIECE size missing\|received\|stale`. |
 | `DRIVES` | either | Lists `name stage load capacity`, with `expected\|overdue deadline` unless it's spare or closed. |
-| `WATCH after` | either | Sends `COMPLETE number specimen scan on-time\|late time` for each report after that number, and then as they happen. It takes over the connection. |
+| `WATCH after` | either | Sends `COMPLETE number specimen scan on-time\|late time` for each report after that number, and then as they happen. It takes over the connection. A client that closes its sending side gets at least the reports so far, and then the connection closes. |
 
 PUT and READ answer `SEND size` if the piece is wanted. The client should wait for that, and then
 send exactly that many bytes, since any that weren't asked for are read as requests. The final reply
 is `OK received`, `OK complete` if it completes its scan, `OK duplicate`, `ERR stale` for an older
-scan, or `ERR corrupt`.
+scan, or `ERR corrupt`. An older or complete scan's folder may be deleted or moved while one of its
+pieces is still being sent, and a good copy then gets `ERR stale` or `OK duplicate` as usual.
 
 src/refusal.stet explains each error but `down`, which means that the server couldn't save, or
 couldn't look in the archive. The connection is closed after `syntax`, `denied`, `busy` and `down`.
@@ -152,7 +191,8 @@ After `down` or a lost reply, it's safe to send the request again.
 
 The limits are 1 GiB for a piece, 10,000 pieces for a scan, a million pieces in the newest scans,
 10,000 drives of up to 1 PiB and 366 days each, 100 GB a second, and 10,000 lines for a listing. A
-name is up to 64 of `a-z 0-9 - _ .`, and can't start with a dot.
+name is up to 64 of `a-z 0-9 - _ .`, and can't start with a dot. Packing lists are never freed, even
+once their drives are closed, and take about 20 MB of memory for each million lines.
 
 ## What's proved
 These are about the server's records. They hold for a store that started empty, after any series of
@@ -177,15 +217,17 @@ a reply, and when each drive's deadline falls are only tested.
   no others, and their checksums and due date stay as they were announced. A newer scan is only
   refused if its pieces and those on record come to over a million. That an older piece never
   overwrites a newer one's file is only tested.
-- **Rescans.** A rescan chooses to keep exactly those pieces that the scan before it had received with
-  the same index, size and checksum. In the archive, a SCAN removes no file, and saves only pieces with
-  its own scan number. That just the chosen pieces are then received is only tested, and so is that two
-  scans' files never share a path.
+- **Rescans.** A rescan puts on record, to be kept, exactly those pieces that the scan before it had
+  received with the same index, size and checksum. Announcing it again, or announcing another specimen,
+  leaves that list as it is. In the archive, a SCAN removes no file, and saves only pieces with its own
+  scan number. That just the listed pieces are then received is only tested, and so are that a repeat
+  finishes the list, and that two scans' files never share a path.
 - **Verification.** A piece starts out missing, and is received only once it has passed a check. A
-  piece that's sent by PUT or READ passes only if its SHA-256 matched and its file was saved. **That a
-  kept piece is hashed and saved too is only tested,** and so is that the bytes which are hashed are
-  the ones sent and saved. A piece of the newest scan that has passed is never refused. That it passed
-  under its own name and checksum is checked on every call.
+  piece that's sent by PUT or READ passes only if its SHA-256 matched, its file was saved, and the
+  check for the archive's folder then passed. **That a kept piece is hashed and saved too is only
+  tested,** and so is that the bytes which are hashed are the ones sent and saved. A piece of the
+  newest scan that has passed is never refused. That it passed under its own name and checksum is
+  checked on every call.
 - **Lost files.** Before it receives a scan's last piece, the server lists the scan's files. The scan
   becomes complete only if that list has each file at its announced size. Just the pieces whose files
   are absent or of another size go back to the wire, as `lost`. A received piece becomes missing only
@@ -216,13 +258,16 @@ src/validity.stet says what's always true of the records. The rules on a change,
 are all proved. They're also checked at every write, and nothing is saved if one is broken.
 
 ## What's only tested
-Besides the gaps above, it's only tested that what's confirmed survives a crash.
+Besides the gaps above, it's only tested that what's confirmed survives a crash. So are the two refusals
+to start, that an absent archive is noticed and loses no piece, and the replies to a piece whose folder
+has gone. The compiler does check that only starting up can make a folder along with those above it.
 
 Random histories of the commands, in which files are also deleted, resized and garbled, are compared with a
 plain model, on each reply and on NEXT, ROUTES, STATUS, DRIVES and LIST after each step. They run on
 the logic alone, and through the whole server with crashes and power failures, where WATCH and the
 archive's files are compared too. On the logic alone, so is FORECAST. Some of the histories are rushes,
 with tight due dates and slow couriers, and for RESCUE the model tries each move to see what it does.
+Others, only through the whole server, take the archive away, cut rescans short and repeat them.
 
 Small plans with pieces of one size are compared with every other possible plan. Other histories cut
 plans short, and check the next plan's routes and counts. Simulations try races, and faults in the
@@ -234,7 +279,8 @@ server takes about 550 MB.
 
 test/largest_rescan.stet keeps 10,000 pieces, one of them of 1 GiB. That took 7 to 21 seconds, a
 little less than uploading them from the same machine, and another client's STATUS never waited for
-more than about 15 ms.
+more than about 15 ms. Other scripts kill the built server during a rescan of 3,000 pieces, pipe a
+WATCH of 2,500 reports, and read its log after a folder is deleted under two uploads.
 
 test/largest_rescue.stet rescues a million pieces, and slow/rescue_times.stet, which the gate
 doesn't run, checks that FORECAST and RESCUE are quicker than the PLAN that packs them. Where that
