@@ -289,4 +289,4 @@ is saved in batches of about 128,000 pieces, and other clients' writes wait for 
 reads don't. That was about a second, and the rescue took about 200 MB more. With a million
 specimens of the longest names and scattered due dates, it was 5 seconds and 400 MB, and 31 seconds
 in all against the plan's 57. With a million specimens of short names and one due date, the rescue is
-quicker by only about a tenth, which is within one run's noise, so that check sometimes fails.
+slower than the plan, at 13.1 seconds to 11.9, so that check can fail.

@@ -3,6 +3,8 @@
 //
 //     stet build && stet build slow/rescue_times.stet -o tmp/rescue_times
 //     (tmp=$PWD/tmp; cd "$(mktemp -d)"; PROGRAM=$tmp/main PORT=9000 $tmp/rescue_times 2>log)
+//
+// It can fail with a million specimens. That's the known miss beside rule 13 in NOTES.md.
 import io
 import ../test/largest_rescue { Shape }
 
