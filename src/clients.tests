@@ -11,11 +11,12 @@ pub const april = "2027-04-01T00:00:00.000Z"
 pub const june = "2027-06-01T00:00:00.000Z"
 pub const due = "2099-01-01T00:00:00.000Z"
 
-const tokens = "TOKENS=museum:museum-0123456789abcdef,desk:desk-0123456789abcdef"
+pub const address = "127.0.0.1:8090"
+pub const tokens = "TOKENS=museum:museum-0123456789abcdef,desk:desk-0123456789abcdef"
 
 // The scene starts with the connections "museum" and "desk" signed in.
-pub fn with_server(scene: fn()) {
-  scenarios.run(main.main, settings: [tokens, "--listen", "127.0.0.1:8090"], () => {
+pub fn with_server(settings: [Text] = [], scene: fn()) {
+  scenarios.run(main.main, settings: settings + [tokens, "--listen", address], () => {
     for role in ["museum", "desk"] { connect(role, role) }
     scene()
   })

@@ -1,8 +1,10 @@
 // Scenes about connections, starting and stopping.
+import codec
+import sha256
 import server/scenarios {
   checkpoint, power_loss, run_command, send_sigterm, start, wait, write_bytes,
 }
-import ./clients { desk, june, museum, reconnect, scan, send, with_server }
+import ./clients { desk, due, june, listed, museum, reconnect, scan, send, upload, with_server }
 
 with scenarios
 
@@ -40,6 +42,37 @@ test "a malformed request closes the connection, and the lines after it aren't r
     expect reply.is_closed()
     reconnect()
     expect museum(scan("trex", 1, june, ["skull"])) == "OK"
+  })
+}
+
+test "a name or a number that's just past its limit is malformed, and one that's at it isn't" {
+  with_server(() => {
+    too_far: Text = each(
+      "DRIVE {"a".repeat(65)} 1 1",
+      "DRIVE van 1125899906842625 1",
+      "DRIVE van 1 31622401",
+      "DRIVE van 0 1",
+      "DRIVE van 1 0",
+      "PUT trex 1 10000",
+      "SCAN trex 1 {due} 1\n1073741825 {"0".repeat(64)}",
+    )
+    reply = write_bytes("museum", "{too_far}\n", 1s)
+    expect reply.bytes() == "ERR syntax\n" and reply.is_closed()
+
+    reconnect()
+    longest = "a".repeat(64)
+    expect museum("DRIVE {longest} 1125899906842624 31622400") == "OK"
+    expect listed("DRIVES") == ["{longest} spare 0 1125899906842624"]
+  })
+}
+
+test "a scan is the same one with CR LF, another time zone and its checksum in capitals" {
+  with_server(() => {
+    capitals = codec.hex(sha256.sha256("skull")).upper_ascii()
+    expect museum("SCAN trex 1 2099-01-01T02:00:00+02:00 1\r\n5 {capitals}\r") == "OK"
+    expect museum("STATUS trex") == "OK incomplete 1 1 1 {due}"
+    expect museum(scan("trex", 1, "2099-01-01T00:00:00Z", ["skull"])) == "OK"
+    expect upload("trex 1 0", "skull") == "OK complete"
   })
 }
 

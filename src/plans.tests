@@ -3,7 +3,8 @@ import tasks
 import time
 import server/scenarios { set_disk_fault, wait }
 import ./clients {
-  april, connect, desk, june, listed, museum, reconnect, scan, send, upload, with_server,
+  april, connect, desk, june, listed, museum, reconnect, scan, send, upload, upload_trex,
+  with_server,
 }
 
 with scenarios
@@ -50,6 +51,16 @@ test "a packed drive's list never changes, though it shows what's no longer need
       "trex 1 1 5 stale",
       "trex 1 2 4 stale",
     ]
+  })
+}
+
+test "a packing list can go on from a piece that isn't on it, or doesn't exist" {
+  with_server(() => {
+    upload_trex(0)
+    expect museum("DRIVE van 100 1") == "OK" and museum("PLAN 1") == "OK 3 0 0"
+    expect museum("LIST van 10 trex 2 0") == "OK 0"
+    expect listed("LIST van 10 moa 7 7")
+      == ["trex 1 0 5 missing", "trex 1 1 5 missing", "trex 1 2 4 missing"]
   })
 }
 

@@ -327,6 +327,25 @@ test "a repeat finishes a rescan that got ERR down, with the same checks, and th
   })
 }
 
+test "only a true repeat finishes a rescan, and it keeps pieces that were packed meanwhile" {
+  with_server(() => {
+    upload_trex()
+    write_file("archive/trex@2", "")
+    expect museum(same_trex(2)) == "ERR down"
+
+    remove_file("archive/trex@2")
+    reconnect()
+    expect museum(same_trex(2).replace(due, "2098-01-01T00:00:00Z")) == "ERR conflict"
+    expect museum("STATUS trex") == "OK incomplete 2 3 3 {due}"
+    expect museum("DRIVE van 100 1") == "OK" and museum("PLAN 1") == "OK 3 0 0"
+
+    expect museum(same_trex(2)) == "OK"
+    expect museum("STATUS trex") == "OK complete 2 0 3 {due}"
+    expect listed("LIST van 10")
+      == ["trex 2 0 5 received", "trex 2 1 5 received", "trex 2 2 4 received"]
+  })
+}
+
 test "a repeat finishes a rescan that a crash, a power failure or a shutdown cut short" {
   with_server(() => {
     begin_long_rescan()

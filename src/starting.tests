@@ -1,9 +1,14 @@
 // Scenes about starting with records and an archive that may not belong together.
+import file_details
 import random
-import server/scenarios { main_host, send_sigterm, start, start_command, write_file }
-import ./clients {
-  due, files_in, has_folder, museum, reconnect, rename, scan, upload, upload_trex, with_server,
+import server/scenarios {
+  main_host, read_file, run_command, send_sigterm, start, start_command, write_file,
 }
+import ./clients {
+  address, connect, due, files_in, has_folder, museum, reconnect, rename, scan, tokens, upload,
+  upload_trex, with_server,
+}
+import ./main
 
 with scenarios
 
@@ -15,7 +20,7 @@ fn archive_contents() -> List<(Text, List<u8>)> {
 // Starts the server with these records, and returns whether it refused, in the way that it should.
 fn is_refused(data: Str) -> Bool {
   before = archive_contents()
-  server = start_command("DATA={data} --listen 127.0.0.1:8090")
+  server = start_command("DATA={data} --listen {address}")
   exit_code = server.wait_for_exit(10s) else {
     expect server.stdout().contains("listening")
     server.signal(:term)
@@ -78,6 +83,49 @@ test "any scan on record needs the archive's folder, even one with no piece, but
     rename("archive", "aside")
     if has_scan and each(false, true) { write_file("archive", "not a folder") }
     expect is_refused("data") == has_scan and has_folder("archive") != has_scan
+  })
+}
+
+fn bones_in(folder: Str) -> Text {
+  List.filled_by(3, index => read_file("{folder}/000{index}") else "?").join("")
+}
+
+test "ARCHIVE may name another folder, or a link to it" {
+  with_server(settings: ["ARCHIVE=vault"], () => {
+    upload_trex()
+    expect bones_in("vault/trex@1") == "skullspinetail"
+    send_sigterm()
+    main_host().run_function(() => {
+      file_details.make_symlink("vault", "shelf") catch e { panic("{e}") }
+    })
+
+    start(["ARCHIVE=shelf"])
+    reconnect()
+    expect museum(scan("trex", 2, due, ["skull", "spine", "tail"])) == "OK"
+    expect museum("STATUS trex") == "OK complete 2 0 3 {due}"
+    expect bones_in("vault/trex@2") == "skullspinetail" and not has_folder("archive")
+  })
+}
+
+test "DATA_THERE is refused until a start without it has made the store" {
+  scenarios.run(main.main, autostart: false, settings: [tokens, "--listen", address], () => {
+    for _ in 0..2 {
+      expect run_command("DATA_THERE=1 --listen {address}").exit_code == 2
+    }
+
+    start([])
+    send_sigterm()
+    start(["DATA_THERE=1"])
+    connect("museum")
+    expect museum("NEXT 1") == "OK 0"
+  })
+}
+
+test "a second server can't use the same records, and the first goes on" {
+  with_server(() => {
+    upload_trex(0)
+    expect run_command("--listen 127.0.0.1:8091").exit_code == 3
+    expect upload("trex 1 0", "skull") == "OK received"
   })
 }
 
