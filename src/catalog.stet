@@ -5,7 +5,7 @@ import ./counting {
 }
 import ./pieces { Piece }
 import ./refusal { Refusal }
-import ./state { Completion, Rescan, Specimen, State, max_pieces }
+import ./state { Report, Rescan, Specimen, State, max_pieces }
 import ./terms { Checksum, Name, PieceCount, PieceId, PieceIndex, ScanNumber }
 import ./validity { has_newest_pieces, is_valid }
 
@@ -295,8 +295,8 @@ fn mark_received(edit state: State, verified: Verified, now: Moment) -> Receipt 
 
   if missing_count > 0 { return :received }
 
-  report = Completion { specimen: id.specimen, scan: id.scan, at: now, due: specimen.due }
-  state.completions.insert(state.completions.size() + 1, report)
+  report = Report { specimen: id.specimen, scan: id.scan, at: now, due: specimen.due }
+  state.reports.insert(state.reports.size() + 1, report)
   :complete
 }
 

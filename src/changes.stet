@@ -160,7 +160,7 @@ pub fn pieces_are_listed(before: State, after: State) -> Bool {
 }
 
 pub fn reports_are_true(before: State, after: State) -> Bool {
-  after.completions.all_changes(before.completions, (_, earlier, later) => {
+  after.reports.all_changes(before.reports, (_, earlier, later) => {
     earlier is none
       and later is some(report)
       and after.is_complete(report.specimen, report.scan)
@@ -170,8 +170,8 @@ pub fn reports_are_true(before: State, after: State) -> Bool {
 
 // A watcher waits for the next number, so a gap would hide every later report.
 pub fn reports_are_numbered(before: State, after: State) -> Bool {
-  after.completions.all_changes(before.completions, (number, _, _) => {
-    before.completions.size() < number <= after.completions.size()
+  after.reports.all_changes(before.reports, (number, _, _) => {
+    before.reports.size() < number <= after.reports.size()
   })
 }
 
@@ -180,7 +180,7 @@ pub fn reports_are_made_once(before: State, after: State) -> Bool {
     specimen = later else return true
     if specimen.missing_count > 0 or before.is_complete(name, specimen.scan) { return true }
 
-    added = after.completions.total_change(before.completions, report => {
+    added = after.reports.total_change(before.reports, report => {
       if report.specimen == name and report.scan == specimen.scan { 1 } else { 0 }
     })
 

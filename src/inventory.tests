@@ -23,7 +23,7 @@ test "a last piece whose own file is gone by the time of the check is lost too" 
   inventory = archive.take_inventory("archive", "trex", 1, 1)
   expect catalog.receive(edit state, verified, inventory, now) == :received
   expect state.piece(id).place == :wire(:lost)
-  expect state.specimen("trex").missing_count == 1 and state.completions.size() == 0
+  expect state.specimen("trex").missing_count == 1 and state.reports.size() == 0
 }
 
 test "a file that can't be looked up is neither found nor lost" {

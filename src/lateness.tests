@@ -1,6 +1,6 @@
 import ./catalog
 import ./packing { Progress }
-import ./protocol { Report }
+import ./protocol { DriveNews }
 import ./shipments
 import ./terms { Checksum }
 
@@ -17,7 +17,7 @@ fn packed(due: Moment) -> State {
 
 test "a piece that's expected at its due date is on time, and a moment later it isn't" {
   // The news comes after 10 seconds. An overdue or closed drive's piece is judged on the wire.
-  cases: List<(Report?, Duration, Duration)> = [
+  cases: List<(DriveNews?, Duration, Duration)> = [
     (none, 30s, 90s),
     (none, 60s, 120s),
     (none, 61s, 1061s),
@@ -32,7 +32,7 @@ test "a piece that's expected at its due date is on time, and a moment later it 
   for (news, now, expected) in cases {
     for (due, late) in [(expected, 0), (expected - 1us, 1)] {
       var state = packed(start + due)
-      if news is some(report) { shipments.record(edit state, "bike", report, start + 10s) }
+      if news is some(told) { shipments.record(edit state, "bike", told, start + 10s) }
       expect count(state, 1, start + now) == late
     }
   }

@@ -65,7 +65,7 @@ test "a piece that goes back to a drive that already lists it takes no more room
 
 fn minutes(count: Int) -> Duration { Duration.from_seconds(60 * count) }
 
-// Announces a scan, offers a drive, reports on one, or makes the first few batches of a plan.
+// Announces a scan, offers a drive, gives news of one, or makes the first few batches of a plan.
 fn take_any_step(edit state: State, step: Int, now: Moment, edit rng: random.Rng) {
   match rng.below(10) {
     0..=1 => {

@@ -14,12 +14,12 @@ pub type Request =
   | offer(drive: Name, capacity: Capacity, courier: CourierSeconds)
   | plan(WireRate)
   | rescue(WireRate)
-  | report(drive: Name, Report)
+  | news(drive: Name, DriveNews)
   | read(drive: Name, PieceId)
   | watch(after: Int)
 
-// News of a drive.
-pub type Report = shipped | arrived | unreadable(PieceId) | closed
+// What a client says has happened to a drive.
+pub type DriveNews = shipped | arrived | unreadable(PieceId) | closed
 
 pub type Query =
   | next(count: PageSize)
@@ -50,13 +50,13 @@ pub fn parse_request(line: [u8]) -> Request {
     ["FORECAST", rate, count] => :query(:forecast(parse_rate(rate), parse_page_size(count), none))
     ["FORECAST", rate, count, specimen] =>
       :query(:forecast(parse_rate(rate), parse_page_size(count), parse_name(specimen)))
-    ["SHIP", drive] => :report(parse_name(drive), :shipped)
-    ["ARRIVE", drive] => :report(parse_name(drive), :arrived)
-    ["CLOSE", drive] => :report(parse_name(drive), :closed)
+    ["SHIP", drive] => :news(parse_name(drive), :shipped)
+    ["ARRIVE", drive] => :news(parse_name(drive), :arrived)
+    ["CLOSE", drive] => :news(parse_name(drive), :closed)
     ["READ", drive, specimen, scan, index] =>
       :read(parse_name(drive), parse_piece_id(specimen, scan, index))
     ["UNREADABLE", drive, specimen, scan, index] =>
-      :report(parse_name(drive), :unreadable(parse_piece_id(specimen, scan, index)))
+      :news(parse_name(drive), :unreadable(parse_piece_id(specimen, scan, index)))
     ["DRIVES"] => :query(:drives)
     ["LIST", drive, count] => :query(:list(parse_name(drive), parse_page_size(count), none))
     ["LIST", drive, count, specimen, scan, index] => :query(

@@ -6,7 +6,7 @@ import ./pieces { Piece, Place }
 import ./protocol { Query }
 import ./refusal { Refusal }
 import ./routes
-import ./state { Completion, State }
+import ./state { Report, State }
 import ./terms { Name, PageSize, PieceId }
 
 // Returns the reply.
@@ -72,7 +72,7 @@ fn packing_list(state: State, drive: Name, count: PageSize, after: PieceId?) -> 
   })
 }
 
-pub fn report_line(number: Int, report: Completion) -> Text {
+pub fn report_line(number: Int, report: Report) -> Text {
   timing = if report.at <= report.due { "on-time" } else { "late" }
   "COMPLETE {number} {report.specimen} {report.scan} {timing} {time.format(report.at)}"
 }

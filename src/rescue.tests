@@ -32,7 +32,7 @@ fn late_specimens(state: State, rate: WireRate, now: Moment) -> Set<Name> {
   late
 }
 
-// Announces a scan, plans all or part of the queue onto a new drive, uploads, or reports on a
+// Announces a scan, plans all or part of the queue onto a new drive, uploads, or gives news of a
 // drive.
 fn act_as_another_client(edit state: State, step: Int, now: Moment, edit rng: random.Rng) {
   match rng.below(8) {

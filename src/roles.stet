@@ -27,9 +27,8 @@ pub fn sign_in(socket: net.Conn, token: Str, tokens: config.Tokens) -> Role {
 
 pub fn Role.may_send(self, request: Request) -> Bool {
   match request {
-    :query(_) | :watch(_) | :report(_, :closed) => true
-    :scan(..) | :put(_) | :offer(..) | :plan(_) | :rescue(_) | :report(_, :shipped) =>
-      self is :museum
-    :read(..) | :report(_, :arrived | :unreadable(_)) => self is :desk
+    :query(_) | :watch(_) | :news(_, :closed) => true
+    :scan(..) | :put(_) | :offer(..) | :plan(_) | :rescue(_) | :news(_, :shipped) => self is :museum
+    :read(..) | :news(_, :arrived | :unreadable(_)) => self is :desk
   }
 }

@@ -1,17 +1,17 @@
 // Follows a packed drive to the loading desk. Nothing here receives a piece: only its bytes can.
 import ./counting
 import ./pieces { Piece }
-import ./protocol { Report }
+import ./protocol { DriveNews }
 import ./refusal { Refusal }
 import ./state { State }
 import ./terms { Name, PieceId }
 import ./validity { is_valid }
 
-pub fn record(edit state: State, name: Name, report: Report, now: Moment) {
+pub fn record(edit state: State, name: Name, news: DriveNews, now: Moment) {
   claim if succeeds and is_valid(old state) { is_valid(state) }
 
   var drive = state.drive(name)
-  match report {
+  match news {
     :shipped => drive.ship(now)
     :arrived => drive.deliver(now)
     :closed => drive.close(now)

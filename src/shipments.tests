@@ -49,7 +49,7 @@ test "damaged and unreadable pieces go to the front of the wire's queue" {
     expect listed("NEXT 9")
       == ["trex 1 0 5 wire unreadable", "trex 1 1 4 wire unreadable", ammonite]
 
-    // Either route may still supply them, and a later report doesn't undo that.
+    // Either route may still supply them, and a later UNREADABLE doesn't undo that.
     expect unload("van", "trex 1 0", "skull") == "OK received"
     expect upload("trex 1 1", "tail") == "OK complete"
     expect desk("UNREADABLE van trex 1 1") == "OK"

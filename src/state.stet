@@ -21,8 +21,8 @@ pub data Rescan { older: ScanNumber, unchanged: List<PieceIndex> }
 // One line of a drive's packing list. It stays there whatever becomes of the piece.
 pub data Cargo { drive: Name, size: PieceSize }
 
-// The report that a scan became complete.
-pub data Completion { specimen: Name, scan: ScanNumber, at: Moment, due: Moment }
+// What WATCH sends when a scan becomes complete.
+pub data Report { specimen: Name, scan: ScanNumber, at: Moment, due: Moment }
 
 // The missing pieces wait in lanes: one for each drive, under its name, and one for the wire.
 pub const wire_lane = ""
@@ -47,10 +47,10 @@ pub type State {
   pub drives: store.Table<Name, Drive> = store.Table(),
   pub cargo: store.Table<(Name, PieceId), Cargo> = store.Table(),
   // These are numbered from 1, with no gaps.
-  pub completions: store.Table<Int, Completion> = store.Table(),
+  pub reports: store.Table<Int, Report> = store.Table(),
 }
 
-pub State is store.Tables
+pub State is store.Tables { reports as "completions" }
 
 pub const database = saved_state.Database<State>.new()
 

@@ -220,13 +220,13 @@ test "a piece can't wait for a drive that it wasn't packed on" {
 }
 
 test "an incomplete scan can't be reported" {
-  report = Completion { specimen: "trex", scan: 2, at: now, due: now }
-  expect rule_broken_by(state => state.completions.insert(1, report))
+  report = Report { specimen: "trex", scan: 2, at: now, due: now }
+  expect rule_broken_by(state => state.reports.insert(1, report))
     == "a scan is reported only as it becomes complete"
 }
 
 test "a complete scan's report can't be left out, repeated or misnumbered" {
-  report = Completion { specimen: "trex", scan: 2, at: now, due: now }
+  report = Report { specimen: "trex", scan: 2, at: now, due: now }
   cases: List<(List<Int>, Text?)> = [
     ([1], none),
     ([], "a scan that becomes complete gets one report"),
@@ -238,8 +238,8 @@ test "a complete scan's report can't be left out, repeated or misnumbered" {
   for (numbers, rule) in cases {
     expect rule_broken_by(state => {
       receive(edit state, skull())
-      state.completions.remove(1)
-      for number in numbers { state.completions.insert(number, report) }
+      state.reports.remove(1)
+      for number in numbers { state.reports.insert(number, report) }
     }) == rule
   }
 }
@@ -247,11 +247,11 @@ test "a complete scan's report can't be left out, repeated or misnumbered" {
 test "a report can't be made again later, altered or removed" {
   var before = sample()
   receive(edit before, skull())
-  report = Completion { specimen: "trex", scan: 2, at: now + 1h, due: now }
+  report = Report { specimen: "trex", scan: 2, at: now + 1h, due: now }
   rule = "a scan is reported only as it becomes complete"
   for number in 1..=2 {
-    expect rule_broken_from(before, state => state.completions.put(number, report)) == rule
+    expect rule_broken_from(before, state => state.reports.put(number, report)) == rule
   }
 
-  expect rule_broken_from(before, state => state.completions.remove(1)) == rule
+  expect rule_broken_from(before, state => state.reports.remove(1)) == rule
 }

@@ -119,10 +119,10 @@ fn respond(edit connection: listener.Connection, request: Request, archive_folde
       tally = make_rescue(rate) else fail listener.EndReason.aborted
       "OK {tally.specimens} {tally.pieces} {tally.still_late}"
     }
-    :report(drive, report) => {
+    :news(drive, news) => {
       database.change(
         rules.no_caller(),
-        (state, tx) => shipments.record(edit state, drive, report, tx.now),
+        (state, tx) => shipments.record(edit state, drive, news, tx.now),
       )
       "OK"
     }
@@ -340,13 +340,13 @@ fn run_forecast(query: Query) -> Text? {
 
 // Sends every report after the numbered one, and then each new one, until the connection ends.
 fn watch(edit connection: listener.Connection, after: Int) -> never {
-  if after > database.state().completions.size() { fail Refusal.unknown }
+  if after > database.state().reports.size() { fail Refusal.unknown }
 
   connection.send("OK\n")
   connection.idle_timeout = forever  // A watcher only listens. TCP keepalive drops a dead one.
   var last_sent = after
   loop {
-    reports = database.state().completions.all().after(last_sent).limit(reports_per_send).to_list()
+    reports = database.state().reports.all().after(last_sent).limit(reports_per_send).to_list()
     for (number, report) in reports {
       connection.send("{queries.report_line(number, report)}\n")
       last_sent = number
@@ -358,9 +358,9 @@ fn watch(edit connection: listener.Connection, after: Int) -> never {
       continue
     }
 
-    news = database.watch(state => state.completions.has(last_sent + 1))
+    next = database.watch(state => state.reports.has(last_sent + 1))
     connection.mark_idle()
-    _ = connection.read_line_or(max_line_size, news.key, () => news.is_due()) else continue
+    _ = connection.read_line_or(max_line_size, next.key, () => next.is_due()) else continue
     fail Refusal.syntax
   }
 }

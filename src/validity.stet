@@ -75,15 +75,15 @@ pub spec fn lists_waiting_pieces(state: State) -> Bool {
 // The reports are numbered from 1. Each is of a scan that's complete, or has been replaced since.
 pub spec fn has_true_reports(state: State) -> Bool {
   every number: Int {
-    if 1 <= number <= state.completions.size() {
-      state.completions.row(number) is some(report)
+    if 1 <= number <= state.reports.size() {
+      state.reports.row(number) is some(report)
         and state.specimens.row(report.specimen) is some(specimen)
         and report.scan <= specimen.scan
         and if report.scan == specimen.scan {
           specimen.missing_count == 0 and report.due == specimen.due
         }
     } else {
-      state.completions.row(number) is none
+      state.reports.row(number) is none
     }
   }
 }
@@ -91,7 +91,7 @@ pub spec fn has_true_reports(state: State) -> Bool {
 pub spec fn has_distinct_reports(state: State) -> Bool {
   every first: Int {
     every second: Int {
-      if state.completions.row(first) is some(report)
+      if state.reports.row(first) is some(report)
           and is_report_of(state, second, report.specimen, report.scan) {
         first == second
       }
@@ -108,7 +108,7 @@ pub spec fn reports_complete_scans(state: State) -> Bool {
 }
 
 pub spec fn is_report_of(state: State, number: Int, name: Name, scan: Int) -> Bool {
-  state.completions.row(number) is some(report) and report.specimen == name and report.scan == scan
+  state.reports.row(number) is some(report) and report.specimen == name and report.scan == scan
 }
 
 // **No drive is given more than it holds.**
