@@ -2,9 +2,9 @@
 // One walk of the pieces gives all of it, which is far quicker than listing the queue.
 import ./counting { is_missing }
 import ./pieces { Piece }
-import ./queueing {
-  Lot, Mark, backlogs_up_to, can_carry, end_at, end_of, has_backlog, has_true_totals, is_in_order,
-  is_true_to, lot_total, piece_bytes, pieces_up_to, redirected_due, total_in,
+import ./timing_proofs {
+  Lot, Mark, backlogs_up_to, can_carry, end_at, end_of, has_backlog, has_true_totals,
+  is_in_forecast_order, is_true_to, lot_total, piece_bytes, pieces_up_to, redirected_due, total_in,
 }
 import ./state { State }
 import ./terms { Name, PieceId, WireRate }
@@ -26,7 +26,7 @@ pub data Backlog {
 // Returns the backlogs by due date, and then by name.
 pub fn survey(state: State, now: Moment) -> List<Backlog> {
   claim if has_newest_pieces(state) {
-    is_in_order(result)
+    is_in_forecast_order(result)
       and (every backlog in result { is_true_to(backlog, state, now) })
       and every id: PieceId {
         if is_missing(state.pieces, id) { has_backlog(result, id.specimen) }
@@ -124,7 +124,7 @@ fn line_up(edit backlogs: [Backlog]) {
     backlog == Backlog { ..(old backlogs)[at], wire_end: backlog.wire_end }
   }
 
-  claim if is_in_order(old backlogs) {
+  claim if is_in_forecast_order(old backlogs) {
     every backlog in backlogs {
       backlog.wire_end == backlogs_up_to(old backlogs, end_of(backlog))
     }
@@ -132,7 +132,7 @@ fn line_up(edit backlogs: [Backlog]) {
 
   var redirected_end: Size = 0, planned_end: Size = 0
   for at in 0..backlogs.size {
-    invariant if is_in_order(old backlogs) {
+    invariant if is_in_forecast_order(old backlogs) {
       redirected_end == end_at(old backlogs, at - 1, false)
         and planned_end == end_at(old backlogs, at - 1, true)
         and every i in 0..at {
@@ -141,7 +141,7 @@ fn line_up(edit backlogs: [Backlog]) {
     }
 
     proof {
-      if is_in_order(old backlogs) { queueing.ends_advance(old backlogs, at) }
+      if is_in_forecast_order(old backlogs) { timing_proofs.ends_advance(old backlogs, at) }
     }
 
     due = backlogs[at].due
@@ -159,7 +159,7 @@ fn line_up(edit backlogs: [Backlog]) {
 
 // The redirected bytes of the first backlogs, as far as they have this due date.
 fn redirected_on(backlogs: [Backlog], due: Moment) -> Size {
-  claim if is_in_order(backlogs) and backlogs.first()?.due == due {
+  claim if is_in_forecast_order(backlogs) and backlogs.first()?.due == due {
     result == redirected_due(backlogs, due)
   }
 

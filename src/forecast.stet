@@ -1,6 +1,6 @@
 // When each incomplete specimen is expected, and which route it's waiting for.
 import ./backlogs { Backlog }
-import ./queueing { is_on_time }
+import ./timing_proofs { is_on_time }
 import ./state { State }
 import ./terms { Name, PageSize, ScanNumber, WireRate }
 import ./validity { has_newest_pieces }
@@ -43,7 +43,7 @@ pub fn page(
     prove every backlog in all {
       backlog.is_late(rate, now) != is_on_time(state, backlog.specimen, rate, now)
     } by {
-      queueing.backlog_shows_lateness(backlog, state, rate, now)
+      timing_proofs.backlog_shows_lateness(backlog, state, rate, now)
     }
   }
 

@@ -20,24 +20,24 @@ pub fn merge(state: State, lanes: [Text], after: Turn?, count: Size) -> List<Pie
     if after is none
         and count > 0
         and state.pieces.row(id) is some(piece)
-        and is_wanted(piece, lanes, after) {
+        and belongs_in_queue(piece, lanes, after) {
       result.size > 0 and result[0].turn() <= piece.turn()
     }
   }
 
   claim if is_sound {
     every id: PieceId {
-      if state.pieces.row(id) is some(piece) and is_wanted(piece, lanes, after) {
+      if state.pieces.row(id) is some(piece) and belongs_in_queue(piece, lanes, after) {
         is_listed_or_later(piece, result, count)
       }
     }
   }
 
   claim if is_sound {
-    every piece in result { is_wanted(piece, lanes, after) }
+    every piece in result { belongs_in_queue(piece, lanes, after) }
   }
 
-  claim if is_sound { is_in_order(result) }
+  claim if is_sound { is_in_turn_order(result) }
 
   var heads = Heap.of(heads_of(state, lanes, after), goes_before)
   var queue = List<Piece>()
@@ -54,7 +54,9 @@ pub fn merge(state: State, lanes: [Text], after: Turn?, count: Size) -> List<Pie
 
     // The first piece is right whether or not `next_in` is.
     invariant every id: PieceId {
-      if after is none and state.pieces.row(id) is some(piece) and is_wanted(piece, lanes, after) {
+      if after is none
+          and state.pieces.row(id) is some(piece)
+          and belongs_in_queue(piece, lanes, after) {
         if queue.size > 0 {
           queue[0].turn() <= piece.turn()
         } else {
@@ -65,12 +67,12 @@ pub fn merge(state: State, lanes: [Text], after: Turn?, count: Size) -> List<Pie
 
     invariant if is_sound {
       every head in heads.items() {
-        lane_of(head.piece) == head.lane and is_wanted(head.piece, lanes, after)
+        lane_of(head.piece) == head.lane and belongs_in_queue(head.piece, lanes, after)
       }
     }
 
     invariant if is_sound {
-      every piece in queue { is_wanted(piece, lanes, after) }
+      every piece in queue { belongs_in_queue(piece, lanes, after) }
     }
 
     // Nothing that's still waiting is ahead of what has been taken.
@@ -80,12 +82,12 @@ pub fn merge(state: State, lanes: [Text], after: Turn?, count: Size) -> List<Pie
       }
     }
 
-    invariant if is_sound { is_in_order(queue) }
+    invariant if is_sound { is_in_turn_order(queue) }
 
     // No piece is skipped: it has been taken, or its lane's head hasn't passed it.
     invariant if is_sound {
       every id: PieceId {
-        if state.pieces.row(id) is some(piece) and is_wanted(piece, lanes, after) {
+        if state.pieces.row(id) is some(piece) and belongs_in_queue(piece, lanes, after) {
           queue.has(piece) or is_behind(piece, heads.items())
         }
       }
@@ -109,13 +111,13 @@ fn heads_of(state: State, lanes: [Text], after: Turn?) -> List<Head> {
 
   claim if finds_next_pieces(state) {
     every head in result {
-      lane_of(head.piece) == head.lane and is_wanted(head.piece, lanes, after)
+      lane_of(head.piece) == head.lane and belongs_in_queue(head.piece, lanes, after)
     }
   }
 
   claim if after is none or finds_next_pieces(state) {
     every id: PieceId {
-      if state.pieces.row(id) is some(piece) and is_wanted(piece, lanes, after) {
+      if state.pieces.row(id) is some(piece) and belongs_in_queue(piece, lanes, after) {
         is_behind(piece, result)
       }
     }
@@ -175,7 +177,7 @@ spec fn is_behind(piece: Piece, heads: [Head]) -> Bool {
   any head in heads { lane_of(piece) == head.lane and head.turn <= piece.turn() }
 }
 
-spec fn is_wanted(piece: Piece, lanes: [Text], after: Turn?) -> Bool {
+spec fn belongs_in_queue(piece: Piece, lanes: [Text], after: Turn?) -> Bool {
   lane_of(piece) is some(lane) and lanes.has(lane) and comes_after(piece, after)
 }
 
@@ -191,7 +193,7 @@ pub spec fn is_listed_or_later(piece: Piece, page: [Piece], count: Int) -> Bool 
   page.has(piece) or (page.size == count and every listed in page { listed.turn() < piece.turn() })
 }
 
-pub spec fn is_in_order(pieces: [Piece]) -> Bool {
+pub spec fn is_in_turn_order(pieces: [Piece]) -> Bool {
   every at in 1..pieces.size { pieces[at - 1].turn() <= pieces[at].turn() }
 }
 

@@ -5,6 +5,7 @@ import ./pieces { Turn }
 import ./routes
 import ./state { State }
 import ./terms { Name, PageSize, PieceId, WireRate }
+import ./timing_proofs { is_expected_after }
 
 pub fn count(state: State, rate: WireRate, now: Moment, page_size: PageSize = 10_000) -> Int {
   // **It never says that nothing is late while a drive is expected after one of its pieces is
@@ -12,7 +13,7 @@ pub fn count(state: State, rate: WireRate, now: Moment, page_size: PageSize = 10
   claim if result == 0 {
     every id: PieceId {
       if state.pieces.row(id) is some(piece) and piece.place is :drive(name) {
-        is_in_time(state, name, piece.due, now)
+        not is_expected_after(state, name, piece.due, now)
       }
     }
   }
@@ -21,7 +22,7 @@ pub fn count(state: State, rate: WireRate, now: Moment, page_size: PageSize = 10
   for row in state.drives.all() {
     invariant every id: PieceId {
       if late == 0 and state.pieces.row(id) is some(piece) and piece.place is :drive(name) {
-        _rest.rows_left().has(name) or is_in_time(state, name, piece.due, now)
+        _rest.rows_left().has(name) or not is_expected_after(state, name, piece.due, now)
       }
     }
 
@@ -69,16 +70,4 @@ fn due_before(state: State, drive: Name, arrival: Moment) -> Size {
   }
 
   late
-}
-
-pub spec fn is_in_time(state: State, name: Name, due: Moment, now: Moment) -> Bool {
-  if state.drives.row(name) is some(drive)
-      and drive.deadline is some(deadline)
-      and now <= deadline {
-    match drive.stage {
-      :shipped => deadline <= due
-      :delivered => now <= due
-      else => now + Duration.from_seconds(drive.courier) <= due
-    }
-  }
 }

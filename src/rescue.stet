@@ -4,7 +4,7 @@
 import ./backlogs { Backlog }
 import ./counting
 import ./packing { only_moves_pieces }
-import ./queueing {
+import ./timing_proofs {
   Mark, can_carry, delay_at, end_of, is_in_lot, is_on_time, is_true_to, pieces_up_to,
   stranded_total,
 }
@@ -56,7 +56,7 @@ pub fn rescue_batch(
   } by {
     prove every name: Name { is_spared(old state, state, name, rate, now) } by {
       if all.find_where(backlog => backlog.specimen == name) is some(at) {
-        queueing.backlog_shows_lateness(all[at], old state, rate, now)
+        timing_proofs.backlog_shows_lateness(all[at], old state, rate, now)
         ends_on_time(old state, state, all[at], rate, now)
       }
     }
@@ -210,10 +210,10 @@ proof fn ends_on_time(before: State, after: State, backlog: Backlog, rate: WireR
     is_on_time(after, name, rate, now)
   }
 
-  queueing.totals_show_pieces(backlog, before, :redirected, now)
-  queueing.totals_show_pieces(backlog, before, :planned, now)
-  queueing.totals_show_pieces(backlog, before, :stranded, now)
+  timing_proofs.totals_show_pieces(backlog, before, :redirected, now)
+  timing_proofs.totals_show_pieces(backlog, before, :planned, now)
+  timing_proofs.totals_show_pieces(backlog, before, :stranded, now)
   if is_reached {
-    queueing.mark_covers_pieces(after, end_of(backlog), rate, now)
+    timing_proofs.mark_covers_pieces(after, end_of(backlog), rate, now)
   }
 }

@@ -2,19 +2,19 @@
 // as that drive isn't expected. That's worked out when it's asked for, so it needs no timer, and a
 // drive that turns up late gets its pieces back without any of them being rewritten.
 import ./drives { Drive }
-import ./lanes { comes_after, is_in_order, is_listed_or_later, is_stored }
+import ./lanes { comes_after, is_in_turn_order, is_listed_or_later, is_stored }
 import ./pieces { Piece, Place, Turn }
 import ./state { State, wire_lane }
 import ./terms { Name, PieceId }
 import ./validity { has_newest_pieces, is_valid }
 
 pub fn route(state: State, piece: Piece, now: Moment) -> Place {
-  // **Every missing piece has a route.** It's the wire, unless its own drive is still on time.
+  // **Every missing piece has a route.** It's the wire, unless its drive is still expected.
   claim (result is :received) == (piece.place is :received)
   claim if piece.place is :wire(_) { result is :wire(_) }
   claim if piece.place is :drive(name) {
     state.drives.row(name) is some(drive)
-      and if is_on_time(drive, now) { result == :drive(name) } else { result is :wire(_) }
+      and if is_within_deadline(drive, now) { result == :drive(name) } else { result is :wire(_) }
   }
 
   :drive(name) = piece.place else return piece.place
@@ -33,7 +33,7 @@ pub fn wire_queue(state: State, now: Moment, after: Turn?, count: Size) -> List<
         piece.place is :drive(name)
           and state.cargo.row((name, id)) is not none
           and state.drives.row(name) is some(drive)
-          and is_on_time(drive, now)
+          and is_within_deadline(drive, now)
       }
     }
   }
@@ -51,7 +51,7 @@ pub fn wire_queue(state: State, now: Moment, after: Turn?, count: Size) -> List<
   // ones.
   // - `finds_next_pieces` is only tested, and so is that no piece is listed twice.
   claim if has_newest_pieces(state) and lanes.finds_next_pieces(state) {
-    is_in_order(result)
+    is_in_turn_order(result)
       and (every piece in result { needs_wire(state, piece, now) and comes_after(piece, after) })
       and every id: PieceId {
         if state.pieces.row(id) is some(piece)
@@ -92,9 +92,9 @@ pub spec fn needs_wire(state: State, piece: Piece, now: Moment) -> Bool {
 }
 
 spec fn is_given_up(state: State, name: Name, now: Moment) -> Bool {
-  state.drives.row(name) is some(drive) and not is_on_time(drive, now)
+  state.drives.row(name) is some(drive) and not is_within_deadline(drive, now)
 }
 
-spec fn is_on_time(drive: Drive, now: Moment) -> Bool {
+spec fn is_within_deadline(drive: Drive, now: Moment) -> Bool {
   drive.stage is not :closed and drive.deadline is some(deadline) and now <= deadline
 }

@@ -2,7 +2,7 @@
 // uses up the slack of every specimen whose last piece is behind them. Rescues are taken in the
 // queue's order, so each is behind all the earlier ones, and one running total is enough.
 import ./backlogs { Backlog }
-import ./queueing { can_carry, delay_at, end_of, is_in_order }
+import ./timing_proofs { can_carry, delay_at, end_of, is_in_forecast_order }
 import ./terms { Name, WireRate }
 
 // Returns the positions of those to rescue, from among the backlogs that come after `after`. It
@@ -17,7 +17,7 @@ pub fn choose(
   claim every at in result { at < backlogs.size and backlogs[at].stranded > 0 }
 
   // **Each specimen that's rescued, or was on time, is on time with all the rescues in the queue.**
-  claim if is_in_order(backlogs) {
+  claim if is_in_forecast_order(backlogs) {
     every at, backlog in backlogs {
       if result.has(at) or is_on_time_by_wire(backlog, rate, now) {
         can_carry(
@@ -39,7 +39,7 @@ pub fn choose(
   for at, backlog in backlogs {
     invariant every i in chosen { i < at and backlogs[i].stranded > 0 }
     invariant every other in backlogs { 0 <= delay_at(end_of(other), backlogs, chosen) <= bytes }
-    invariant if is_in_order(backlogs) {
+    invariant if is_in_forecast_order(backlogs) {
       every i, other in backlogs {
         if chosen.has(i) or is_on_time_by_wire(other, rate, now) {
           delay_at(end_of(other), backlogs, chosen) <= other.slack(rate, now)

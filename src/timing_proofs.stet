@@ -1,7 +1,6 @@
 // What proofs mean by a specimen's being on time, and by the length of the wire's queue up to some
 // point, and lemmas on how the backlogs add up to those. None of it runs.
 import ./backlogs { Backlog }
-import ./lateness { is_in_time }
 import ./pieces { Piece }
 import ./routes { needs_wire }
 import ./state { State }
@@ -22,7 +21,19 @@ pub spec fn is_on_time(state: State, name: Name, rate: WireRate, now: Moment) ->
 
 // Whether the piece's route is a drive, and it's expected after its due date.
 pub spec fn is_stranded(state: State, piece: Piece, now: Moment) -> Bool {
-  piece.place is :drive(name) and not is_in_time(state, name, piece.due, now)
+  piece.place is :drive(name) and is_expected_after(state, name, piece.due, now)
+}
+
+// Whether the drive is still expected, but only after `due`.
+pub spec fn is_expected_after(state: State, name: Name, due: Moment, now: Moment) -> Bool {
+  state.drives.row(name) is some(drive)
+    and drive.deadline is some(deadline)
+    and now <= deadline
+    and match drive.stage {
+      :shipped => deadline > due
+      :delivered => now > due
+      else => now + Duration.from_seconds(drive.courier) > due
+    }
 }
 
 // What the wire has to carry to bring this piece: itself, and all that NEXT lists ahead of it.
@@ -133,7 +144,7 @@ pub spec fn has_backlog(backlogs: [Backlog], name: Name) -> Bool {
 }
 
 // By due date and then by name, with no specimen twice.
-pub spec fn is_in_order(backlogs: [Backlog]) -> Bool {
+pub spec fn is_in_forecast_order(backlogs: [Backlog]) -> Bool {
   every later in 0..backlogs.size {
     every earlier in 0..later {
       (a, b) = (backlogs[earlier], backlogs[later])
@@ -144,7 +155,7 @@ pub spec fn is_in_order(backlogs: [Backlog]) -> Bool {
 
 // How the two ends in `line_up` move from one backlog to the next.
 pub proof fn ends_advance(backlogs: [Backlog], at: Int) {
-  require is_in_order(backlogs) and 0 <= at < backlogs.size
+  require is_in_forecast_order(backlogs) and 0 <= at < backlogs.size
 
   spec next = backlogs[at]
   claim if at > 0 and backlogs[at - 1].due == next.due {
