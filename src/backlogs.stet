@@ -23,7 +23,10 @@ pub data Backlog {
   wire_end: Size = 0,
 }
 
-// Returns the backlogs by due date, and then by name.
+// A specimen's place in the order that FORECAST and RESCUE go in: by due date, and then by name.
+pub data ForecastKey { due: Moment, specimen: Name }
+
+// Returns the backlogs in that order.
 pub fn survey(state: State, now: Moment) -> List<Backlog> {
   claim if has_newest_pieces(state) {
     is_in_forecast_order(result)
@@ -195,10 +198,12 @@ pub fn Backlog.is_late(self, rate: WireRate, now: Moment) -> Bool {
   @stranded > 0 or (@uses_wire() and @slack(rate, now) < 0)
 }
 
-// The position is a specimen's due date and name, or none for the start.
-pub fn Backlog.comes_after(self, position: (Moment, Name)?) -> Bool {
-  (due, specimen) = position else return true
-  @due > due or (@due == due and @specimen > specimen)
+pub fn Backlog.key(self) -> ForecastKey { ForecastKey { due: @due, specimen: @specimen } }
+
+// With none, it's the start of the order, which every backlog comes after.
+pub fn Backlog.comes_after(self, last: ForecastKey?) -> Bool {
+  key = last else return true
+  @due > key.due or (@due == key.due and @specimen > key.specimen)
 }
 
 spec fn is_by_name(backlogs: [Backlog]) -> Bool {

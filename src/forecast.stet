@@ -1,5 +1,5 @@
 // When each incomplete specimen is expected, and which route it's waiting for.
-import ./backlogs { Backlog }
+import ./backlogs { Backlog, ForecastKey }
 import ./timing_proofs { is_on_time }
 import ./state { State }
 import ./terms { Name, PageSize, ScanNumber, WireRate }
@@ -31,8 +31,10 @@ pub fn page(
     }
   }
 
-  var start: (Moment, Name)? = none
-  if after is some(name) { start = (state.specimen(name).due, name) }
+  var start: ForecastKey? = none
+  if after is some(specimen) {
+    start = ForecastKey { due: state.specimen(specimen).due, specimen }
+  }
 
   all = backlogs.survey(state, now)
   prove if has_newest_pieces(state) {

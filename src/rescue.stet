@@ -1,7 +1,7 @@
 // Moves stranded pieces to the wire. Each batch is one change, which surveys the records afresh and
 // moves whole specimens. So nothing can come between judging a specimen and moving it, and a crash
 // can't split one.
-import ./backlogs { Backlog }
+import ./backlogs { Backlog, ForecastKey }
 import ./counting
 import ./packing { only_moves_pieces }
 import ./timing_proofs {
@@ -19,7 +19,7 @@ const pieces_per_batch = 128_000
 
 // How far a rescue has got. It isn't saved, since it's safe to start again.
 pub data Tally {
-  last: (Moment, Name)? = none,
+  last: ForecastKey? = none,
   is_done: Bool = false,
   specimens: Int = 0,
   pieces: Int = 0,
@@ -64,7 +64,7 @@ pub fn rescue_batch(
 
   pieces = chosen.sum(at => all[at].stranded_pieces)
   Tally {
-    last: chosen.last().map(at => (all[at].due, all[at].specimen)),
+    last: chosen.last().map(at => all[at].key()),
     is_done: pieces < batch_size,
     specimens: so_far.specimens + chosen.size,
     pieces: so_far.pieces + pieces,

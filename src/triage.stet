@@ -1,9 +1,9 @@
 // Chooses the specimens that the wire can rescue. A rescue puts bytes into the wire's queue, which
 // uses up the slack of every specimen whose last piece is behind them. Rescues are taken in the
 // queue's order, so each is behind all the earlier ones, and one running total is enough.
-import ./backlogs { Backlog }
+import ./backlogs { Backlog, ForecastKey }
 import ./timing_proofs { can_carry, delay_at, end_of, is_in_forecast_order }
-import ./terms { Name, WireRate }
+import ./terms { WireRate }
 
 // Returns the positions of those to rescue, from among the backlogs that come after `after`. It
 // stops once they have `enough` stranded pieces between them.
@@ -11,7 +11,7 @@ pub fn choose(
   backlogs: [Backlog],
   rate: WireRate,
   now: Moment,
-  after: (Moment, Name)?,
+  after: ForecastKey?,
   enough: Int,
 ) -> List<Size> {
   claim every at in result { at < backlogs.size and backlogs[at].stranded > 0 }

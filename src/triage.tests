@@ -43,5 +43,5 @@ test "nor can it undo an earlier rescue" {
 test "a batch ends once it has enough pieces, and starts after the last one's specimen" {
   three = [backlog(10, 0, stranded: 1), backlog(20, 0, stranded: 1), backlog(30, 0, stranded: 1)]
   expect choose(three, 1, start, none, 2) == [0, 1]
-  expect choose(three, 1, start, (three[1].due, three[1].specimen), 2) == [2]
+  expect choose(three, 1, start, three[1].key(), 2) == [2]
 }
