@@ -7,6 +7,8 @@ import ./terms {
   ScanNumber, WireRate,
 }
 
+pub const max_line_size = 512
+
 pub type Request =
   | query(Query)
   | scan(specimen: Name, number: ScanNumber, due: Moment, piece_count: PieceCount)

@@ -14,7 +14,7 @@ import ./catalog { NeedsInventory, Receipt }
 import ./lateness
 import ./packing { Progress }
 import ./pieces { Piece }
-import ./protocol { Query, Request }
+import ./protocol { Query, Request, max_line_size }
 import ./queries
 import ./refusal { Refusal }
 import ./rescue { Tally }
@@ -22,9 +22,8 @@ import ./roles
 import ./shipments
 import ./state { Rescan, database }
 import ./terms { Checksum, Name, PieceId, ScanNumber, WireRate }
+import ./watch
 
-const max_line_size = 512
-const reports_per_send = 1_000
 const time_to_sign_in = 30s
 
 pub const options: listener.Options = listener.Options {
@@ -143,7 +142,7 @@ fn respond(edit connection: listener.Connection, request: Request, archive_folde
 
       "OK {receipt.name}"
     }
-    :watch(after) => watch(edit connection, after)
+    :watch(after) => watch.send_reports(edit connection, after)
     :put(id) =>
       "OK {receive_piece(edit connection, database.state().piece(id), none, archive_folder).name}"
   }
@@ -336,33 +335,6 @@ fn run_forecast(query: Query) -> Text? {
     (state, now) = (database.state(), Clock.now())
     cores.compute(() => queries.run(state, query, now))
   })
-}
-
-// Sends every report after the numbered one, and then each new one, until the connection ends.
-fn watch(edit connection: listener.Connection, after: Int) -> never {
-  if after > database.state().reports.size() { fail Refusal.unknown }
-
-  connection.send("OK\n")
-  connection.idle_timeout = forever  // A watcher only listens. TCP keepalive drops a dead one.
-  var last_sent = after
-  loop {
-    reports = database.state().reports.all().after(last_sent).limit(reports_per_send).to_list()
-    for (number, report) in reports {
-      connection.send("{queries.report_line(number, report)}\n")
-      last_sent = number
-    }
-
-    // A read ends the connection if the client has closed its sending side, so catch up first.
-    if reports.size == reports_per_send {
-      if not tasks.yield_now() { fail listener.EndReason.aborted }
-      continue
-    }
-
-    next = database.watch(state => state.reports.has(last_sent + 1))
-    connection.mark_idle()
-    _ = connection.read_line_or(max_line_size, next.key, () => next.is_due()) else continue
-    fail Refusal.syntax
-  }
 }
 
 // The listener calls this whenever a connection ends, unless handle_connection returned normally.
