@@ -1,5 +1,4 @@
 // Handles one connection. A write gets its reply only once it's safely on disk.
-import cores
 import error
 import io
 import net
@@ -10,18 +9,17 @@ import server/rules
 import server/saved_state
 import server/slots
 import ./archive { Inventory, Verified }
+import ./bulk
 import ./catalog { NeedsInventory, Receipt }
-import ./lateness
-import ./packing { Progress }
+import ./packing
 import ./pieces { Piece }
-import ./protocol { Query, Request, max_line_size }
+import ./protocol { Request, max_line_size }
 import ./queries
 import ./refusal { Refusal }
-import ./rescue { Tally }
 import ./roles
 import ./shipments
 import ./state { Rescan, database }
-import ./terms { Checksum, Name, PieceId, ScanNumber, WireRate }
+import ./terms { Checksum, Name, PieceId, ScanNumber }
 import ./watch
 
 const time_to_sign_in = 30s
@@ -89,11 +87,11 @@ fn next_request(edit connection: listener.Connection) -> List<u8> {
 
 fn respond(edit connection: listener.Connection, request: Request, archive_folder: Path) -> Text {
   match request {
-    :query(query) => {
-      if query is not :forecast(..) { return queries.run(database.state(), query, Clock.now()) }
+    :query(query) if query is :forecast(..) => {
       connection.flush()
-      run_forecast(query) else fail listener.EndReason.aborted
+      bulk.run_forecast(query) else fail listener.EndReason.aborted
     }
+    :query(query) => queries.run(database.state(), query, Clock.now())
     :scan(specimen, number, due, piece_count) => {
       checksums = read_checksums(edit connection, piece_count)
       if database.state().specimens.has(specimen) { connection.flush() }  // A rescan can be slow.
@@ -109,14 +107,11 @@ fn respond(edit connection: listener.Connection, request: Request, archive_folde
     }
     :plan(rate) => {
       connection.flush()
-      plan = make_plan(rate) else fail listener.EndReason.aborted
-      late = count_late(rate) else fail listener.EndReason.aborted
-      "OK {plan.by_drive} {plan.by_wire} {late}"
+      bulk.run_plan(rate) else fail listener.EndReason.aborted
     }
     :rescue(rate) => {
       connection.flush()
-      tally = make_rescue(rate) else fail listener.EndReason.aborted
-      "OK {tally.specimens} {tally.pieces} {tally.still_late}"
+      bulk.run_rescue(rate) else fail listener.EndReason.aborted
     }
     :news(drive, news) => {
       database.change(
@@ -287,53 +282,6 @@ fn record_piece(verified: Verified, from_drive: Name?, inventory: Inventory?) ->
   database.change(rules.no_caller(), (state, tx) => {
     if from_drive is some(drive) { shipments.note_reading(edit state, drive, tx.now) }
     catalog.receive(edit state, verified, inventory, tx.now)
-  })
-}
-
-// Plans take turns, or one could close the lists of drives that another was still filling. The
-// result is none if the wait for a turn was canceled.
-fn make_plan(rate: WireRate) -> Progress? {
-  slots.run_when_free("plan", () => 1, forever, () => {
-    var progress = Progress {}
-    while not progress.is_done {
-      progress = database.change(
-        rules.no_caller(),
-        (state, tx) => packing.plan_batch(edit state, progress, rate, tx.now),
-      )
-    }
-
-    progress
-  })
-}
-
-// A rescue takes its turn with the plans, since half a plan's wire is full of pieces that are about
-// to leave it. The result is none if the wait for a turn was canceled.
-fn make_rescue(rate: WireRate) -> Tally? {
-  slots.run_when_free("plan", () => 1, forever, () => {
-    var tally = Tally {}
-    while not tally.is_done {
-      tally = database.change(
-        rules.no_caller(),
-        (state, tx) => rescue.rescue_batch(edit state, tally, rate, tx.now),
-      )
-    }
-
-    tally
-  })
-}
-
-// Other clients are served meanwhile. The result is none if the count was canceled.
-fn count_late(rate: WireRate) -> Int? {
-  (state, now) = (database.state(), Clock.now())
-  cores.compute(() => lateness.count(state, rate, now))
-}
-
-// Other clients are served meanwhile, but forecasts take turns, since each holds a record for every
-// incomplete specimen. The result is none if it was canceled.
-fn run_forecast(query: Query) -> Text? {
-  try slots.run_when_free("forecast", () => 1, forever, () => {
-    (state, now) = (database.state(), Clock.now())
-    cores.compute(() => queries.run(state, query, now))
   })
 }
 
