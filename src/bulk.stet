@@ -15,7 +15,7 @@ pub fn run_plan(rate: WireRate) -> Text? {
   plan = try reroute(
     Progress {},
     progress => progress.is_done,
-    (edit state, so_far, now) => { packing.plan_batch(edit state, so_far, rate, now) },
+    (edit state, so_far, now) => packing.plan_batch(edit state, so_far, rate, now),
   )
 
   (state, now) = (database.state(), Clock.now())
@@ -27,7 +27,7 @@ pub fn run_rescue(rate: WireRate) -> Text? {
   tally = try reroute(
     Tally {},
     tally => tally.is_done,
-    (edit state, so_far, now) => { rescue.rescue_batch(edit state, so_far, rate, now) },
+    (edit state, so_far, now) => rescue.rescue_batch(edit state, so_far, rate, now),
   )
 
   "OK {tally.specimens} {tally.pieces} {tally.still_late}"

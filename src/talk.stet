@@ -1,4 +1,5 @@
-// Handles one connection. A write gets its reply only once it's safely on disk.
+// Handles one connection: signs its client in, and passes each request to the module that carries
+// it out. A write gets its reply only once it's safely on disk.
 import error
 import io
 import net
@@ -6,20 +7,17 @@ import tasks
 import server/config
 import server/listener
 import server/rules
-import server/saved_state
-import server/slots
-import ./archive { Inventory, Verified }
 import ./bulk
-import ./catalog { NeedsInventory, Receipt }
 import ./packing
-import ./pieces { Piece }
 import ./protocol { Request, max_line_size }
 import ./queries
 import ./refusal { Refusal }
+import ./rescans
 import ./roles
 import ./shipments
-import ./state { Rescan, database }
-import ./terms { Checksum, Name, PieceId, ScanNumber }
+import ./state { database }
+import ./terms { Checksum }
+import ./transfers
 import ./watch
 
 const time_to_sign_in = 30s
@@ -95,7 +93,7 @@ fn respond(edit connection: listener.Connection, request: Request, archive_folde
     :scan(specimen, number, due, piece_count) => {
       checksums = read_checksums(edit connection, piece_count)
       if database.state().specimens.has(specimen) { connection.flush() }  // A rescan can be slow.
-      announce(specimen, number, due, checksums, archive_folder)
+      rescans.announce_and_keep(specimen, number, due, checksums, archive_folder)
         else fail listener.EndReason.aborted
     }
     :offer(drive, capacity, courier) => {
@@ -120,26 +118,9 @@ fn respond(edit connection: listener.Connection, request: Request, archive_folde
       )
       "OK"
     }
-    :read(drive, id) => {
-      piece = shipments.piece_at_desk(database.state(), drive, id)
-      receipt = receive_piece(
-        edit connection,
-        piece,
-        drive,
-        archive_folder,
-      ) catch Refusal(:corrupt) {
-        database.change(
-          rules.no_caller(),
-          (state, tx) => shipments.note_bad_copy(edit state, drive, id, tx.now),
-        )
-        fail Refusal.corrupt
-      }
-
-      "OK {receipt.name}"
-    }
+    :put(id) => "OK {transfers.from_wire(edit connection, id, archive_folder).name}"
+    :read(drive, id) => "OK {transfers.from_desk(edit connection, drive, id, archive_folder).name}"
     :watch(after) => watch.send_reports(edit connection, after)
-    :put(id) =>
-      "OK {receive_piece(edit connection, database.state().piece(id), none, archive_folder).name}"
   }
 }
 
@@ -150,139 +131,6 @@ fn read_checksums(edit connection: listener.Connection, count: Int) -> List<Chec
   }
 
   checksums
-}
-
-// One specimen's scans take turns, or a repeat could be answered before the pieces were kept, and a
-// newer scan would find them missing. The reply is none if the wait for a turn was canceled.
-fn announce(
-  specimen: Name,
-  scan: ScanNumber,
-  due: Moment,
-  checksums: [Checksum],
-  archive_folder: Path,
-) -> Text? {
-  // **A rescan never alters or removes an older scan's files.** It only saves pieces of its own.
-  claim never uses files except [files.read, archive.save, saved_state.Database.change]
-  claim before archive.save(_, id, _, _) { id.scan == scan }
-
-  slots.run_when_free("scan {specimen}", () => 1, forever, () => {
-    unfinished = database.change(rules.no_caller(), (state, _) => {
-      catalog.announce(edit state, specimen, scan, due, checksums)
-      state.unfinished_rescans.get(specimen)
-    })
-
-    if unfinished is some(rescan) { finish_rescan(specimen, scan, rescan, archive_folder) }
-    "OK"
-  })
-}
-
-// If this is cut short, the rescan stays on record, and a repeat goes through it again.
-fn finish_rescan(specimen: Name, scan: ScanNumber, rescan: Rescan, archive_folder: Path) {
-  for index in rescan.unchanged {
-    keep_piece(PieceId { specimen, scan, index }, rescan.older, archive_folder)
-  }
-
-  database.change(rules.no_caller(), (state, _) => state.unfinished_rescans.remove(specimen))
-}
-
-// Receives a piece from the older scan's file. If that's no good, the piece stays as it was.
-fn keep_piece(id: PieceId, older: ScanNumber, archive_folder: Path) {
-  if not needs_copy(id, archive_folder) { return }
-
-  checksum = database.state().piece(id).checksum
-  {
-    verified = archive.copy_from(archive_folder, older, id, checksum)
-    _ = finish_piece(verified, none, archive_folder)
-  } catch e {
-    match e {
-      Refusal(:corrupt) => {}
-      io.Error(_) if not needs_copy(id, archive_folder) => {}  // A client has sent it meanwhile.
-      else => fail e
-    }
-  }
-}
-
-// A client may have sent the piece, or an earlier try kept it. But if that file has gone since, the
-// older one is the last copy. A complete scan's files may be moved away.
-fn needs_copy(id: PieceId, archive_folder: Path) -> Bool {
-  piece = database.state().piece(id)
-  if piece.is_missing() { return true }
-  if database.state().is_complete(id.specimen, id.scan) { return false }
-  archive.file_size(archive_folder, id) != piece.checksum.size
-}
-
-// The client waits for SEND, so the network is never spent on a piece that isn't wanted.
-fn receive_piece(
-  edit connection: listener.Connection,
-  piece: Piece,
-  from_drive: Name?,
-  archive_folder: Path,
-) -> Receipt {
-  if not piece.is_missing() { return :duplicate }
-
-  connection.send("SEND {piece.checksum.size}\n")
-  var unread: Int = piece.checksum.size
-
-  // Once the piece isn't wanted, its folder may go at any time, and mustn't be made again.
-  {
-    check_wanted(piece.id)
-    verified = archive.save(archive_folder, piece.id, piece.checksum, size => {
-      unread -= size
-      connection.read_exact(size)
-    }, confirm: () => check_wanted(piece.id))
-
-    return finish_piece(verified, from_drive, archive_folder)
-  } catch e {
-    match e {
-      Unwanted(_) => {}
-      io.Error(_) if not is_wanted(piece.id) => {}
-      else => fail e
-    }
-  }
-
-  while unread > 0 {
-    unread -= connection.read_exact(min(unread, archive.chunk_size)).size
-  }
-
-  record_unwanted(piece.id, from_drive)
-}
-
-data Unwanted {}
-
-fn check_wanted(id: PieceId) {
-  if not is_wanted(id) { fail Unwanted {} }
-}
-
-fn is_wanted(id: PieceId) -> Bool {
-  database.state().pieces.get(id) is some(piece) and piece.is_missing()
-}
-
-// Answers for a piece that was replaced or received while it was being sent, and wasn't saved.
-fn record_unwanted(id: PieceId, from_drive: Name?) -> Receipt {
-  database.change(rules.no_caller(), (state, tx) => {
-    _ = state.piece(id)  // This refuses a stale one.
-    if from_drive is some(drive) { shipments.note_reading(edit state, drive, tx.now) }
-  })
-
-  :duplicate
-}
-
-// Records a piece that has been saved. If it's the last, its scan's files are checked first.
-fn finish_piece(verified: Verified, from_drive: Name?, archive_folder: Path) -> Receipt {
-  record_piece(verified, from_drive, none) catch NeedsInventory(needed) {
-    id = verified.id
-    inventory = archive.take_inventory(archive_folder, id.specimen, id.scan, needed.piece_count)
-    record_piece(verified, from_drive, inventory) catch NeedsInventory(_) {
-      panic("it was given one")
-    }
-  }
-}
-
-fn record_piece(verified: Verified, from_drive: Name?, inventory: Inventory?) -> Receipt {
-  database.change(rules.no_caller(), (state, tx) => {
-    if from_drive is some(drive) { shipments.note_reading(edit state, drive, tx.now) }
-    catalog.receive(edit state, verified, inventory, tx.now)
-  })
 }
 
 // The listener calls this whenever a connection ends, unless handle_connection returned normally.
