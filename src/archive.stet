@@ -19,7 +19,7 @@ pub fn save<E>(
   archive: Path,
   id: PieceId,
   checksum: Checksum,
-  read: fn(Size) -> List<u8> fails E,
+  read: fn(Size) -> List<u8> fails E | io.Error,
   confirm: fn() fails E = go_ahead,
 ) -> Verified {
   // There's no evidence unless the file was saved, and the hash came out as the museum said.
@@ -73,43 +73,51 @@ fn check_present(archive: Path) {
 }
 
 // Saves a piece from an older scan's file with the same index, and checks it as if it had been
-// sent. It's a copy and not a link, so nothing that's done to one file can harm the other. It's
-// refused as corrupt if the older file is gone, damaged or unreadable.
-pub fn copy_from(archive: Path, older: ScanNumber, id: PieceId, checksum: Checksum) -> Verified {
+// sent. It's a copy and not a link, so nothing that's done to one file can harm the other. Returns
+// none if the older file is gone, damaged or unreadable.
+pub fn copy_from(archive: Path, older: ScanNumber, id: PieceId, checksum: Checksum) -> Verified? {
   // **An older scan's files are only read.** All that's written is the newer piece.
   claim never uses files except [files.read, save]
   claim before save(folder, saved, _, _) { folder == archive and saved == id }
-  claim if succeeds { result.id == id and result.checksum == checksum }
+  claim if succeeds and result is some(verified) {
+    verified.id == id and verified.checksum == checksum
+  }
 
   source = file_in(folder_of(archive, id.specimen, older), id.index)
-  found = read_older(archive, source, () => io.stat(source))
-  if found.kind is not :file or found.size != checksum.size { fail Refusal.corrupt }
+  found = try read_older(archive, source, () => io.stat(source))
+  if found.kind is not :file or found.size != checksum.size { return none }
 
   var at = 0
   save(archive, id, checksum, size => {
     // It's opened for each chunk, so that a connection still holds only one file while it waits.
     chunk = read_older(archive, source, () => io.open(source).read_exact(at, size))
     at += size
-    chunk
-  })
+    chunk else fail CutShort {}
+  }) catch e {
+    match e {
+      CutShort(_) | Refusal(:corrupt) => none
+      else => fail e
+    }
+  }
 }
 
-// Reading blocks the core, so other clients get a turn first. A file that can't be read only costs
-// its own piece, unless another try might read it.
-fn read_older<T: Owned>(archive: Path, source: Path, read: fn() -> T? fails io.Error) -> T {
+// The older file couldn't be read to its end.
+data CutShort {}
+
+// Returns none if the file is gone or unreadable, but fails if another try might read it. Reading
+// blocks the core, so other clients get a turn first.
+fn read_older<T: Owned>(archive: Path, source: Path, read: fn() -> T? fails io.Error) -> T? {
   if not tasks.yield_now() { fail io.Error { path: source.display(), reason: :canceled } }
 
   found = read() catch failure {
     if failure.reason is :canceled or failure.reason.is_transient() { fail failure }
     check_present(archive)
     Log.line("can't read an older scan's file: {failure}")
-    fail Refusal.corrupt
+    return none
   }
 
-  found else {
-    check_present(archive)
-    fail Refusal.corrupt
-  }
+  if found is none { check_present(archive) }
+  found
 }
 
 fn matches(hash: Sha256, checksum: Checksum) -> Bool {

@@ -3,7 +3,6 @@ import io
 import sha256
 import ./archive
 import ./disks
-import ./refusal { Refusal }
 import ./terms { Checksum, PieceId }
 
 with Fs, Disk, FileInfo, FileControl = disks.with_empty_archive()
@@ -14,8 +13,7 @@ const newer: Path = "archive/trex@2/0003"
 fn is_copied(contents: Str) -> Bool {
   id = PieceId { specimen: "trex", scan: 2, index: 3 }
   checksum = Checksum { size: contents.size, sha256: sha256.sha256(contents) }
-  _ = archive.copy_from("archive", 1, id, checksum) catch Refusal(:corrupt) { return false }
-  true
+  archive.copy_from("archive", 1, id, checksum) is not none
 }
 
 fn save_older(contents: Str) {

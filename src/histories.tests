@@ -48,15 +48,7 @@ fn announce(edit state: State, scan: Scan, now: Moment) -> Text {
   rescan = state.unfinished_rescans.get(scan.specimen) else return reply
   for index in rescan.unchanged {
     id = PieceId { specimen: scan.specimen, scan: scan.number, index }
-    verified = archive.copy_from(
-      "archive",
-      rescan.older,
-      id,
-      checksums[index],
-    ) catch Refusal(:corrupt) {
-      continue
-    }
-
+    verified = archive.copy_from("archive", rescan.older, id, checksums[index]) else continue
     _ = checked(edit state, now, (edit draft) => record(edit draft, verified, now))
   }
 

@@ -6,7 +6,6 @@ import server/slots
 import ./archive
 import ./catalog
 import ./receipts
-import ./refusal { Refusal }
 import ./state { Rescan, database }
 import ./terms { Checksum, Name, PieceId, ScanNumber }
 
@@ -49,14 +48,10 @@ fn keep_piece(id: PieceId, older: ScanNumber, archive_folder: Path) {
 
   checksum = database.state().piece(id).checksum
   {
-    verified = archive.copy_from(archive_folder, older, id, checksum)
+    verified = archive.copy_from(archive_folder, older, id, checksum) else return
     _ = receipts.record(verified, none, archive_folder)
-  } catch e {
-    match e {
-      Refusal(:corrupt) => {}
-      io.Error(_) if not needs_copy(id, archive_folder) => {}  // A client has sent it meanwhile.
-      else => fail e
-    }
+  } catch io.Error(failure) {
+    if needs_copy(id, archive_folder) { fail failure }  // Otherwise a client has sent it meanwhile.
   }
 }
 
