@@ -14,26 +14,29 @@ const owner_only = 0x1c0  // mode 0700
 pub check Verified { pub id: PieceId, pub checksum: Checksum }
 
 // Reads a piece through `read`, which returns exactly as many bytes as it's asked for. The piece's
-// file appears only if all of them arrive and match the checksum, and `confirm` doesn't fail then.
+// file appears only if all of them arrive and match the checksum. If the caller no longer wants the
+// piece by then, they're thrown away, and the result is none. A mismatch is refused either way.
 pub fn save<E>(
   archive: Path,
   id: PieceId,
   checksum: Checksum,
+  is_wanted: fn() -> Bool,
   read: fn(Size) -> List<u8> fails E | io.Error,
-  confirm: fn() fails E = go_ahead,
-) -> Verified {
+) -> Verified? {
   // There's no evidence unless the file was saved, and the hash came out as the museum said.
-  claim if succeeds { io.save_with returned _ }
-  claim if succeeds { last matches(_, checksum) returned true }
-  claim if succeeds { result.id == id and result.checksum == checksum }
+  claim if succeeds and result is not none { io.save_with returned _ }
+  claim if succeeds and result is not none { last matches(_, checksum) returned true }
+  claim if succeeds and result is some(verified) {
+    verified.id == id and verified.checksum == checksum
+  }
 
   // Nor is there any unless the archive was still there afterward.
-  claim if succeeds {
+  claim if succeeds and result is not none {
     after io.save_with returned _ { check_present(archive) returned _ }
   }
 
   // It writes this piece's file and no other.
-  claim never uses files except [files.read, make_scan_folder, io.save_with, read, confirm]
+  claim never uses files except [files.read, make_scan_folder, io.save_with, read, is_wanted]
   claim before io.save_with(path, _, _) {
     path == file_in(folder_of(archive, id.specimen, id.scan), id.index)
   }
@@ -49,15 +52,17 @@ pub fn save<E>(
     }
 
     if not matches(hash, checksum) { fail Refusal.corrupt }
-    confirm()
-  })
+    if not is_wanted() { fail Discard {} }
+  }) catch Discard(_) {
+    return none
+  }
 
   check_present(archive)  // A save goes on in its folder, even if that's moved away.
   Verified { id, checksum }
 }
 
-// The `confirm` of a caller that never changes its mind.
-pub fn go_ahead() {}
+// `save` fails with this inside `io.save_with`, which then drops what it has written.
+data Discard {}
 
 // It fails if the archive is absent. Whoever made the folder may not have synced its name yet.
 fn make_scan_folder(folder: Path) {
@@ -78,7 +83,7 @@ fn check_present(archive: Path) {
 pub fn copy_from(archive: Path, older: ScanNumber, id: PieceId, checksum: Checksum) -> Verified? {
   // **An older scan's files are only read.** All that's written is the newer piece.
   claim never uses files except [files.read, save]
-  claim before save(folder, saved, _, _) { folder == archive and saved == id }
+  claim before save(folder, saved, _, _, _) { folder == archive and saved == id }
   claim if succeeds and result is some(verified) {
     verified.id == id and verified.checksum == checksum
   }
@@ -88,7 +93,7 @@ pub fn copy_from(archive: Path, older: ScanNumber, id: PieceId, checksum: Checks
   if found.kind is not :file or found.size != checksum.size { return none }
 
   var at = 0
-  save(archive, id, checksum, size => {
+  save(archive, id, checksum, is_wanted: () => true, size => {
     // It's opened for each chunk, so that a connection still holds only one file while it waits.
     chunk = read_older(archive, source, () => io.open(source).read_exact(at, size))
     at += size

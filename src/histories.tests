@@ -64,7 +64,7 @@ fn receive(edit state: State, piece: Piece, is_intact: Bool, model: Model, now: 
   io.make_folders(folder)
   content = model.content(piece.id) else panic("the server has a piece that wasn't announced")
   sent = if is_intact { content.text() } else { "?".repeat(content.size) }
-  record(edit state, archive.save(folder, piece.id, piece.checksum, _ => copy sent.bytes), now)
+  record(edit state, disks.save(piece.id, piece.checksum, sent, folder), now)
 }
 
 fn record(edit state: State, verified: Verified, now: Moment) -> Text {

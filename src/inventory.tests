@@ -14,7 +14,7 @@ test "a last piece whose own file is gone by the time of the check is lost too" 
   skull = Checksum { size: 5, sha256: sha256.sha256("skull") }
   var state = State {}
   catalog.announce(edit state, "trex", 1, now, [skull])
-  verified = archive.save("archive", id, skull, _ => copy "skull".bytes)
+  verified = disks.save(id, skull, "skull")
   expect catalog.receive(edit state, verified, none, now) fails catalog.NeedsInventory {
     piece_count: 1,
   }

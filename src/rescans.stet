@@ -20,7 +20,7 @@ pub fn announce_and_keep(
 ) -> Text? {
   // **A rescan never alters or removes an older scan's files.** It only saves pieces of its own.
   claim never uses files except [files.read, archive.save, saved_state.Database.change]
-  claim before archive.save(_, id, _, _) { id.scan == scan }
+  claim before archive.save(_, id, _, _, _) { id.scan == scan }
 
   slots.run_when_free("scan {specimen}", () => 1, forever, () => {
     unfinished = database.change(rules.no_caller(), (state, _) => {

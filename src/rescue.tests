@@ -48,7 +48,7 @@ fn act_as_another_client(edit state: State, step: Int, now: Moment, edit rng: ra
     }
     6 => if routes.wire_queue(state, now, none, 1) is [piece] {
       (id, count) = (piece.id, state.specimen(piece.id.specimen).piece_count)
-      verified = archive.save("archive", id, piece.checksum, size => zeros(size))
+      verified = disks.save(id, piece.checksum, zeros(piece.checksum.size))
       inventory = archive.take_inventory("archive", id.specimen, id.scan, count)
       _ = catalog.receive(edit state, verified, inventory, now)
     }

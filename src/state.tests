@@ -18,7 +18,7 @@ fn tail() -> PieceId { PieceId { specimen: "trex", scan: 2, index: 1 } }
 fn bones() -> Checksum { Checksum { size: 5, sha256: sha256.sha256("bones") } }
 
 fn receive(edit state: State, id: PieceId) {
-  verified = archive.save("archive", id, bones(), _ => copy "bones".bytes)
+  verified = disks.save(id, bones(), "bones")
   inventory = archive.take_inventory("archive", "trex", id.scan, state.specimen("trex").piece_count)
   _ = catalog.receive(edit state, verified, inventory, now)
 }

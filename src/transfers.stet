@@ -9,7 +9,7 @@ import ./receipts
 import ./refusal { Refusal }
 import ./shipments
 import ./state { database }
-import ./terms { Name, PieceId }
+import ./terms { Name, PieceId, PieceSize }
 
 pub fn from_wire(
   edit connection: listener.Connection,
@@ -36,7 +36,10 @@ pub fn from_desk(
   }
 }
 
-// The client waits for SEND, so the network is never spent on a piece that isn't wanted.
+// The client waits for SEND, so the network is never spent on a piece that's already here. But a
+// piece can be replaced, or received from elsewhere, while it's being sent. It then isn't saved,
+// the rest of its bytes are dropped, and the records give the answer. Only a copy that was read to
+// its end and found corrupt is still refused as that.
 fn transfer(
   edit connection: listener.Connection,
   piece: Piece,
@@ -45,49 +48,66 @@ fn transfer(
 ) -> Receipt {
   if not piece.is_missing() { return :duplicate }
 
-  connection.send("SEND {piece.checksum.size}\n")
-  var unread: Int = piece.checksum.size
+  var incoming = Incoming.ask_for(edit connection, piece.checksum.size)
+  received = receive_while_wanted(piece, from_drive, archive_folder, size => {
+    incoming.read(edit connection, size)
+  })
 
-  // Once the piece isn't wanted, its folder may go at any time, and mustn't be made again.
-  {
-    check_wanted(piece.id)
-    verified = archive.save(archive_folder, piece.id, piece.checksum, size => {
-      unread -= size
-      connection.read_exact(size)
-    }, confirm: () => check_wanted(piece.id))
+  if received is some(receipt) { return receipt }
 
-    return receipts.record(verified, from_drive, archive_folder)
-  } catch e {
-    match e {
-      Unwanted(_) => {}
-      io.Error(_) if not is_wanted(piece.id) => {}
-      else => fail e
-    }
-  }
-
-  while unread > 0 {
-    unread -= connection.read_exact(min(unread, archive.chunk_size)).size
-  }
-
-  record_unwanted(piece.id, from_drive)
+  incoming.drop_rest(edit connection)
+  answer_unwanted(piece.id, from_drive)
 }
 
-data Unwanted {}
+// Returns none as soon as it finds that the piece isn't wanted. Its folder may then go at any time,
+// so that mustn't be made again, and trouble with the archive is no concern of the sender's.
+fn receive_while_wanted(
+  piece: Piece,
+  from_drive: Name?,
+  archive_folder: Path,
+  read: fn(Size) -> List<u8> fails listener.EndReason,
+) -> Receipt? {
+  id = piece.id
+  if not is_wanted(id) { return none }  // Sending SEND may have waited for a slow client.
 
-fn check_wanted(id: PieceId) {
-  if not is_wanted(id) { fail Unwanted {} }
+  {
+    verified = try archive.save(archive_folder, id, piece.checksum, () => is_wanted(id), read)
+    receipts.record(verified, from_drive, archive_folder)
+  } catch io.Error(failure) {
+    if is_wanted(id) { fail failure }
+    none
+  }
 }
 
 fn is_wanted(id: PieceId) -> Bool {
   database.state().pieces.get(id) is some(piece) and piece.is_missing()
 }
 
-// Answers for a piece that was replaced or received while it was being sent, and wasn't saved.
-fn record_unwanted(id: PieceId, from_drive: Name?) -> Receipt {
+fn answer_unwanted(id: PieceId, from_drive: Name?) -> Receipt {
   database.change(rules.no_caller(), (state, tx) => {
     _ = state.piece(id)  // This refuses a stale one.
     if from_drive is some(drive) { shipments.note_reading(edit state, drive, tx.now) }
   })
 
   :duplicate
+}
+
+// The bytes that a client has been told to send. All of them have to be read, or they'd be taken
+// for requests.
+type Incoming { bytes_left: Int }
+
+fn Incoming.ask_for(edit connection: listener.Connection, size: PieceSize) -> Incoming {
+  connection.send("SEND {size}\n")
+  Incoming { bytes_left: size }
+}
+
+fn Incoming.read(edit self, edit connection: listener.Connection, size: Size) -> List<u8> {
+  @bytes_left -= size
+  connection.read_exact(size)
+}
+
+fn Incoming.drop_rest(edit self, edit connection: listener.Connection) {
+  while @bytes_left > 0 {
+    _ = @read(edit connection, min(@bytes_left, archive.chunk_size))
+  }
 }
