@@ -26,7 +26,7 @@ pub fn only_rescues(before: State, after: State) -> Bool {
     })
 }
 
-// Why `State.rules` needn't check these of a change that only rescues.
+// Why `State.rules` may skip five of its rules for a change that only rescues.
 pub proof fn rescues_keep_rules(before: State, after: State) {
   require only_rescues(before, after)
   require after.pieces.has_same_origin(before.pieces)
@@ -38,7 +38,8 @@ pub proof fn rescues_keep_rules(before: State, after: State) {
   claim receipts_are_kept(before, after)
   claim pieces_are_listed(before, after)
 
-  // So the counts of missing pieces still add up.
+  // The fifth is `missing_adds_up`. It still holds, since the same pieces are missing, and no count
+  // has changed.
   claim every id: PieceId {
     is_missing(after.pieces, id) == is_missing(before.pieces, id)
   }

@@ -55,83 +55,75 @@ pub State is store.Tables { reports as "completions" }
 pub const database = saved_state.Database<State>.new()
 
 pub State is saved_state.Stored {
-  // This runs after every change, and nothing is saved if a rule is broken.
+  // This runs after every change. Each rule has the same three lines: it's worked out, it's guarded
+  // so that nothing is saved if it's broken, and every change has to prove that it holds. Put that
+  // proof under `needs_proof`, or under `was_valid` if it relies on the earlier records.
   fn rules(before: State, after: State, edit tx: saved_state.Tx) {
-    kept_scans = tx.keeps_rule(
-      "a specimen never goes back to an older scan",
-      changes.scans_only_advance(before, after),
-    )
-    proved require kept_scans
+    needs_proof = not tx.skips_proof  // Only tests skip the proofs, as package.stet sees to.
+    spec was_valid = needs_proof and is_valid(before)
 
-    // Five of the rules each read every piece that was edited. A change that only rescues can't
-    // break them (`changes.rescues_keep_rules`), so one reading does for all five. That keeps a
-    // RESCUE quicker than a PLAN.
-    is_rescue = changes.only_rescues(before, after)
+    // A new State is valid, so by this the earlier records always are.
+    proved require if was_valid { is_valid(after) }
 
-    missing_adds_up = is_rescue or changes.missing_adds_up(before, after)
-    tx.guard_rule("each specimen counts exactly its missing pieces", missing_adds_up)
+    scans_only_advance = changes.scans_only_advance(before, after)
+    tx.guard_rule("a specimen never goes back to an older scan", scans_only_advance)
+    proved require if needs_proof { scans_only_advance }
 
-    keeps_newest_pieces = is_rescue or changes.keeps_newest_pieces(before, after)
-    tx.guard_rule("a specimen has just the pieces of its newest scan", keeps_newest_pieces)
+    // **These five rules, and no others, are skipped for a change that only rescues.** Each of them
+    // reads every piece that was edited, which would slow a large RESCUE. Such a change can't break
+    // them, as `changes.rescues_keep_rules` proves.
+    if not changes.only_rescues(before, after) {
+      missing_adds_up = changes.missing_adds_up(before, after)
+      tx.guard_rule("each specimen counts exactly its missing pieces", missing_adds_up)
+      proved require if was_valid { missing_adds_up }
 
-    scans_are_fixed = is_rescue or changes.scans_are_fixed(before, after)
-    tx.guard_rule("a scan stays as it was announced", scans_are_fixed)
+      keeps_newest_pieces = changes.keeps_newest_pieces(before, after)
+      tx.guard_rule("a specimen has just the pieces of its newest scan", keeps_newest_pieces)
+      proved require if was_valid { keeps_newest_pieces }
 
-    receipts_are_kept = is_rescue or changes.receipts_are_kept(before, after)
-    tx.guard_rule(
-      "a piece starts out missing, and goes back only as lost, when its scan lacks one piece",
-      receipts_are_kept,
-    )
+      scans_are_fixed = changes.scans_are_fixed(before, after)
+      tx.guard_rule("a scan stays as it was announced", scans_are_fixed)
+      proved require if was_valid { scans_are_fixed }
 
-    kept_loads = tx.keeps_rule(
-      "each drive's load is the total of its packing list",
-      changes.loads_add_up(before, after),
-    )
-    proved require kept_loads
+      receipts_are_kept = changes.receipts_are_kept(before, after)
+      tx.guard_rule(
+        "a piece starts out missing, and goes back only as lost, when its scan lacks one piece",
+        receipts_are_kept,
+      )
+      proved require if was_valid { receipts_are_kept }
+
+      pieces_are_listed = changes.pieces_are_listed(before, after)
+      tx.guard_rule("a piece that's on a drive is on its packing list", pieces_are_listed)
+      proved require if was_valid { pieces_are_listed }
+    }
+
+    loads_add_up = changes.loads_add_up(before, after)
+    tx.guard_rule("each drive's load is the total of its packing list", loads_add_up)
+    proved require if needs_proof { loads_add_up }
 
     sizes_are_real = changes.sizes_are_real(before, after)
     tx.guard_rule("a packing list has its own drive's name and the real sizes", sizes_are_real)
+    proved require if was_valid { sizes_are_real }
 
-    kept_drives =
-      tx.keeps_rule("a drive stays as it was offered", changes.drives_are_fixed(before, after))
-    proved require kept_drives
+    drives_are_fixed = changes.drives_are_fixed(before, after)
+    tx.guard_rule("a drive stays as it was offered", drives_are_fixed)
+    proved require if needs_proof { drives_are_fixed }
 
-    kept_lists =
-      tx.keeps_rule("a packed drive's list never changes", changes.lists_are_final(before, after))
-    proved require kept_lists
+    lists_are_final = changes.lists_are_final(before, after)
+    tx.guard_rule("a packed drive's list never changes", lists_are_final)
+    proved require if needs_proof { lists_are_final }
 
-    pieces_are_listed = is_rescue or changes.pieces_are_listed(before, after)
-    tx.guard_rule("a piece that's on a drive is on its packing list", pieces_are_listed)
+    reports_are_true = changes.reports_are_true(before, after)
+    tx.guard_rule("a scan is reported only as it becomes complete", reports_are_true)
+    proved require if needs_proof { reports_are_true }
 
-    kept_reports = tx.keeps_rule(
-      "a scan is reported only as it becomes complete",
-      changes.reports_are_true(before, after),
-    )
-    proved require kept_reports
+    reports_are_numbered = changes.reports_are_numbered(before, after)
+    tx.guard_rule("reports are numbered without gaps", reports_are_numbered)
+    proved require if needs_proof { reports_are_numbered }
 
-    kept_numbers = tx.keeps_rule(
-      "reports are numbered without gaps",
-      changes.reports_are_numbered(before, after),
-    )
-    proved require kept_numbers
-
-    kept_one_report = tx.keeps_rule(
-      "a scan that becomes complete gets one report",
-      changes.reports_are_made_once(before, after),
-    )
-    proved require kept_one_report
-
-    // Every change keeps the State valid, and so keeps the rules above that depend on that. Only
-    // tests skip the proofs, as package.stet sees to.
-    if not tx.skips_proof {
-      proved require if is_valid(before) { is_valid(after) }
-      proved require if is_valid(before) { missing_adds_up }
-      proved require if is_valid(before) { keeps_newest_pieces }
-      proved require if is_valid(before) { scans_are_fixed }
-      proved require if is_valid(before) { receipts_are_kept }
-      proved require if is_valid(before) { sizes_are_real }
-      proved require if is_valid(before) { pieces_are_listed }
-    }
+    reports_are_made_once = changes.reports_are_made_once(before, after)
+    tx.guard_rule("a scan that becomes complete gets one report", reports_are_made_once)
+    proved require if needs_proof { reports_are_made_once }
   }
 }
 
