@@ -1,15 +1,7 @@
-import ./catalog
 import ./packing { Progress }
 import ./routes
+import ./samples { announce, start }
 import ./shipments
-import ./terms { Checksum, PieceSize }
-
-const start = Moment.epoch()
-
-fn announce(edit state: State, name: Name, due: Duration, sizes: [PieceSize]) {
-  checksums = sizes.map(size => Checksum { size, sha256: [0; 32] })
-  catalog.announce(edit state, name, 1, start + due, checksums)
-}
 
 test "among equal due dates, one specimen's redirected piece goes ahead of another's planned one" {
   var state = State {}

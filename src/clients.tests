@@ -4,12 +4,15 @@ import codec
 import io
 import sha256
 import system
+import time
 import server/scenarios { close, main_host, read_file, write_bytes }
 import ./main
 
 pub const april = "2027-04-01T00:00:00.000Z"
 pub const june = "2027-06-01T00:00:00.000Z"
 pub const due = "2099-01-01T00:00:00.000Z"
+
+pub fn from_now(delay: Duration) -> Text { time.format(Clock.now() + delay) }
 
 pub const address = "127.0.0.1:8090"
 pub const tokens = "TOKENS=museum:museum-0123456789abcdef,desk:desk-0123456789abcdef"

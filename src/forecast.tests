@@ -1,14 +1,6 @@
-import ./catalog
 import ./packing { Progress }
+import ./samples { announce, start }
 import ./shipments
-import ./terms { Checksum, PieceSize }
-
-const start = Moment.epoch()
-
-fn announce(edit state: State, name: Name, due: Duration, sizes: [PieceSize]) {
-  checksums = sizes.map(size => Checksum { size, sha256: [0; 32] })
-  catalog.announce(edit state, name, 1, start + due, checksums)
-}
 
 // One piece is on the wire, and one on each of two drives whose couriers take a minute.
 fn split_three_ways(due: Duration) -> State {

@@ -68,9 +68,7 @@ fn receive(edit state: State, piece: Piece, is_intact: Bool, model: Model, now: 
 }
 
 fn record(edit state: State, verified: Verified, now: Moment) -> Text {
-  (id, count) = (verified.id, state.specimen(verified.id.specimen).piece_count)
-  inventory = archive.take_inventory("archive", id.specimen, id.scan, count)
-  "OK {catalog.receive(edit state, verified, inventory, now).name}"
+  "OK {disks.receive(edit state, verified, now).name}"
 }
 
 fn apply(edit state: State, step: Step, model: Model, now: Moment, edit rng: random.Rng) -> Text {

@@ -1,15 +1,12 @@
-import ./catalog
 import ./packing { Progress }
 import ./protocol { DriveNews }
+import ./samples { announce, start }
 import ./shipments
-import ./terms { Checksum }
-
-const start = Moment.epoch()
 
 // One piece of 1,000 bytes, packed at the start on a drive whose courier takes a minute.
-fn packed(due: Moment) -> State {
+fn packed(due: Duration) -> State {
   var state = State {}
-  catalog.announce(edit state, "moa", 1, due, [Checksum { size: 1000, sha256: [0; 32] }])
+  announce(edit state, "moa", due, [1000])
   packing.offer(edit state, "bike", 1000, 60)
   expect packing.plan_batch(edit state, Progress {}, 1, start).by_drive == 1
   state
@@ -31,7 +28,7 @@ test "a piece that's expected at its due date is on time, and a moment later it 
 
   for (news, now, expected) in cases {
     for (due, late) in [(expected, 0), (expected - 1us, 1)] {
-      var state = packed(start + due)
+      var state = packed(due)
       if news is some(told) { shipments.record(edit state, "bike", told, start + 10s) }
       expect count(state, 1, start + now) == late
     }
@@ -40,7 +37,6 @@ test "a piece that's expected at its due date is on time, and a moment later it 
 
 test "a wire that needs longer than the calendar lasts is late" {
   var state = State {}
-  largest = List.filled(1000, Checksum { size: 1 << 30, sha256: [0; 32] })
-  catalog.announce(edit state, "trex", 1, start + Duration.from_seconds(1 << 30), largest)
+  announce(edit state, "trex", Duration.from_seconds(1 << 30), List.filled(1000, 1 << 30))
   expect count(state, 1, start) == 999
 }

@@ -1,16 +1,14 @@
 import random
 import ./catalog
 import ./lateness
+import ./samples { announce, start }
 import ./shipments
 import ./terms { Checksum }
-
-const start = Moment.epoch()
 
 // Six pieces of 10 bytes, and a drive for four of them, which a plan has only begun to fill.
 fn half_planned() -> State {
   var state = State {}
-  checksums = List.filled(6, Checksum { size: 10, sha256: [0; 32] })
-  catalog.announce(edit state, "trex", 1, start + 1h, checksums)
+  announce(edit state, "trex", 1h, List.filled(6, 10))
   offer(edit state, "van", 40, 15)
   expect not plan_batch(edit state, Progress {}, 1, start, batch_size: 3).is_done
   state
@@ -57,7 +55,7 @@ test "a piece that goes back to a drive that already lists it takes no more room
   expect not plan_batch(edit state, Progress {}, 1, now, batch_size: 1).is_done
 
   // Piece 1 was left on the wire, but now the wire has something more urgent to carry.
-  catalog.announce(edit state, "dodo", 1, now, [Checksum { size: 99, sha256: [0; 32] }])
+  announce(edit state, "dodo", now - start, [99])
   expect plan_batch(edit state, Progress {}, 1, now).is_done
   expect state.pieces_of("trex")[1].place == :drive("van")
   expect state.drive("van").load == 10 * state.cargo.size()

@@ -1,9 +1,8 @@
 // Scenes about dividing the collection. With PLAN 1, the wire carries a byte each second.
 import tasks
-import time
 import server/scenarios { set_disk_fault, wait }
 import ./clients {
-  april, connect, desk, june, listed, museum, reconnect, scan, send, upload, upload_trex,
+  april, connect, desk, from_now, june, listed, museum, reconnect, scan, send, upload, upload_trex,
   with_server,
 }
 
@@ -111,8 +110,6 @@ test "whatever fails during a plan, asking again finishes it" {
       == ["ammonite 1 0 5 missing", "trex 1 1 5 missing", "trex 1 2 4 missing"]
   })
 }
-
-fn from_now(delay: Duration) -> Text { time.format(Clock.now() + delay) }
 
 test "pieces on a slow drive are counted as late by every plan, until the drive is delivered" {
   with_server(() => {

@@ -2,7 +2,6 @@
 // Lateness comes from the queue that NEXT lists, and not from the backlogs.
 import random
 import sha256
-import ./archive
 import ./catalog
 import ./disks
 import ./forecast
@@ -47,10 +46,8 @@ fn act_as_another_client(edit state: State, step: Int, now: Moment, edit rng: ra
       _ = packing.plan_batch(edit state, Progress {}, 1, now, 1 + rng.below(40))
     }
     6 => if routes.wire_queue(state, now, none, 1) is [piece] {
-      (id, count) = (piece.id, state.specimen(piece.id.specimen).piece_count)
-      verified = disks.save(id, piece.checksum, zeros(piece.checksum.size))
-      inventory = archive.take_inventory("archive", id.specimen, id.scan, count)
-      _ = catalog.receive(edit state, verified, inventory, now)
+      verified = disks.save(piece.id, piece.checksum, zeros(piece.checksum.size))
+      _ = disks.receive(edit state, verified, now)
     }
     else => if rng.choice(state.drives.all().keys()) is some(name) {
       match state.drive(name).stage {

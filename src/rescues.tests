@@ -1,15 +1,13 @@
 // Scenes about finding the specimens that will be late, and rescuing them by wire.
 import tasks
-import time
 import server/scenarios { power_loss, set_disk_fault, start, wait }
 import ./clients {
-  connect, desk, listed, museum, reconnect, scan, send, unload, upload, with_server,
+  connect, desk, from_now, listed, museum, reconnect, scan, send, unload, upload, with_server,
 }
 
 with scenarios
 
 fn bytes(count: Size) -> Text { "x".repeat(count) }
-fn from_now(delay: Duration) -> Text { time.format(Clock.now() + delay) }
 
 // Every specimen is on the drive "van", which is too slow for all but dodo. Only egg is on the
 // wire.

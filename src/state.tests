@@ -18,9 +18,7 @@ fn tail() -> PieceId { PieceId { specimen: "trex", scan: 2, index: 1 } }
 fn bones() -> Checksum { Checksum { size: 5, sha256: sha256.sha256("bones") } }
 
 fn receive(edit state: State, id: PieceId) {
-  verified = disks.save(id, bones(), "bones")
-  inventory = archive.take_inventory("archive", "trex", id.scan, state.specimen("trex").piece_count)
-  _ = catalog.receive(edit state, verified, inventory, now)
+  _ = disks.receive(edit state, disks.save(id, bones(), "bones"), now)
 }
 
 // The skull is missing, the tail has been received, and there's an empty drive.
