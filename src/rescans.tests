@@ -13,7 +13,7 @@ with scenarios
 
 fn rescan_trex(number: Int) -> Text { scan("trex", number, due, ["skull", "ribs", "tail"]) }
 
-// The ticket's six cases go on from one another.
+// Each step goes on from the records and the files that the one before it left.
 test "a rescan keeps just the received pieces that the scan before it has unchanged" {
   with_server(() => {
     keep_all_but_one()

@@ -6,9 +6,11 @@ import ./catalog
 import ./disks
 import ./forecast
 import ./packing { Progress }
+import ./rescue { Tally, rescue_batch }
 import ./routes
 import ./shipments
-import ./terms { Checksum }
+import ./state { State }
+import ./terms { Checksum, Name, PieceId, WireRate }
 
 with Fs, Disk, FileInfo, FileControl = disks.with_empty_archive()
 

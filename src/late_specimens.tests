@@ -1,4 +1,4 @@
-// Scenes about finding the specimens that will be late, and rescuing them by wire.
+// Scenes about FORECAST, which finds the specimens that will be late, and about RESCUE.
 import tasks
 import server/scenarios { power_loss, set_disk_fault, start, wait }
 import ./clients {

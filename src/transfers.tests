@@ -1,4 +1,4 @@
-// Scenes about receiving pieces.
+// Scenes about uploading pieces, and about the check of a scan's files when its last one arrives.
 import tasks
 import server/scenarios {
   close, power_loss, read_file, remove_file, set_disk_fault, start, wait, write_file,
