@@ -7,6 +7,7 @@ import server/saved_state
 import ./archive { Verified }
 import ./catalog
 import ./disks
+import ./draws
 import ./lateness
 import ./model { Model, Scan, Step, moment }
 import ./packing { Progress }
@@ -119,7 +120,7 @@ fn apply(edit state: State, step: Step, model: Model, now: Moment, edit rng: ran
 fn check_history(seed: u64, steps: Int, draw: fn(Model, edit random.Rng) -> Step) {
   var rng = random.new(seed), expected = Model(), state = State {}
   for _ in 0..steps {
-    expected.pass_time(edit rng)
+    draws.pass_time(edit expected, edit rng)
     (step, now) = (draw(expected, edit rng), moment(expected.now))
     reply = if step is :scan(scan) {
       announce(edit state, scan, now)
@@ -137,9 +138,9 @@ fn check_history(seed: u64, steps: Int, draw: fn(Model, edit random.Rng) -> Step
 }
 
 test "every reply is the model's, and no fair change breaks a rule" (seed: u64) {
-  check_history(seed, 80, (model, edit rng) => model.draw_step(edit rng))
+  check_history(seed, 80, draws.ordinary_step)
 }
 
 test "the same goes for a rush, with many specimens to rescue" (seed: u64) {
-  check_history(seed, 50, (model, edit rng) => model.draw_rushed_step(edit rng))
+  check_history(seed, 50, draws.rushed_step)
 }

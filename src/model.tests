@@ -1,13 +1,13 @@
 // A plain model of the server, written from README.md and NOTES.md. It keeps a flat list of pieces,
-// and shares no code with the server. histories.tests and recovery.tests compare the two.
-import random
+// and shares no code with the server. histories.tests and recovery.tests compare the two, over
+// the steps that draws.tests makes up.
 import time
 import ./terms { Name, PieceId }
 
 // Times are in seconds from the start of a history, and a plan's wire carries a byte a second.
 pub fn moment(second: Int) -> Moment { Moment.from_seconds(1_900_000_000 + second) }
 
-const hour = 3600
+pub const hour = 3600
 
 // A piece's bytes are its label, padded or cut to its size.
 pub data Content { label: Text, size: Int }
@@ -31,7 +31,7 @@ pub type Step =
   | damage(PieceId, Content?)  // Someone overwrites the piece's file, or with none, deletes it.
   | move_archive               // Someone moves it aside, or back again.
 
-data Piece {
+pub data Piece {
   id: PieceId,
   size: Int,
   due: Int,
@@ -40,7 +40,7 @@ data Piece {
   is_here: Bool = false,
 }
 
-data Drive {
+pub data Drive {
   name: Name,
   capacity: Int,
   courier: Int,
@@ -55,12 +55,12 @@ pub type Model {
   pub now: Int = 0,
   pub readonly reports: List<Text> = [],
   pub readonly is_archive_away: Bool = false,
-  scans: List<Scan> = [],  // Every one that was accepted, oldest first.
-  pieces: List<Piece> = [],
-  drives: List<Drive> = [],
-  files: Map<PieceId, Content> = Map(),  // The archive, which has older scans too.
+  pub readonly scans: List<Scan> = [],  // Every one that was accepted, oldest first.
+  pub readonly pieces: List<Piece> = [],
+  pub readonly drives: List<Drive> = [],
+  pub readonly files: Map<PieceId, Content> = Map(),  // The archive, which has older scans too.
   // The older scan's pieces that each rescan may keep, until it has been answered OK.
-  unfinished: Map<Name, List<PieceId>> = Map(),
+  pub readonly unfinished: Map<Name, List<PieceId>> = Map(),
 }
 
 pub fn Model.new() -> Model { Model {} }
@@ -90,7 +90,7 @@ pub fn Model.reply(edit self, step: Step) -> Text {
   }
 }
 
-fn Model.newest(self, specimen: Str) -> Scan? {
+pub fn Model.newest(self, specimen: Str) -> Scan? {
   @scans.last_where(scan => scan.specimen == specimen)
 }
 
@@ -122,7 +122,7 @@ fn Model.announce(edit self, scan: Scan, blocked: PieceId?) -> Text {
   @keep(scan, blocked)
 }
 
-fn Model.keepable(self, scan: Scan) -> List<PieceId> {
+pub fn Model.keepable(self, scan: Scan) -> List<PieceId> {
   if @newest(scan.specimen) == scan { return @unfinished.get(scan.specimen) else [] }
   @unchanged(scan).filter(piece => piece.is_here).map(piece => piece.id)
 }
@@ -147,13 +147,13 @@ fn Model.keep(edit self, scan: Scan, blocked: PieceId?) -> Text {
 }
 
 // The pieces on record that this scan has too, at the same index.
-fn Model.unchanged(self, scan: Scan) -> List<Piece> {
+pub fn Model.unchanged(self, scan: Scan) -> List<Piece> {
   @pieces.filter(piece => {
     piece.id.specimen == scan.specimen and scan.contents.get(piece.id.index) == @content(piece.id)
   })
 }
 
-fn Model.has_intact_file(self, id: PieceId) -> Bool { @files.get(id) == @content(id) }
+pub fn Model.has_intact_file(self, id: PieceId) -> Bool { @files.get(id) == @content(id) }
 
 fn Model.report(edit self, specimen: Name) {
   scan = @newest(specimen) else panic("it was announced")
@@ -246,7 +246,7 @@ fn Model.late_specimens(self, rate: Int) -> Set<Name> {
 }
 
 // When the piece is expected, if its route is a drive.
-fn Model.arrival_by_drive(self, piece: Piece) -> Int? {
+pub fn Model.arrival_by_drive(self, piece: Piece) -> Int? {
   drive = try @drives.first_where(drive => @route(piece) == "drive {drive.name}")
   match drive.stage {
     "shipped" => drive.deadline
@@ -332,14 +332,14 @@ fn Model.receive(edit self, id: PieceId, is_intact: Bool) -> Text {
   "OK complete"
 }
 
-fn Model.has_all_of(self, specimen: Str) -> Bool {
+pub fn Model.has_all_of(self, specimen: Str) -> Bool {
   @pieces.all(piece => piece.id.specimen != specimen or piece.is_here)
 }
 
 fn stamp(second: Int) -> Text { time.format(moment(second)) }
 fn listing(lines: [Text]) -> Text { "OK {lines.size}" + lines.map(line => "\n{line}").join("") }
 
-fn Model.route(self, piece: Piece) -> Text {
+pub fn Model.route(self, piece: Piece) -> Text {
   if piece.is_here { return "received" }
   drive = @drives.first_where(drive => piece.drive == drive.name) else return "wire {piece.why}"
   if drive.stage == "closed" { return "wire unread" }
@@ -350,7 +350,7 @@ fn Model.routes(self, pieces: [Piece]) -> Text {
   listing(pieces.map(piece => "{words(piece.id)} {piece.size} {@route(piece)}"))
 }
 
-fn Model.queue(self) -> List<Piece> {
+pub fn Model.queue(self) -> List<Piece> {
   @pieces
     .filter(piece => @route(piece).starts_with("wire"))
     .sorted_by(piece => (piece.due, @route(piece) == "wire planned", piece.id))
@@ -448,264 +448,4 @@ pub fn Model.archive(self) -> List<(PieceId, Content?)> {
   }
 
   files
-}
-
-const specimens: List<Name> = ["a", "ab", "b", "c"]
-
-// Makes up a step. Most are ones that get somewhere, and the rest should be refused or change
-// nothing.
-pub fn Model.draw_step(self, edit rng: random.Rng) -> Step {
-  // Otherwise few scans would get as far as their last piece.
-  if rng.below(5) == 0 and @queue().first() is some(next) { return :put(next.id, is_intact: true) }
-
-  if rng.below(8) == 0 and rng.choice(@files.keys().last_items(3)) is some(id) {
-    content = @content(id) else panic("only an announced piece has a file")
-    if rng.below(5) == 0 { return :damage(id, Content { ..content, label: "garbled" }) }
-
-    sizes: List<Int?> = [none, none, 0, 1799, 1800, 3601]
-    return :damage(id, sizes[rng.below(sizes.size)].map(size => Content { ..content, size }))
-  }
-
-  any_drive: Name = "d{rng.below(12)}"
-  any_piece = PieceId {
-    specimen: specimens[rng.below(4)],
-    scan: 1 + rng.below(4),
-    index: rng.below(3),
-  }
-
-  var drive = copy any_drive, id = copy any_piece
-  loaded = @drives.filter(known => not known.list.is_empty())
-  if rng.below(8) > 0 and rng.choice(loaded) is some(chosen) {
-    drive = chosen.name
-    if rng.below(8) > 0 { id = chosen.list[rng.below(chosen.list.size)].0 }
-  }
-
-  match rng.below(if loaded.is_empty() { 12 } else { 26 }) {
-    0..=2 => :scan(@draw_scan(edit rng))
-    3..=5 => :offer(any_drive, 1800 * (1 + rng.below(6)), hour * (1 + rng.below(2)))
-    6..=7 => :plan
-    8..=9 => :put(rng.choice(@pieces)?.id else any_piece, is_intact: rng.below(4) > 0)
-    10 => :put(id, is_intact: true)
-    11..=12 => :ship(drive)
-    13..=15 => :arrive(drive)
-    16 => :close(drive)
-    17..=18 => :unreadable(drive, id)
-    19 if rng.choice(@drives) is some(known) => :offer(known.name, known.capacity, known.courier)
-    20 => :rescue(2)
-    else => :read(drive, id, is_intact: rng.below(4) > 0)
-  }
-}
-
-// Returns a newer scan, or else an older or repeated one, whose details may have been altered.
-fn Model.draw_scan(self, edit rng: random.Rng) -> Scan {
-  specimen = specimens[rng.below(4)]
-  number = (@newest(specimen)?.number else 0) + 1 + rng.below(2)
-  due = hour * [0, 2, 10][rng.below(3)]
-  sizes = List.filled_by(1 + rng.below(4), _ => 1800 * (1 + rng.below(2)))
-  contents = @draw_contents(specimen, sizes, edit rng)
-  earlier = rng.choice(@scans) else return Scan { specimen, number, due, contents }
-  match rng.below(10) {
-    0 => earlier
-    1 => Scan { ..earlier, due }
-    2 => Scan { ..earlier, contents }
-    3 => Scan { ..earlier, number: max(earlier.number - 1, 1) }
-    else => Scan { specimen, number, due, contents }
-  }
-}
-
-// A new piece is like no other, so a file can't pass for another's. But half of the rescans mostly
-// repeat one of the specimen's last two scans.
-fn Model.draw_contents(self, specimen: Name, sizes: [Int], edit rng: random.Rng) -> List<Content> {
-  var contents = List.filled_by(sizes.size, index => {
-    Content { label: "{@scans.size} {index}", size: sizes[index] }
-  })
-
-  if rng.below(2) == 0 { return contents }
-
-  recent = @scans.filter(scan => scan.specimen == specimen).reversed()
-  earlier = recent.get(if rng.below(4) == 0 { 1 } else { 0 }) else return contents
-  for index in 0..min(contents.size, earlier.contents.size) {
-    if rng.below(5) > 0 { contents[index] = earlier.contents[index] }
-  }
-
-  contents
-}
-
-// Makes up a step in a rush, where many scans are due within hours and the couriers are too slow.
-pub fn Model.draw_rushed_step(self, edit rng: random.Rng) -> Step {
-  match rng.below(16) {
-    0..=4 => {
-      specimen: Name = "s{rng.below(8)}"
-      sizes = List.filled_by(1 + rng.below(3), _ => hour * (1 + rng.below(3)))
-      :scan(Scan {
-        specimen,
-        number: (@newest(specimen)?.number else 0) + 1,
-        due: hour * (@now / hour + 2 + rng.below(3)),
-        contents: @draw_contents(specimen, sizes, edit rng),
-      })
-    }
-    5..=6 => :offer("d{@drives.size}", hour * (1 + rng.below(8)), hour * (2 + rng.below(4)))
-    7..=8 => :plan
-    9..=11 => :rescue([2, 3, 4, 6, 8][rng.below(5)])
-    else => @draw_step(edit rng)
-  }
-}
-
-// Makes up a step in a troubled time, when the archive comes and goes, and rescans are cut short.
-pub fn Model.draw_troubled_step(self, edit rng: random.Rng) -> Step {
-  if rng.below(if @is_archive_away { 4 } else { 12 }) == 0 { return :move_archive }
-
-  step = @draw_around_rescan(edit rng)
-  match step {
-    :damage(..) if @is_archive_away => :move_archive
-    :blocked_scan(scan, _) if @is_archive_away => :scan(scan)
-    else => step
-  }
-}
-
-// Most steps are about one specimen, so that much happens to a rescan before it's repeated.
-fn Model.draw_around_rescan(self, edit rng: random.Rng) -> Step {
-  known = @newest("a") else {
-    contents = @draw_contents("a", [1800; 4], edit rng)
-    return :scan(Scan { specimen: "a", number: 1, due: hour, contents })
-  }
-
-  match rng.below(12) {
-    0..=3 if rng.choice(@queue()) is some(piece) => :put(piece.id, is_intact: true)
-    4..=5 => @draw_block(known, edit rng)
-    6 if rng.choice(@keepable(known)) is some(older) =>
-      :damage(if rng.below(3) == 0 { older } else { PieceId { ..older, scan: known.number } }, none)
-    0..=8 if @keepable(known).is_empty() => {
-      var newer = Scan { ..known, number: known.number + 1 }
-      if rng.below(2) == 0 and newer.contents.size > 1 {
-        newer.contents[1] = Content { label: "{@scans.size} 1", size: 1800 }
-      }
-
-      @draw_block(newer, edit rng)
-    }
-    else => @draw_step(edit rng)
-  }
-}
-
-// Usually puts something in the way of a file that this SCAN would save.
-fn Model.draw_block(self, scan: Scan, edit rng: random.Rng) -> Step {
-  older = rng.choice(@keepable(scan)) else return :scan(scan)
-  id = PieceId { ..older, scan: scan.number }
-  if rng.below(4) == 0 or @files.has(id) or not @has_intact_file(older) { return :scan(scan) }
-  :blocked_scan(scan, id)
-}
-
-// Now and then, lets some whole hours go by.
-pub fn Model.pass_time(edit self, edit rng: random.Rng) {
-  if rng.below(8) == 0 { @now += hour * [1, 1, 2, 24][rng.below(4)] }
-}
-
-test "a few histories are enough to reach every outcome of a SCAN, a DRIVE, a READ and a PUT" {
-  var scans = Set<Text>(), offers = Set<Text>(), reads = Set<Text>(), puts = Set<Text>()
-  for seed in 0..100 {
-    var rng = random.new(u64(seed)), model = Model()
-    for _ in 0..60 {
-      model.pass_time(edit rng)
-      step = model.draw_step(edit rng)
-      reply = model.reply(step)
-      if step is :scan(_) { scans.add(reply) }
-      if step is :offer(..) { offers.add(reply) }
-      if step is :read(..) { reads.add(reply) }
-      if step is :put(..) { puts.add(reply) }
-    }
-  }
-
-  expect scans.keys().sorted() == ["ERR conflict", "ERR stale", "OK"]
-  expect offers.keys().sorted() == ["ERR conflict", "ERR stage", "OK"]
-  expect puts.keys().sorted()
-    == ["ERR corrupt", "ERR stale", "ERR unknown", "OK complete", "OK duplicate", "OK received"]
-  expect reads.has_all(puts) and reads.has("ERR stage")
-}
-
-test "a few histories are enough to lose pieces, and to plan, read and upload them afterward" {
-  var cures = Set<Text>()
-  for seed in 0..40 {
-    var rng = random.new(u64(seed)), model = Model()
-    for _ in 0..80 {
-      model.pass_time(edit rng)
-      lost = model.queue().filter(piece => model.route(piece) == "wire lost").map(piece => piece.id)
-      step = model.draw_step(edit rng)
-      _ = model.reply(step)
-      if model.pieces.any(piece => lost.has(piece.id) and not model.queue().has(piece)) {
-        cures.add(if step is :plan { "plan" } else if step is :read(..) { "read" } else { "put" })
-      }
-    }
-  }
-
-  expect cures.keys().sorted() == ["plan", "put", "read"]
-}
-
-test "a few histories are enough to keep some pieces and all, and to meet each that can't be kept" {
-  var outcomes = Set<Text>()
-  for seed in 0..40 {
-    var rng = random.new(u64(seed)), model = Model()
-    for _ in 0..80 {
-      model.pass_time(edit rng)
-      (step, before) = (model.draw_step(edit rng), copy model)
-      _ = model.reply(step)
-      :scan(scan) = step else continue
-      if model.scans.size == before.scans.size { continue }
-
-      for older in before.unchanged(scan) {
-        outcomes.add(match before.files.get(older.id) {
-          _ if not older.is_here => "missing"
-          none => "gone"
-          some(file) if file.size != older.size => "resized"
-          some(_) if not before.has_intact_file(older.id) => "garbled"
-          some(_) => if model.has_all_of(scan.specimen) { "complete" } else { "kept" }
-        })
-      }
-    }
-  }
-
-  expect outcomes.keys().sorted() == ["complete", "garbled", "gone", "kept", "missing", "resized"]
-}
-
-test "a few rushed histories are enough to rescue some specimens, and to leave others" {
-  var outcomes = Set<(Int, Bool)>()
-  for seed in 0..20 {
-    var rng = random.new(u64(seed)), model = Model()
-    for _ in 0..40 {
-      model.pass_time(edit rng)
-      step = model.draw_rushed_step(edit rng)
-      reply = model.reply(step)
-      if step is :rescue(_) and reply.split(' ').get(1)?.to_int() is some(rescued) {
-        is_any_left =
-          model.pieces.any(piece => model.arrival_by_drive(piece) is some(at) and at > piece.due)
-        outcomes.add((min(rescued, 2), is_any_left))
-      }
-    }
-  }
-
-  expect outcomes.size == 6
-}
-
-test "a few troubled histories are enough to meet all that can befall an unfinished rescan" {
-  var outcomes = Set<Text>()
-  for seed in 0..20 {
-    var rng = random.new(u64(seed)), model = Model()
-    for _ in 0..60 {
-      (step, before) = (model.draw_troubled_step(edit rng), copy model)
-      reply = model.reply(step)
-      :scan(scan) | :blocked_scan(scan, _) = step else continue
-      for older in before.unfinished.get(scan.specimen) else [] {
-        id = PieceId { ..older, scan: scan.number }
-        outcomes.add(match before.pieces.first_where(piece => piece.id == id) {
-          _ if reply != "OK" => if reply == "ERR down" { "cut short again" } else { "refused" }
-          none => "replaced"
-          _ if before.has_all_of(scan.specimen) => "complete"
-          some(piece) if piece.is_here => if before.files.has(id) { "kept" } else { "deleted" }
-          _ => if before.has_intact_file(older) { "missing" } else { "gone" }
-        })
-      }
-    }
-  }
-
-  expect outcomes.keys().sorted()
-    == ["complete", "cut short again", "deleted", "gone", "kept", "missing", "refused", "replaced"]
 }

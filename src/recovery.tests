@@ -6,6 +6,7 @@ import ./clients {
   connect, desk, has_folder, listed, museum, reconnect, remove_tree, rename, send, send_bytes,
   with_server,
 }
+import ./draws
 import ./model { Model, Step, moment, words }
 import ./terms { PieceId }
 
@@ -79,7 +80,7 @@ fn check_history(seed: u64, steps: Int, draw: fn(Model, edit random.Rng) -> Step
     for _ in 0..steps {
       // That's time enough for a step and its queries, and no two steps are whole half hours apart.
       expected.now += 70
-      expected.pass_time(edit rng)
+      draws.pass_time(edit expected, edit rng)
       move_clock(moment(expected.now) - Clock.now())
       step = draw(expected, edit rng)
       reply = send_step(step, expected)
@@ -112,19 +113,19 @@ fn check_history(seed: u64, steps: Int, draw: fn(Model, edit random.Rng) -> Step
 
 test "the server gives the model's replies, and keeps all that it confirmed" (seed: u64) {
   set_time_limit(120s)
-  check_history(seed, 65, (model, edit rng) => model.draw_step(edit rng))
+  check_history(seed, 65, draws.ordinary_step)
 }
 
 // The rushed wire takes multiples of 450 or 600 seconds, and no multiple of 70 is one of those
 // until the 45th step. So no piece is expected just at its due date, where a fraction would matter.
 test "the same goes for a rush, with many specimens to rescue" (seed: u64) {
   set_time_limit(120s)
-  check_history(seed, 40, (model, edit rng) => model.draw_rushed_step(edit rng))
+  check_history(seed, 40, draws.rushed_step)
 }
 
 test "the same goes for a troubled time, when the archive goes and rescans are cut short" (
   seed: u64,
 ) {
   set_time_limit(120s)
-  check_history(seed, 60, (model, edit rng) => model.draw_troubled_step(edit rng))
+  check_history(seed, 60, draws.troubled_step)
 }
