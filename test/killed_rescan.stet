@@ -1,17 +1,14 @@
 // Kills the built server partway through a rescan of 3,000 pieces, and has a repeat finish it.
-import codec
 import exec
 import io
-import sha256
 import server/listener { Connection }
-import ./sessions { ask, check_reply, reply_line, sign_in, start_server, with_server }
+import ./sessions { ask, reply_line, sign_in, start_server, with_server }
+import ./uploads { due, line_for, scan, send_piece }
 
 const count = 3_000
-const due = "2099-01-01T00:00:00.000Z"
 
-fn scan(number: Int) -> Text {
-  lines = List.filled_by(count, index => "\n4 {codec.hex(sha256.sha256(index.zero_pad(4)))}")
-  "SCAN trex {number} {due} {count}{lines.join("")}"
+fn scan_trex(number: Int) -> Text {
+  scan("trex", number, List.filled_by(count, index => line_for(index.zero_pad(4))))
 }
 
 fn is_partly_kept(edit desk: Connection) -> Bool {
@@ -24,14 +21,13 @@ fn is_partly_kept(edit desk: Connection) -> Bool {
 fn kill_during_rescan() {
   server = start_server()
   var museum = sign_in("museum"), desk = sign_in("desk")
-  ask(edit museum, scan(1), "OK")
+  ask(edit museum, scan_trex(1), "OK")
   for index in 0..count {
-    ask(edit museum, "PUT trex 1 {index}", "SEND 4")
-    museum.send(index.zero_pad(4))
-    check_reply(edit museum, if index < count - 1 { "OK received" } else { "OK complete" })
+    receipt = if index < count - 1 { "OK received" } else { "OK complete" }
+    send_piece(edit museum, "PUT trex 1 {index}", index.zero_pad(4), receipt)
   }
 
-  museum.send("{scan(2)}\n")
+  museum.send("{scan_trex(2)}\n")
   while not is_partly_kept(edit desk) {}
   _ = exec.stop(server, :kill, 60s)
 }
@@ -40,7 +36,7 @@ fn main() {
   kill_during_rescan()
   with_server((edit museum, edit desk) => {
     if not is_partly_kept(edit desk) { panic("what had been kept was forgotten") }
-    ask(edit museum, scan(2), "OK")
+    ask(edit museum, scan_trex(2), "OK")
     ask(edit museum, "STATUS trex", "OK complete 2 0 {count} {due}")
 
     io.remove_tree("archive/trex@1")

@@ -1,23 +1,14 @@
 // Runs the built server at its limits: a million pieces, ten thousand drives and a piece of 1 GiB.
-import codec
 import io
-import sha256 { Sha256 }
 import server/listener { Connection }
-import ./sessions { ask, check_listing, check_reply, timed, with_server }
-
-const gibibyte = 1 << 30
-const mebibyte = 1 << 20
-const due = "2099-01-01T00:00:00.000Z"
+import ./sessions { ask, check_listing, timed, with_server }
+import ./uploads { due, gibibyte, line_for, line_for_zeros, scan, send_piece, send_zeros }
 
 // Every piece is a gibibyte of zeros.
 fn announce_all(edit museum: Connection) {
-  var hash = Sha256.new()
-  zeros = List.filled(mebibyte, u8(0))
-  for _ in 0..1024 { hash.add(zeros) }
-
-  checksums = "\n{gibibyte} {codec.hex(hash.digest())}".repeat(10_000)
-  for n in 100..200 { ask(edit museum, "SCAN s{n} 1 {due} 10000{checksums}", "OK") }
-  ask(edit museum, "SCAN extra 1 {due} 10000{checksums}", "ERR full")
+  pieces = List.filled(10_000, line_for_zeros())
+  for n in 100..200 { ask(edit museum, scan("s{n}", 1, pieces), "OK") }
+  ask(edit museum, scan("extra", 1, pieces), "ERR full")
 }
 
 fn offer_all(edit museum: Connection) {
@@ -25,17 +16,9 @@ fn offer_all(edit museum: Connection) {
   ask(edit museum, "DRIVE extra 1 1", "ERR full")
 }
 
-fn send_piece(edit client: Connection, request: Str) {
-  ask(edit client, request, "SEND {gibibyte}")
-  zeros = List.filled(mebibyte, u8(0))
-  for _ in 0..1024 { client.send(zeros) }
-  check_reply(edit client, "OK received")
-}
-
 // Rescans s100 as pieces of one byte, and moves its folder away before the last is sent.
 fn lose_largest_scan(edit museum: Connection) {
-  checksums = "\n1 {codec.hex(sha256.sha256("x"))}".repeat(10_000)
-  ask(edit museum, "SCAN s100 2 {due} 10000{checksums}", "OK")
+  ask(edit museum, scan("s100", 2, List.filled(10_000, line_for("x"))), "OK")
   timed("upload", () => for index in 0..9_999 { send_byte(edit museum, "PUT s100 2 {index}") })
   io.rename("archive/s100@2", "moved")
   timed("check files", () => send_byte(edit museum, "PUT s100 2 9999"))
@@ -44,9 +27,7 @@ fn lose_largest_scan(edit museum: Connection) {
 }
 
 fn send_byte(edit client: Connection, request: Str) {
-  ask(edit client, request, "SEND 1")
-  client.send("x")
-  check_reply(edit client, "OK received")
+  send_piece(edit client, request, "x", "OK received")
 }
 
 fn main() {
@@ -59,7 +40,7 @@ fn main() {
     timed("plan again", () => ask(edit museum, "PLAN 1000000", "OK 0 100000 0"))
     check_listing(edit museum, "LIST d10000 10000", 90, "s100 1 80 {gibibyte} missing")
     ask(edit desk, "ARRIVE d10000", "OK")
-    timed("read", () => send_piece(edit desk, "READ d10000 s100 1 80"))
+    timed("read", () => send_zeros(edit desk, "READ d10000 s100 1 80", "OK received"))
     if io.stat("archive/s100@1/0080")?.size != gibibyte { panic("the piece wasn't saved whole") }
     timed("close", () => for n in 10_000..20_000 { ask(edit museum, "CLOSE d{n}", "OK") })
   })

@@ -1,36 +1,17 @@
 // Has the built server keep all 10,000 pieces of a rescan, the first of which is 1 GiB, while it
 // answers another client.
-import codec
 import io
-import sha256 { Sha256 }
 import tasks
 import server/listener { Connection }
 import ./sessions { ask, check_reply, reply_line, timed, with_server }
-
-const mebibyte = 1 << 20
-const gibibyte = 1 << 30
-const due = "2099-01-01T00:00:00.000Z"
-
-fn checksums() -> Text {
-  var hash = Sha256.new()
-  zeros = List.filled(mebibyte, u8(0))
-  for _ in 0..1024 { hash.add(zeros) }
-
-  "\n{gibibyte} {codec.hex(hash.digest())}" + "\n1 {codec.hex(sha256.sha256("x"))}".repeat(9_999)
-}
+import ./uploads { due, gibibyte, line_for, line_for_zeros, scan, send_piece, send_zeros }
 
 fn upload_all(edit museum: Connection) {
-  ask(edit museum, "PUT trex 1 0", "SEND {gibibyte}")
-  zeros = List.filled(mebibyte, u8(0))
-  for _ in 0..1024 { museum.send(zeros) }
-
+  send_zeros(edit museum, "PUT trex 1 0", "OK received")
   for index in 1..10_000 {
-    check_reply(edit museum, "OK received")
-    ask(edit museum, "PUT trex 1 {index}", "SEND 1")
-    museum.send("x")
+    receipt = if index < 9_999 { "OK received" } else { "OK complete" }
+    send_piece(edit museum, "PUT trex 1 {index}", "x", receipt)
   }
-
-  check_reply(edit museum, "OK complete")
 }
 
 // Asks until the rescan is complete, and has to get many answers while the gibibyte is copied.
@@ -54,11 +35,12 @@ fn follow_rescan(edit desk: Connection) {
 
 fn main() {
   with_server((edit museum, edit desk) => {
-    pieces = checksums()
-    ask(edit museum, "SCAN trex 1 {due} 10000{pieces}", "OK")
+    var pieces = List.filled(10_000, line_for("x"))
+    pieces[0] = line_for_zeros()
+    ask(edit museum, scan("trex", 1, pieces), "OK")
     timed("upload", () => upload_all(edit museum))
     timed("rescan", () => {
-      museum.send("SCAN trex 2 {due} 10000{pieces}\n")
+      museum.send("{scan("trex", 2, pieces)}\n")
       museum.flush()
       follow_rescan(edit desk)
       check_reply(edit museum, "OK")

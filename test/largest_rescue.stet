@@ -4,12 +4,12 @@ import tasks
 import time
 import server/listener { Connection }
 import ./sessions { ask, check_listing, sign_in, time_of, with_server }
+import ./uploads { gibibyte, scan }
 
 const piece_count = 1_000_000
-const gibibyte = 1 << 30
 const year = 365 * 24 * 60 * 60
 const fastest = 100_000_000_000
-const scan = Int.max_value()
+const number = Int.max_value()
 
 pub data Shape { specimens: Int, name_size: Size }
 pub data Times { plan: Duration, forecast: Duration, rescue: Duration }
@@ -18,12 +18,11 @@ fn Shape.name(self, n: Int) -> Text { n.zero_pad(@name_size) }
 
 // Many connections share each wait for the disk.
 fn announce_all(shape: Shape, due: Str) {
-  pieces = piece_count / shape.specimens
-  checksums = "\n{gibibyte} {"0".repeat(64)}".repeat(pieces)
+  pieces = List.filled(piece_count / shape.specimens, "{gibibyte} {"0".repeat(64)}")
   _ = tasks.map_index(100, first => {
     var museum = sign_in("museum")
     for n in first..shape.specimens by 100 {
-      ask(edit museum, "SCAN {shape.name(n)} {scan} {due} {pieces}{checksums}", "OK")
+      ask(edit museum, scan(shape.name(n), number, pieces, due), "OK")
     }
   })
 }
@@ -41,7 +40,7 @@ fn pack_and_rescue(edit museum: Connection, shape: Shape) -> Times {
       edit museum,
       request,
       lines,
-      "{name} {scan} late {due} {year} {bytes} drive {name}",
+      "{name} {number} late {due} {year} {bytes} drive {name}",
     )
   })
 
@@ -51,7 +50,7 @@ fn pack_and_rescue(edit museum: Connection, shape: Shape) -> Times {
   })
 
   seconds = bytes.ceil_div(fastest)
-  check_listing(edit museum, request, lines, "{name} {scan} on-time {due} {seconds} {bytes} wire")
+  check_listing(edit museum, request, lines, "{name} {number} on-time {due} {seconds} {bytes} wire")
   Times { plan, forecast, rescue }
 }
 

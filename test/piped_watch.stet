@@ -1,18 +1,15 @@
 // Watches the built server's 2,500 reports as a piped script does, which closes its sending side
 // as soon as it has asked.
-import codec
-import sha256
 import server/listener { Connection }
-import ./sessions { ask, check_reply, reply_line, sign_in, with_server }
+import ./sessions { ask, reply_line, sign_in, with_server }
+import ./uploads { line_for, scan, send_piece }
 
 const count = 2_500
 
 fn complete_specimens(edit museum: Connection) {
   for n in 1..=count {
-    ask(edit museum, "SCAN s{n} 1 2099-01-01T00:00:00Z 1\n1 {codec.hex(sha256.sha256("x"))}", "OK")
-    ask(edit museum, "PUT s{n} 1 0", "SEND 1")
-    museum.send("x")
-    check_reply(edit museum, "OK complete")
+    ask(edit museum, scan("s{n}", 1, [line_for("x")]), "OK")
+    send_piece(edit museum, "PUT s{n} 1 0", "x", "OK complete")
   }
 }
 

@@ -1,5 +1,5 @@
-// What the scripts share. A script starts in an empty folder, with the built server's path in
-// PROGRAM and a free port in PORT.
+// How the scripts start the server and talk to it. A script starts in an empty folder, with the
+// built server's path in PROGRAM and a free port in PORT.
 import exec
 import net
 import settings
