@@ -34,6 +34,7 @@ There are none.
     once a scan is on record.
 
 ## Other rules
+These are the ones that neither README.md nor PROTOCOL.md gives.
 
 ### Connections
 - A client has 30 seconds to sign in, and may then be silent for 10 minutes, or forever in a WATCH.

@@ -1,7 +1,7 @@
 // TOKENS=museum:TOKEN,desk:TOKEN [DATA=DIR] [ARCHIVE=DIR] courier --listen HOST:PORT
 //
 // Divides a collection of scans between the network and shipped drives, and receives it from both.
-// README.md describes the protocol.
+// PROTOCOL.md describes the requests.
 import cli
 import io
 import net

@@ -1,6 +1,6 @@
-// A plain model of the server, written from README.md and NOTES.md. It keeps a flat list of pieces,
-// and shares no code with the server. histories.tests and recovery.tests compare the two, over
-// the steps that draws.tests makes up.
+// A plain model of the server, written from PROTOCOL.md and NOTES.md. It keeps a flat list of
+// pieces, and shares no code with the server. histories.tests and recovery.tests compare the two,
+// over the steps that draws.tests makes up.
 import time
 import ./terms { Name, PieceId }
 
